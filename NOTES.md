@@ -1,0 +1,12 @@
+# Notes
+## Open questions about the spec
+- **What is an input?** The spec doesn't say. Here it's everything that the machine holds when a routine starts, in every register and flag. So a routine can't rely on a scratch register starting at zero, and an optimization that lets a leftover value reach an output is reported as a difference.
+- **When has the checker run out of nodes?** Here it's when one step doesn't fit in the budget even after the nodes that are no longer needed have been reclaimed. It then stops, and doesn't look for an answer in any other way.
+
+## Rules that must always hold
+1. Two routines are called equal only if every observed output matches for every input.
+2. An input that's said to separate two routines really gives the two different results that are shown.
+3. What's left in a scratch register or flag never counts as a difference.
+4. Running out of nodes always gives "undecided", and never "equal" or "different".
+5. The nodes, and the tables that find them, never take more memory than the budget.
+6. A routine that could loop, or that has a line that can't be read, is refused and gets no verdict.
