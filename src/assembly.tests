@@ -1,0 +1,118 @@
+import ./machine { Machine }
+
+fn compute(operation: Operation, target: Register, source: Source) -> Instruction {
+  :compute(Computation { operation, target, source })
+}
+
+// Returns the problem with a routine that has these lines, below one that names an output.
+fn problem_with(lines: Str) -> Text {
+  _ = parse("observe r0\n{lines}") catch e { return "{e.line else 0}: {e.message}" }
+  "no problem"
+}
+
+test "every part of the language is read" {
+  routine = parse("""
+    ; A comment: with a colon.
+    observe c, r15
+    start:\tmov r1, 0x1F  ; Another.
+      and r15,r1
+
+      jge done
+      add r1, -1
+      ret
+    again_2:
+      test r2 , 0b101
+      not r3
+    done:
+    observe r2, c
+    """)
+
+  expect routine.outputs == [Place.register(2), :register(15), :flag(:c)]
+  expect routine.instructions == [
+    compute(:mov, 1, :constant(31)),
+    compute(:bit_and, 15, :register(1)),
+    :jump(Jump { test: :less, when: false, to: 7 }),
+    compute(:add, 1, :constant(255)),
+    :jump(Jump { test: :always, when: true, to: 7 }),
+    compute(:bit_test, 2, :constant(5)),
+    compute(:bit_not, 3, :register(3)),
+  ]
+}
+
+test "a file from Windows is read" {
+  expect parse("\u{feff}observe r0\r\nnot r0\r\n") == parse("observe r0\nnot r0")
+}
+
+test "each jump after a comparison is taken when its name says" (a: u8, b: u8) {
+  (signed_a, signed_b) = (Int(i8.wrap(a)), Int(i8.wrap(b)))
+  overflows = not -128 <= signed_a - signed_b <= 127
+  cases: List<(Str, Bool)> = [
+    ("jmp", true),
+    ("jz", a == b),
+    ("jeq", a == b),
+    ("jnz", a != b),
+    ("jne", a != b),
+    ("jc", a < b),
+    ("jlo", a < b),
+    ("jnc", a >= b),
+    ("jhs", a >= b),
+    ("jls", a <= b),
+    ("jhi", a > b),
+    ("jn", a -% b >= 128),
+    ("jnn", a -% b < 128),
+    ("jv", overflows),
+    ("jnv", not overflows),
+    ("jlt", signed_a < signed_b),
+    ("jge", signed_a >= signed_b),
+    ("jle", signed_a <= signed_b),
+    ("jgt", signed_a > signed_b),
+  ]
+
+  for (mnemonic, is_taken) in cases {
+    routine = parse("observe r0\nmov r1, {a}\ncmp r1, {b}\n{mnemonic} end\nmov r0, 1\nend:")
+    expect (mnemonic, routine.run(Machine {}).registers[0] == 0) == (mnemonic, is_taken)
+  }
+}
+
+test "a routine that could loop is refused" {
+  expect problem_with("top: jmp top") == "2: the jump back to `top` could loop"
+  expect problem_with("top:\nsub r0, 1\njnz top") == "4: the jump back to `top` could loop"
+  expect problem_with("jmp next\nnext:") == "no problem"
+}
+
+test "a routine with no outputs is refused" {
+  expect parse(each("", "add r0, 1")) fails SyntaxError { line: none, .. }
+  expect problem_with("observe") == "2: `observe` needs a register or a flag"
+}
+
+test "a bad label is refused" {
+  expect problem_with("jz gone") == "2: there's no label `gone`"
+  expect problem_with("a:\na:") == "3: the label `a` is already defined"
+  expect problem_with("1st:") == "2: `1st` can't be a label"
+  expect problem_with(": ret") == "2: `` can't be a label"
+  expect problem_with("add r0, r1:") == "2: `add r0, r1` can't be a label"
+}
+
+test "a bad instruction is refused" {
+  expect problem_with("div r0, r1") == "2: there's no instruction `div`"
+  expect problem_with("bit_and r0, r1") == "2: there's no instruction `bit_and`"
+  expect problem_with("shl r0, 2") == "2: `shl` takes one register"
+  expect problem_with("jz") == "2: `jz` takes one label"
+  expect problem_with("ret r0") == "2: `ret` takes no operands"
+  expect problem_with(each("add r0", "add r0 r1", "add r0, r1, r2"))
+    == "2: `add` takes a register, and then a register or a number"
+}
+
+test "a bad operand is refused" {
+  register = each("r16", "r01", "r-1", "R0", "5", "c", "")
+  expect problem_with("mov {register}, 1") == "2: `{register}` isn't a register from r0 to r15"
+  number = each("256", "-129", "0x100", "0x", "0b2", "99999999999999999999", "r16", "")
+  expect problem_with("mov r0, {number}")
+    == "2: `{number}` isn't a register from r0 to r15, or a number from -128 to 255"
+  expect problem_with("observe q") == "2: `q` isn't a register from r0 to r15, or z, c, n or v"
+}
+
+test "the ends of the range of numbers are accepted" {
+  expect parse("observe r0\nmov r0, -128\nmov r0, 255").instructions
+    == [compute(:mov, 0, :constant(128)), compute(:mov, 0, :constant(255))]
+}
