@@ -1,0 +1,117 @@
+import random
+
+// The plain version of a diagram is a truth table. With six variables, that's the bits of a u64.
+const variable_count = 6
+
+type Sample { diagram: Diagram, truth: u64 }
+
+fn values_in(row: Int) -> List<Bool> {
+  List.filled_by(variable_count, level => (row >> level) & 1 == 1)
+}
+
+fn truth_table(answer: fn([Bool]) -> Bool) -> u64 {
+  var truth: u64 = 0
+  for row in 0..64 {
+    if answer(values_in(row)) { truth |= u64(1) << row }
+  }
+
+  truth
+}
+
+fn first_samples(edit store: Store) -> List<Sample> {
+  var samples: List<Sample> = [Sample { diagram: no, truth: 0 }]
+  for level in 0..variable_count {
+    diagram = store.variable(level)
+    samples.push(Sample { diagram, truth: truth_table(values => values[level]) })
+  }
+
+  samples
+}
+
+fn pick(edit rng: random.Rng, samples: [Sample]) -> Sample {
+  sample = samples[rng.below(samples.size)]
+  if rng.below(2) == 0 { return sample }
+  Sample { diagram: sample.diagram.inverse(), truth: ~sample.truth }
+}
+
+fn combine(edit store: Store, edit rng: random.Rng, samples: [Sample]) -> Sample {
+  a = pick(edit rng, samples)
+  b = pick(edit rng, samples)
+  c = pick(edit rng, samples)
+  match rng.below(5) {
+    0 => Sample { diagram: store.both(a.diagram, b.diagram), truth: a.truth & b.truth }
+    1 => Sample { diagram: store.either(a.diagram, b.diagram), truth: a.truth | b.truth }
+    2 => Sample { diagram: store.differ(a.diagram, b.diagram), truth: a.truth ^ b.truth }
+    else => Sample {
+      diagram: store.choose(a.diagram, b.diagram, c.diagram),
+      truth: (a.truth & b.truth) | (~a.truth & c.truth),
+    }
+  }
+}
+
+fn expect_right_and_unique(store: Store, samples: [Sample]) {
+  for a in samples {
+    expect truth_table(values => store.evaluate(a.diagram, values)) == a.truth
+    expect samples.all(b => (a.diagram == b.diagram) == (a.truth == b.truth))
+  }
+}
+
+test "diagrams match truth tables, and stay right when the store fills up" (seed: u32) {
+  var store = Store(each(min_budget, 1 << 12, 1 << 16)), rng = random.new(seed)
+  var samples = first_samples(edit store)
+  for _ in 0..60 {
+    sample = combine(edit store, edit rng, samples) catch _ {
+      expect store.count == store.nodes.size
+      continue
+    }
+
+    samples.push(sample)
+  }
+
+  expect_right_and_unique(store, samples)
+}
+
+test "every choice among the functions of two variables is right" {
+  var store = Store(min_budget)
+  (x, y) = (store.variable(0), store.variable(1))
+  var functions = List<Diagram>()
+  for truth in 0..16 {
+    rows = List.filled_by(4, row => constant((truth >> row) & 1 == 1))
+    if_0 = store.choose(x, rows[1], rows[0])
+    if_1 = store.choose(x, rows[3], rows[2])
+    functions.push(store.choose(y, if_1, if_0))
+    for row in 0..4 {
+      expect constant(store.evaluate(functions[truth], values_in(row))) == rows[row]
+    }
+  }
+
+  for a in 0..16 {
+    for b in 0..16 {
+      for c in 0..16 {
+        expect store.choose(functions[a], functions[b], functions[c])
+          == functions[(a & b) | (~a & c)]
+      }
+    }
+  }
+}
+
+test "the separating levels give two diagrams different answers" (seed: u32) {
+  var store = Store(1 << 16), rng = random.new(seed)
+  var samples = first_samples(edit store)
+  for _ in 0..30 {
+    a = combine(edit store, edit rng, samples)
+    for b in samples.filter(other => other.truth != a.truth) {
+      row = store.separating_levels(a.diagram, b.diagram).sum(level => 1 << level)
+      expect (a.truth >> row) & 1 != (b.truth >> row) & 1
+    }
+
+    samples.push(a)
+  }
+}
+
+test "the last node of the budget can be used, and the one after it can't" {
+  var store = Store(50 * bytes_per_node)
+  for level in 0..49 { _ = store.variable(level) }
+  expect store.variable(49) fails OutOfNodes {}
+  expect store.variable(48) != no and store.node_count() == 49
+}
