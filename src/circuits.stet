@@ -80,6 +80,21 @@ pub fn State.after(self, edit store: Store, computation: Computation) -> State {
   next
 }
 
+// Returns the state that's `if_yes` where the condition holds, and `if_no` elsewhere.
+pub fn choose(edit store: Store, condition: Diagram, if_yes: State, if_no: State) -> State {
+  var chosen = State {}
+  for register in 0..register_count {
+    (a, b) = (if_yes.registers[register], if_no.registers[register])
+    chosen.registers[register] = word_of(bit => store.choose(condition, a[bit], b[bit]))
+  }
+
+  for flag in Flag.all {
+    chosen.flags[Int(flag)] = store.choose(condition, if_yes.flag(flag), if_no.flag(flag))
+  }
+
+  chosen
+}
+
 // A signed result overflows when the carry into its top bit isn't the same as the carry out.
 type Outcome { value: Word, carry: Diagram = no, carry_into_sign: Diagram = no }
 

@@ -1,6 +1,10 @@
+import random
 import ./circuits { State }
 import ./diagram { Store }
-import ./machine { Flag, Machine, Place, register_count }
+import ./machine {
+  Computation, Flag, Instruction, Jump, Machine, Operation, Place, Routine, Source, Test,
+  register_count,
+}
 import ./ordering
 
 // Returns each level's value in a starting state.
@@ -24,4 +28,57 @@ pub fn value_in(store: Store, state: State, place: Place, levels: [Bool]) -> u8 
   }
 
   value
+}
+
+// Generated routines use just r0 to r2, so that their instructions depend on each other.
+const registers_used = 3
+
+pub fn random_instruction(edit rng: random.Rng, at: Size, size: Size) -> Instruction {
+  if rng.below(4) == 0 {
+    test_made = Test.all[rng.below(Test.all.size)]
+    return :jump(Jump {
+      test: test_made,
+      when: rng.below(2) == 0,
+      to: at + 1 + rng.below(size - at),
+    })
+  }
+
+  operation = Operation.all[rng.below(Operation.all.size)]
+  target = rng.below(registers_used)
+  source: Source = if rng.below(3) == 0 {
+    :constant(u8(rng.below(256)))
+  } else {
+    :register(rng.below(registers_used))
+  }
+
+  :compute(Computation { operation, target, source })
+}
+
+// Its first instructions leave only 8 bits of r0, 2 bits of r1 and the flags c and v to matter. So
+// its diagrams stay small, and `small_inputs` can list every case.
+pub fn random_routine(edit rng: random.Rng, size: Size) -> Routine {
+  var instructions: List<Instruction> = [
+    :compute(Computation { operation: :mov, target: 2, source: :constant(0x5a) }),
+    :compute(Computation { operation: :bit_and, target: 1, source: :constant(0x81) }),
+  ]
+
+  first = instructions.size
+  for at in first..first + size {
+    instructions.push(random_instruction(edit rng, at, first + size))
+  }
+
+  places = List.filled_by(registers_used, r => Place.register(r)) + Flag.all.map(f => Place.flag(f))
+  required = Place.register(rng.below(registers_used))
+  Routine { instructions, outputs: places.filter(place => place == required or rng.below(4) == 0) }
+}
+
+pub fn small_inputs() -> List<Machine> {
+  List.filled_by(1 << 12, input => {
+    var start = Machine {}
+    start.registers[0] = u8.wrap(input)
+    start.registers[1] = u8(((input >> 8) & 1) | (((input >> 9) & 1) << 7))
+    start.flags[Int(Flag.c)] = (input >> 10) & 1 == 1
+    start.flags[Int(Flag.v)] = (input >> 11) & 1 == 1
+    start
+  })
 }

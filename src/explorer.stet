@@ -1,0 +1,68 @@
+// Runs routines on every input at once.
+//
+// Every jump goes forward, so one pass over the instructions is enough. A jump splits the inputs in
+// two, and those that take it wait at its label to be merged with the ones that arrive there later.
+// Each instruction is therefore handled once, however many paths lead through it.
+import ./circuits { State }
+import ./diagram { Budget, Diagram, Store, no, yes }
+import ./machine { Instruction, Jump, Routine }
+
+// The inputs that reach some point in a routine, and what the machine then holds. For any other
+// input, the state means nothing.
+type Flow { inputs: Diagram, state: State }
+
+pub type Explorer {
+  pub readonly store: Store,
+  // The state in which each routine ended, in the order that they were run.
+  pub readonly ends: List<State> = [],
+  current: Flow = Flow { inputs: no, state: State {} },
+  // The flows that have jumped ahead, by the position that they jumped to.
+  waiting: Map<Size, Flow> = Map(),
+}
+
+pub fn Explorer.new(budget: Budget) -> Explorer { Explorer { store: Store(budget) } }
+
+// Adds the routine's final state to `ends`.
+pub fn Explorer.run(edit self, routine: Routine) {
+  @current = Flow { inputs: yes, state: State.unknown(edit @store) }
+  for at, instruction in routine.instructions {
+    @arrive_at(at)
+    if @current.inputs != no { @execute(instruction) }
+  }
+
+  @arrive_at(routine.instructions.size)
+  if @current.inputs != yes { panic("every input reaches the end of a routine") }
+  @ends.push(@current.state)
+}
+
+fn Explorer.arrive_at(edit self, at: Size) {
+  jumped = @waiting.get(at) else return
+  @current = merge(edit @store, jumped, @current)
+  _ = @waiting.swap_remove(at)
+}
+
+fn Explorer.execute(edit self, instruction: Instruction) {
+  match instruction {
+    :compute(computation) => @current.state = @current.state.after(edit @store, computation)
+    :jump(jump) => @branch(jump)
+  }
+}
+
+fn Explorer.branch(edit self, jump: Jump) {
+  passes = @current.state.passes(edit @store, jump.test)
+  is_taken = if jump.when { passes } else { passes.inverse() }
+  staying = @store.both(@current.inputs, is_taken.inverse())
+  var leaving = Flow { inputs: @store.both(@current.inputs, is_taken), state: @current.state }
+  if @waiting.get(jump.to) is some(earlier) { leaving = merge(edit @store, earlier, leaving) }
+  if leaving.inputs != no { @waiting[jump.to] = leaving }
+  @current.inputs = staying
+}
+
+// Joins two flows that have no input in common.
+fn merge(edit store: Store, a: Flow, b: Flow) -> Flow {
+  if b.inputs == no { return a }
+  Flow {
+    inputs: store.either(a.inputs, b.inputs),
+    state: circuits.choose(edit store, a.inputs, a.state, b.state),
+  }
+}

@@ -1,0 +1,56 @@
+import random
+import ./assembly
+import ./helpers { levels_of, random_routine, small_inputs, value_in }
+import ./machine { Machine }
+
+fn expect_same_outputs(explorer: Explorer, end: State, routine: Routine, inputs: [Machine]) {
+  for start in inputs {
+    levels = levels_of(start)
+    expected = routine.run(start)
+    for place in routine.outputs {
+      expect value_in(explorer.store, end, place, levels) == expected.value(place)
+    }
+  }
+}
+
+test "the diagrams give a routine's outputs for every input" (seed: u32, other_input: Machine) {
+  var rng = random.new(seed), explorer = Explorer(1 << 23)
+  routine = random_routine(edit rng, rng.below(24))
+  explorer.run(routine)
+  expect_same_outputs(explorer, explorer.ends[0], routine, small_inputs() + [other_input])
+  expect explorer.waiting.is_empty()
+}
+
+test "jumps may overlap, share a label, go nowhere or never be reached" {
+  routine = assembly.parse("""
+    observe r0, c
+      cmp r0, 100
+      jlo first
+      jeq second
+      jv next
+    next:
+      test r1, 1
+      jz first
+      add r0, 1
+    first:
+      add r0, 2
+      jc second
+      ret
+      jmp second
+      mov r0, 9
+    second:
+      neg r0
+    """)
+
+  var explorer = Explorer(1 << 20)
+  explorer.run(routine)
+  expect_same_outputs(explorer, explorer.ends[0], routine, small_inputs())
+}
+
+test "a routine with 2^200 paths is handled in one pass" {
+  steps = List.filled_by(200, step => "shl r0\njnc skip_{step}\nxor r0, 0x1d\nskip_{step}:\n")
+  routine = assembly.parse("observe r0\n" + steps.join(""))
+  var explorer = Explorer(1 << 22)
+  explorer.run(routine)
+  expect_same_outputs(explorer, explorer.ends[0], routine, small_inputs()[..256])
+}
