@@ -1,0 +1,98 @@
+import random
+import ./assembly
+import ./helpers { random_instruction, random_routine, small_inputs }
+
+const ample = 1 << 23
+
+fn compare_text(outputs: Str, before: Str, after: Str, budget: Budget = ample) -> Verdict {
+  compare(
+    assembly.parse("observe {outputs}\n{before}"),
+    assembly.parse("observe {outputs}\n{after}"),
+    budget,
+  )
+}
+
+// The plain version tries every input that can matter to a generated routine.
+fn agree_everywhere(before: Routine, after: Routine) -> Bool {
+  small_inputs().all(input => {
+    (a, b) = (before.run(input), after.run(input))
+    before.outputs.all(place => a.value(place) == b.value(place))
+  })
+}
+
+// Returns a routine, and a copy with one instruction replaced. That often makes no difference, or
+// one that only a few inputs show.
+fn random_pair(seed: u32) -> (Routine, Routine) {
+  var rng = random.new(seed)
+  size = 1 + rng.below(16)
+  before = random_routine(edit rng, size)
+  var instructions = before.instructions
+  at = instructions.size - 1 - rng.below(size)
+  instructions[at] = random_instruction(edit rng, at, instructions.size)
+  (before, Routine { ..before, instructions })
+}
+
+test "routines are equal exactly when trying every input says so" (seed: u32) {
+  (before, after) = random_pair(seed)
+  match compare(before, after, ample) {
+    :equal => expect agree_everywhere(before, after)
+    :different(_) => expect not agree_everywhere(before, after)
+    :undecided => panic("these routines are small")
+  }
+}
+
+test "the generated pairs include plenty that are equal and plenty that aren't" {
+  equal = List
+    .filled_by(200, seed => random_pair(u32(seed)))
+    .count(((before, after)) => compare(before, after, ample) is :equal)
+  expect 50 <= equal <= 150
+}
+
+test "a small budget gives the same verdict or none" (seed: u32) {
+  (before, after) = random_pair(seed)
+  expected = compare(before, after, ample)
+  for shift in 10..17 {
+    verdict = compare(before, after, 1 << shift)
+    expect verdict is :undecided or verdict == expected
+  }
+}
+
+test "running out of nodes in either routine is undecided, even if they're the same" {
+  (before, after) = each(("mulh r0, r1", ""), ("", "mulh r0, r1"), ("mulh r0, r1", "mulh r0, r1"))
+  expect compare_text("r0", before, after, 1 << 16) is :undecided
+  expect compare_text("r0", before, after) is not :undecided
+}
+
+test "scratch registers and flags aren't compared" {
+  by_scratch = "mov r2, r0\nmov r0, r1\nmov r1, r2"
+  by_xor = "xor r0, r1\nxor r1, r0\nxor r0, r1"
+  expect compare_text("r0, r1, c, v", by_scratch, by_xor) is :equal
+  expect compare_text("r0, r1, {each("r2", "z", "n")}", by_scratch, by_xor) is :different(_)
+}
+
+test "a leftover value that reaches an output is a difference" {
+  expect compare_text("r0", "mov r5, 0\nadd r0, r5", "add r0, r5") is :different(_)
+  expect compare_text("r0", "add r0, r1", "adc r0, r1") is :different(_)
+}
+
+test "a change to any one bit of any output is found" {
+  register = each(0..16)
+  mask = u8(1) << each(0..8)
+  expect compare_text("r{register}", "", "xor r{register}, {mask}") == :different(Difference {
+    input: Machine {},
+    readings: [Reading { place: :register(register), before: 0, after: mask }],
+  })
+}
+
+test "the one input in 2^132 that separates two routines is found" {
+  var trap = "jnz end\njnc end\njnn end\njnv end\n", input = Machine { flags: [true; 4] }
+  for register in 0..16 {
+    input.registers[register] = u8(200 + register)
+    trap.add("cmp r{register}, {200 + register}\njne end\n")
+  }
+
+  expect compare_text("r0", "", "{trap}not r0\nend:") == :different(Difference {
+    input,
+    readings: [Reading { place: :register(0), before: 200, after: 55 }],
+  })
+}
