@@ -1,0 +1,52 @@
+// Puts a verdict into words. The first line is always the verdict alone, for scripts to read.
+import unicode
+import ./diagram { Budget }
+import ./machine { Place }
+import ./verdict { Difference, Verdict }
+
+pub fn describe(outcome: Verdict, outputs: [Place], budget: Budget) -> Text {
+  match outcome {
+    :equal => "equal\nThe routines agree on {names(outputs)} for every input.\n"
+    :different(difference) => "different\n{describe_difference(difference)}"
+    :undecided =>
+      "undecided\nThe diagrams don't fit in {size_text(budget)}. Try a larger --memory.\n"
+  }
+}
+
+pub fn names(places: [Place]) -> Text { places.map(place => place.label()).join(", ") }
+
+fn describe_difference(difference: Difference) -> Text {
+  settings = machine.all_places.map(place => {
+    "{place.label()}={value_text(place, difference.input.value(place))}"
+  })
+
+  var rows: List<List<Text>> = [["output", "before", "after"]]
+  for reading in difference.readings {
+    place = reading.place
+    var row: List<Text> = [
+      place.label(),
+      value_text(place, reading.before),
+      value_text(place, reading.after),
+    ]
+    if reading.before != reading.after { row.push("<- differs") }
+    rows.push(row)
+  }
+
+  "input: {settings.join(" ")}\n{unicode.format_table(rows, [])}"
+}
+
+fn value_text(place: Place, value: u8) -> Text {
+  match place {
+    :register(_) => "0x{Int(value).hex(2)}"
+    :flag(_) => "{value}"
+  }
+}
+
+// Writes a size in the way that --memory takes it.
+pub fn size_text(bytes: Int) -> Text {
+  for (shift, unit) in [(30, "G"), (20, "M"), (10, "K")] {
+    if bytes % (1 << shift) == 0 { return "{bytes >> shift}{unit}" }
+  }
+
+  "{bytes} bytes"
+}
