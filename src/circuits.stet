@@ -1,6 +1,7 @@
 // The machine's instructions as circuits, which work on a diagram for each bit and so on every
 // input at once. They share no arithmetic with machine.stet, so each is a check on the other.
 import ./diagram { Diagram, Store, no, yes }
+import ./liveness { Places }
 import ./machine { Computation, Flag, Operation, Place, Test, flag_count, register_count }
 import ./ordering
 
@@ -15,17 +16,31 @@ pub data State {
   flags: [Diagram; flag_count] = [no; flag_count],
 }
 
-// Returns the state at the start, in which each bit is a variable of its own.
-pub fn State.unknown(edit store: Store) -> State {
+// Returns the state at the start, in which each bit of a live place is a variable of its own.
+pub fn State.unknown(edit store: Store, live: Places) -> State {
   var state = State {}
-  for flag in Flag.all {
-    state.flags[Int(flag)] = store.variable(ordering.flag_level(flag))
+  for place in machine.all_places.filter(place => live.has(place)) {
+    match place {
+      :register(register) => {
+        state.registers[register] =
+          word_of(bit => store.variable(ordering.bit_level(register, bit)))
+      }
+      :flag(flag) => state.flags[Int(flag)] = store.variable(ordering.flag_level(flag))
+    }
   }
 
-  for register in 0..register_count {
-    for bit in 0..8 {
-      state.registers[register][bit] = store.variable(ordering.bit_level(register, bit))
-    }
+  state
+}
+
+// Returns the state with zeros in the places that aren't live, so that they cost nothing to merge.
+pub fn State.only(self, live: Places) -> State {
+  var state = State {}
+  for at, word in @registers {
+    if live.registers[at] { state.registers[at] = word }
+  }
+
+  for at, flag in @flags {
+    if live.flags[at] { state.flags[at] = flag }
   }
 
   state
@@ -57,7 +72,10 @@ pub fn State.passes(self, edit store: Store, test_made: Test) -> Diagram {
   }
 }
 
-pub fn State.after(self, edit store: Store, computation: Computation) -> State {
+// Works out just the places that are live after the computation.
+pub fn State.after(self, edit store: Store, computation: Computation, live: Places) -> State {
+  if not liveness.is_needed(computation, live) { return self }
+
   Computation { operation, target, source } = computation
   operand = match source {
     :register(register) => @registers[register]
@@ -68,7 +86,7 @@ pub fn State.after(self, edit store: Store, computation: Computation) -> State {
   var next = self
   if operation.form.writes_target { next.registers[target] = outcome.value }
   for flag in Flag.all {
-    if not operation.sets(flag) { continue }
+    if not operation.sets(flag) or not live.has(:flag(flag)) { continue }
     next.flags[Int(flag)] = match flag {
       :z => is_zero(edit store, outcome.value)
       :c => outcome.carry
@@ -77,7 +95,7 @@ pub fn State.after(self, edit store: Store, computation: Computation) -> State {
     }
   }
 
-  next
+  next.only(live)
 }
 
 // Returns the state that's `if_yes` where the condition holds, and `if_no` elsewhere.

@@ -1,13 +1,14 @@
 import ./helpers { levels_of, value_in }
 import ./machine { Machine }
 
+const everything = Places { registers: [true; register_count], flags: [true; flag_count] }
 const used: List<Place> = [:register(1), :flag(:z), :flag(:c), :flag(:n), :flag(:v)]
 
 test "each operation matches the machine, for every pair of bytes and either carry" {
   set_time_limit(120s)
   computation = Computation { operation: each(Operation.all), target: 1, source: :register(2) }
   var store = Store(1 << 23)
-  state = State.unknown(edit store).after(edit store, computation)
+  state = State.unknown(edit store, everything).after(edit store, computation, everything)
   for input in 0..1 << 17 {
     var start = Machine {}
     start.registers[1] = u8.wrap(input)
@@ -21,7 +22,7 @@ test "each operation matches the machine, for every pair of bytes and either car
 
 test "an operation changes just what the machine does" (computation: Computation, start: Machine) {
   var store = Store(1 << 23)
-  state = State.unknown(edit store).after(edit store, computation)
+  state = State.unknown(edit store, everything).after(edit store, computation, everything)
   levels = levels_of(start)
   for place in machine.all_places {
     expect value_in(store, state, place, levels) == start.after(computation).value(place)
@@ -31,7 +32,7 @@ test "an operation changes just what the machine does" (computation: Computation
 test "each jump's test matches the machine, for every setting of the flags" {
   test_made = each(Test.all)
   var store = Store(1 << 13)
-  passes = State.unknown(edit store).passes(edit store, test_made)
+  passes = State.unknown(edit store, everything).passes(edit store, test_made)
   for setting in 0..16 {
     var start = Machine {}
     for at in 0..flag_count { start.flags[at] = (setting >> at) & 1 == 1 }

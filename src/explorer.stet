@@ -5,7 +5,8 @@
 // Each instruction is therefore handled once, however many paths lead through it.
 import ./circuits { State }
 import ./diagram { Budget, Diagram, Store, no, yes }
-import ./machine { Instruction, Jump, Routine }
+import ./liveness { Places }
+import ./machine { Computation, Jump, Routine }
 
 // The inputs that reach some point in a routine, and what the machine then holds. For any other
 // input, the state means nothing.
@@ -22,12 +23,17 @@ pub type Explorer {
 
 pub fn Explorer.new(budget: Budget) -> Explorer { Explorer { store: Store(budget) } }
 
-// Adds the routine's final state to `ends`.
+// Adds the routine's final state to `ends`. Only its outputs mean anything.
 pub fn Explorer.run(edit self, routine: Routine) {
-  @current = Flow { inputs: yes, state: State.unknown(edit @store) }
+  live = liveness.live_places(routine)
+  @current = Flow { inputs: yes, state: State.unknown(edit @store, live[0]) }
   for at, instruction in routine.instructions {
     @arrive_at(at)
-    if @current.inputs != no { @execute(instruction) }
+    if @current.inputs == no { continue }
+    match instruction {
+      :compute(computation) => @compute(computation, live[at + 1])
+      :jump(jump) => @branch(jump, live[jump.to], live[at + 1])
+    }
   }
 
   @arrive_at(routine.instructions.size)
@@ -41,21 +47,22 @@ fn Explorer.arrive_at(edit self, at: Size) {
   _ = @waiting.swap_remove(at)
 }
 
-fn Explorer.execute(edit self, instruction: Instruction) {
-  match instruction {
-    :compute(computation) => @current.state = @current.state.after(edit @store, computation)
-    :jump(jump) => @branch(jump)
-  }
+fn Explorer.compute(edit self, computation: Computation, live_after: Places) {
+  @current.state = @current.state.after(edit @store, computation, live_after)
 }
 
-fn Explorer.branch(edit self, jump: Jump) {
+fn Explorer.branch(edit self, jump: Jump, live_if_taken: Places, live_otherwise: Places) {
   passes = @current.state.passes(edit @store, jump.test)
   is_taken = if jump.when { passes } else { passes.inverse() }
   staying = @store.both(@current.inputs, is_taken.inverse())
-  var leaving = Flow { inputs: @store.both(@current.inputs, is_taken), state: @current.state }
+  var leaving = Flow {
+    inputs: @store.both(@current.inputs, is_taken),
+    state: @current.state.only(live_if_taken),
+  }
+
   if @waiting.get(jump.to) is some(earlier) { leaving = merge(edit @store, earlier, leaving) }
   if leaving.inputs != no { @waiting[jump.to] = leaving }
-  @current.inputs = staying
+  @current = Flow { inputs: staying, state: @current.state.only(live_otherwise) }
 }
 
 // Joins two flows that have no input in common.

@@ -5,6 +5,7 @@ import settings
 import system
 import ./assembly
 import ./diagram { Budget, max_budget, min_budget }
+import ./liveness
 import ./machine { Routine }
 import ./report
 import ./verdict { Verdict }
@@ -59,7 +60,8 @@ fn run(options: Options) -> Verdict {
   }
 
   outcome = verdict.compare(before, after, budget)
-  io.write_stdout(report.describe(outcome, before.outputs, budget)) catch e {
+  text = report.describe(outcome, liveness.inputs_of(before, after), before.outputs, budget)
+  io.write_stdout(text) catch e {
     fail Refusal { message: "the verdict couldn't be written: {e.unquoted()}" }
   }
 

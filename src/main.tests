@@ -5,6 +5,8 @@ const files: List<(Str, [u8])> = [
   ("times_5", "observe r0, z\nmul r0, 5\n"),
   ("shifted", "; 4x + x\nobserve z, r0\nmov r1, r0\nshl r0\nshl r0\njz end\nend: add r0, r1\n"),
   ("wrong", "observe r0, z\nmov r1, r0\nshl r0\nshl r0\nadc r0, r1\n"),
+  ("one", "observe r0\nmov r0, 1\n"),
+  ("two", "observe r0\nmov r0, 2\n"),
   ("product", "observe r0, z\nmulh r0, r1\n"),
   ("other_outputs", "observe r0\nmul r0, 5\n"),
   ("no_outputs", "mul r0, 5\n"),
@@ -26,16 +28,22 @@ test "equal routines exit with 0" with scenarios {
 
 test "different routines exit with 1, and show the input and both results" with scenarios {
   with_tool(() => {
-    others = List.filled_by(15, r => "r{r + 1}=0x00").join(" ")
     stdout = """
       different
-      input: r0=0x40 {others} z=0 c=0 n=0 v=0
+      input: r0=0x40
       output  before  after
       r0      0x40    0x41   <- differs
       z       0       0
 
       """
     expect run_command("times_5 wrong -m 1M") == CommandResult { exit_code: 1, stdout }
+  })
+}
+
+test "routines that read nothing differ for any input" with scenarios {
+  with_tool(() => {
+    expect run_command("one two -m 1M").stdout
+      == "different\ninput: any\noutput  before  after\nr0      0x01    0x02   <- differs\n"
   })
 }
 

@@ -4,10 +4,11 @@ import ./diagram { Budget }
 import ./machine { Place }
 import ./verdict { Difference, Verdict }
 
-pub fn describe(outcome: Verdict, outputs: [Place], budget: Budget) -> Text {
+// `inputs` are the places whose starting values can matter.
+pub fn describe(outcome: Verdict, inputs: [Place], outputs: [Place], budget: Budget) -> Text {
   match outcome {
     :equal => "equal\nThe routines agree on {names(outputs)} for every input.\n"
-    :different(difference) => "different\n{describe_difference(difference)}"
+    :different(difference) => "different\n{describe_difference(difference, inputs)}"
     :undecided =>
       "undecided\nThe diagrams don't fit in {size_text(budget)}. Try a larger --memory.\n"
   }
@@ -15,8 +16,8 @@ pub fn describe(outcome: Verdict, outputs: [Place], budget: Budget) -> Text {
 
 pub fn names(places: [Place]) -> Text { places.map(place => place.label()).join(", ") }
 
-fn describe_difference(difference: Difference) -> Text {
-  settings = machine.all_places.map(place => {
+fn describe_difference(difference: Difference, inputs: [Place]) -> Text {
+  settings = inputs.map(place => {
     "{place.label()}={value_text(place, difference.input.value(place))}"
   })
 
@@ -32,7 +33,8 @@ fn describe_difference(difference: Difference) -> Text {
     rows.push(row)
   }
 
-  "input: {settings.join(" ")}\n{unicode.format_table(rows, [])}"
+  input = if inputs.is_empty() { "any" } else { settings.join(" ") }
+  "input: {input}\n{unicode.format_table(rows, [])}"
 }
 
 fn value_text(place: Place, value: u8) -> Text {

@@ -70,6 +70,11 @@ test "scratch registers and flags aren't compared" {
   expect compare_text("r0, r1, {each("r2", "z", "n")}", by_scratch, by_xor) is :different(_)
 }
 
+test "work on scratch registers takes no nodes" {
+  expect compare_text("r0", "mulh r1, r2\nmulh r1, r3\nmulh r1, r0", "", diagram.min_budget)
+    is :equal
+}
+
 test "a leftover value that reaches an output is a difference" {
   expect compare_text("r0", "mov r5, 0\nadd r0, r5", "add r0, r5") is :different(_)
   expect compare_text("r0", "add r0, r1", "adc r0, r1") is :different(_)
