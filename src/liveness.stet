@@ -1,7 +1,7 @@
 // Finds the places that are live at each point of a routine, which are those whose values may still
 // affect an output. Nothing else needs a diagram, so work on scratch values costs no nodes.
 import ./machine {
-  Computation, Flag, Instruction, Place, Routine, Test, flag_count, register_count,
+  Computation, Flag, Jump, Machine, Place, Routine, Test, flag_count, register_count,
 }
 
 pub data Places {
@@ -24,6 +24,12 @@ fn Places.add(edit self, place: Place) {
 }
 
 fn Places.union(self, other: Places) -> Places {
+  claim every at in 0..register_count {
+    result.registers[at] == (@registers[at] or other.registers[at])
+  }
+
+  claim every at in 0..flag_count { result.flags[at] == (@flags[at] or other.flags[at]) }
+
   var union = self
   for at in 0..register_count { union.registers[at] = @registers[at] or other.registers[at] }
   for at in 0..flag_count { union.flags[at] = @flags[at] or other.flags[at] }
@@ -32,10 +38,21 @@ fn Places.union(self, other: Places) -> Places {
 
 // Returns the places that are live before each instruction, and then those at the end.
 pub fn live_places(routine: Routine) -> List<Places> {
+  claim describes(result, routine)
+
   size = routine.instructions.size
   var live = List.filled(size + 1, Places {})
   for place in routine.outputs { live[size].add(place) }
-  for at in reverse 0..size { live[at] = live_before(routine.instructions[at], at, live) }
+  for at in reverse 0..size {
+    invariant live.size == size + 1 and every place in routine.outputs { live[size].has(place) }
+    invariant every done in at..size { follows_from_later(live, routine, done) }
+
+    live[at] = match routine.instructions[at] {
+      :compute(computation) => before_computation(computation, live[at + 1])
+      :jump(jump) => before_jump(jump, live[jump.to], live[at + 1])
+    }
+  }
+
   live
 }
 
@@ -52,18 +69,12 @@ pub fn is_needed(computation: Computation, live_after: Places) -> Bool {
     or Flag.all.any(flag => operation.sets(flag) and live_after.has(:flag(flag)))
 }
 
-fn live_before(instruction: Instruction, at: Size, live: [Places]) -> Places {
-  match instruction {
-    :compute(computation) => before_computation(computation, live[at + 1])
-    :jump(jump) => {
-      if jump.test is :always {
-        return live[if jump.when { jump.to } else { at + 1 }]
-      }
-
-      flags = Places { flags: flags_read(jump.test) }
-      flags.union(live[at + 1]).union(live[jump.to])
-    }
+fn before_jump(jump: Jump, if_taken: Places, otherwise: Places) -> Places {
+  if jump.test is :always {
+    return if jump.when { if_taken } else { otherwise }
   }
+
+  Places { flags: flags_read(jump.test) }.union(if_taken).union(otherwise)
 }
 
 fn before_computation(computation: Computation, live_after: Places) -> Places {
@@ -92,4 +103,71 @@ table flags_read(test_made: Test) -> [Bool; flag_count] {
   :below_or_equal => [true, true, false, false]
   :less           => [false, false, true, true]
   :less_or_equal  => [true, false, true, true]
+}
+
+// Two starting states that have the same inputs give the same outputs, whatever else they hold.
+pub proof fn only_inputs_matter(first: Routine, second: Routine, a: Machine, b: Machine) {
+  require every place in inputs_of(first, second) { a.value(place) == b.value(place) }
+  claim every place in first.outputs { first.run(a).value(place) == first.run(b).value(place) }
+  claim every place in second.outputs { second.run(a).value(place) == second.run(b).value(place) }
+
+  runs_stay_alike(first, live_places(first), 0, a, b)
+  runs_stay_alike(second, live_places(second), 0, a, b)
+}
+
+spec fn describes(live: [Places], routine: Routine) -> Bool {
+  size = routine.instructions.size
+  live.size == size + 1
+    and every place in routine.outputs { live[size].has(place) }
+    and every at in 0..size { follows_from_later(live, routine, at) }
+}
+
+spec fn follows_from_later(live: [Places], routine: Routine, at: Int) -> Bool {
+  live[at] == match routine.instructions[at] {
+    :compute(computation) => before_computation(computation, live[at + 1])
+    :jump(jump) => before_jump(jump, live[jump.to], live[at + 1])
+  }
+}
+
+spec fn are_alike(a: Machine, b: Machine, live: Places) -> Bool {
+  every at in 0..register_count { not live.registers[at] or a.registers[at] == b.registers[at] }
+    and every at in 0..flag_count { not live.flags[at] or a.flags[at] == b.flags[at] }
+}
+
+proof fn computation_stays_alike(
+  computation: Computation,
+  live_after: Places,
+  a: Machine,
+  b: Machine,
+) {
+  require are_alike(a, b, before_computation(computation, live_after))
+  claim are_alike(a.after(computation), b.after(computation), live_after)
+}
+
+proof fn jump_stays_alike(jump: Jump, if_taken: Places, otherwise: Places, a: Machine, b: Machine) {
+  require are_alike(a, b, before_jump(jump, if_taken, otherwise))
+  claim a.passes(jump.test) == b.passes(jump.test)
+  claim are_alike(a, b, if a.passes(jump.test) == jump.when { if_taken } else { otherwise })
+}
+
+proof fn runs_stay_alike(routine: Routine, live: [Places], at: Size, a: Machine, b: Machine) {
+  require describes(live, routine), at <= routine.instructions.size, are_alike(a, b, live[at])
+  claim every place in routine.outputs {
+    machine.run_from(routine, at, a).value(place) == machine.run_from(routine, at, b).value(place)
+  }
+
+  decreases routine.instructions.size - at
+
+  if at == routine.instructions.size { return }
+  match routine.instructions[at] {
+    :compute(computation) => {
+      computation_stays_alike(computation, live[at + 1], a, b)
+      runs_stay_alike(routine, live, at + 1, a.after(computation), b.after(computation))
+    }
+    :jump(jump) => {
+      jump_stays_alike(jump, live[jump.to], live[at + 1], a, b)
+      next = if a.passes(jump.test) == jump.when { jump.to } else { at + 1 }
+      runs_stay_alike(routine, live, next, a, b)
+    }
+  }
 }

@@ -103,9 +103,12 @@ pub fn Machine.value(self, place: Place) -> u8 {
 pub fn Routine.run(self, start: Machine) -> Machine {
   claim terminates
   claim never panics
+  claim result == run_from(self, 0, start)
 
   var machine = start, at = 0
   while at < @instructions.size {
+    invariant 0 <= at and run_from(self, at, machine) == run_from(self, 0, start)
+
     match @instructions[at] {
       :compute(computation) => {
         machine = machine.after(computation)
@@ -116,6 +119,21 @@ pub fn Routine.run(self, start: Machine) -> Machine {
   }
 
   machine
+}
+
+// The rest of a run, for proofs by induction.
+pub spec fn run_from(routine: Routine, at: Int, machine: Machine) -> Machine {
+  decreases routine.instructions.size - at
+
+  if not 0 <= at < routine.instructions.size { return machine }
+  match routine.instructions[at] {
+    :compute(computation) => run_from(routine, at + 1, machine.after(computation))
+    :jump(jump) => run_from(
+      routine,
+      if machine.passes(jump.test) == jump.when { jump.to } else { at + 1 },
+      machine,
+    )
+  }
 }
 
 pub fn Machine.passes(self, test: Test) -> Bool {
