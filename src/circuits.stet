@@ -46,6 +46,14 @@ pub fn State.only(self, live: Places) -> State {
   state
 }
 
+pub fn State.each_bit(edit self, visit: fn(edit Diagram)) {
+  for edit word in @registers {
+    for edit bit in word { visit(edit bit) }
+  }
+
+  for edit flag in @flags { visit(edit flag) }
+}
+
 fn State.flag(self, flag: Flag) -> Diagram { @flags[Int(flag)] }
 
 // A flag is widened to a word whose value is 0 or 1.

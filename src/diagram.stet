@@ -204,6 +204,49 @@ inline fn hash(key: u64) -> u64 {
 // Maps a hash to a position in a table, whose size needn't be a power of two.
 inline fn scale(mixed: u64, size: Size) -> Int { Int(mixed.mul_high(u64(size))) }
 
+// Frees every node that the roots don't lead to, and slides the others down. `each_root` has to
+// visit every diagram that will be used again, once, so that it can be given its new edge.
+pub fn Store.reclaim(edit self, each_root: fn(fn(edit Diagram))) {
+  // The hash table has to be rebuilt anyway, so meanwhile slot i has a mark for node i, and then
+  // that node's new edge.
+  @slots[..@count].fill(0)
+  each_root((edit root) => @slots[root.edge >> 1] = 1)
+
+  // Parents come after their children, so one backward pass marks everything, with no stack.
+  for index in reverse 1..@count {
+    if @slots[index] == 0 { continue }
+    @slots[@nodes[index].low() >> 1] = 1
+    @slots[@nodes[index].high() >> 1] = 1
+  }
+
+  @slots[0] = no.edge
+  var kept: Size = 1
+  for index in 1..@count {
+    if @slots[index] == 0 { continue }
+    node = @nodes[index]
+    @nodes[kept] = Node(node.level(), @moved(node.low()), @moved(node.high()))
+    @slots[index] = u32(kept) << 1
+    kept += 1
+  }
+
+  each_root((edit root) => root.edge = @moved(root.edge))
+  @count = kept
+  @memos.fill(Memo {})
+  @rebuild_slots()
+}
+
+inline fn Store.moved(self, edge: u32) -> u32 { @slots[edge >> 1] | (edge & 1) }
+
+fn Store.rebuild_slots(edit self) {
+  @slots.fill(0)
+  for index in 1..@count {
+    (home, tag) = @home_of(@nodes[index])
+    var at = home
+    while @slots[at] != 0 { at = @slot_after(at) }
+    @slots[at] = tag | u32(index)
+  }
+}
+
 // Follows a diagram to its answer. `values` has each level's value.
 pub fn Store.evaluate(self, diagram: Diagram, values: [Bool]) -> Bool {
   var edge = diagram.edge

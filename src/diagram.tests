@@ -71,6 +71,28 @@ test "diagrams match truth tables, and stay right when the store fills up" (seed
   expect_right_and_unique(store, samples)
 }
 
+test "reclaiming keeps the roots right, and later diagrams still share their nodes" (seed: u32) {
+  var store = Store(1 << 16), rng = random.new(seed)
+  var samples = first_samples(edit store)
+  for _ in 0..4 {
+    for _ in 0..20 { samples.push(combine(edit store, edit rng, samples)) }
+    expect_right_and_unique(store, samples)
+    samples = samples[..1] + samples[1..].filter(_ => rng.below(2) == 0)
+    store.reclaim(visit => for edit sample in samples { visit(edit sample.diagram) })
+    expect_right_and_unique(store, samples)
+  }
+}
+
+test "reclaiming frees every node that no root leads to" {
+  var store = Store(min_budget)
+  samples = first_samples(edit store)
+  var root = store.both(samples[1].diagram, samples[2].diagram)
+  store.reclaim(visit => visit(edit root))
+  expect store.node_count() == 2
+  store.reclaim(_ => {})
+  expect store.node_count() == 0
+}
+
 test "every choice among the functions of two variables is right" {
   var store = Store(min_budget)
   (x, y) = (store.variable(0), store.variable(1))

@@ -4,7 +4,7 @@
 // two, and those that take it wait at its label to be merged with the ones that arrive there later.
 // Each instruction is therefore handled once, however many paths lead through it.
 import ./circuits { State }
-import ./diagram { Budget, Diagram, Store, no, yes }
+import ./diagram { Budget, Diagram, OutOfNodes, Store, no, yes }
 import ./liveness { Places }
 import ./machine { Computation, Jump, Routine }
 
@@ -26,32 +26,64 @@ pub fn Explorer.new(budget: Budget) -> Explorer { Explorer { store: Store(budget
 // Adds the routine's final state to `ends`. Only its outputs mean anything.
 pub fn Explorer.run(edit self, routine: Routine) {
   live = liveness.live_places(routine)
-  @current = Flow { inputs: yes, state: State.unknown(edit @store, live[0]) }
+  @with_room((edit explorer) => explorer.begin(live[0]))
   for at, instruction in routine.instructions {
-    @arrive_at(at)
+    @with_room((edit explorer) => explorer.arrive_at(at))
     if @current.inputs == no { continue }
-    match instruction {
-      :compute(computation) => @compute(computation, live[at + 1])
-      :jump(jump) => @branch(jump, live[jump.to], live[at + 1])
-    }
+    @with_room((edit explorer) => match instruction {
+      :compute(computation) => explorer.compute(computation, live[at + 1])
+      :jump(jump) => explorer.branch(jump, live[jump.to], live[at + 1])
+    })
   }
 
-  @arrive_at(routine.instructions.size)
+  @with_room((edit explorer) => explorer.arrive_at(routine.instructions.size))
   if @current.inputs != yes { panic("every input reaches the end of a routine") }
   @ends.push(@current.state)
 }
 
+// Takes a step. If the store fills up, reclaims what it can and tries once more, so a step that
+// fails has to leave the flows as they were.
+fn Explorer.with_room(edit self, step: fn(edit Explorer) fails OutOfNodes) {
+  step(edit self) catch _ {
+    @reclaim()
+    step(edit self)
+  }
+}
+
+fn Explorer.reclaim(edit self) {
+  @store.reclaim(visit => {
+    for edit end in @ends { end.each_bit(visit) }
+    @current.each_diagram(visit)
+    for _, edit flow in @waiting { flow.each_diagram(visit) }
+  })
+}
+
+fn Flow.each_diagram(edit self, visit: fn(edit Diagram)) {
+  visit(edit @inputs)
+  @state.each_bit(visit)
+}
+
+fn Explorer.begin(edit self, live: Places) {
+  @current = Flow { inputs: yes, state: State.unknown(edit @store, live) }
+}
+
 fn Explorer.arrive_at(edit self, at: Size) {
+  claim if fails { @has_flows_of(old self) }
+
   jumped = @waiting.get(at) else return
   @current = merge(edit @store, jumped, @current)
   _ = @waiting.swap_remove(at)
 }
 
 fn Explorer.compute(edit self, computation: Computation, live_after: Places) {
+  claim if fails { @has_flows_of(old self) }
+
   @current.state = @current.state.after(edit @store, computation, live_after)
 }
 
 fn Explorer.branch(edit self, jump: Jump, live_if_taken: Places, live_otherwise: Places) {
+  claim if fails { @has_flows_of(old self) }
+
   passes = @current.state.passes(edit @store, jump.test)
   is_taken = if jump.when { passes } else { passes.inverse() }
   staying = @store.both(@current.inputs, is_taken.inverse())
@@ -63,6 +95,10 @@ fn Explorer.branch(edit self, jump: Jump, live_if_taken: Places, live_otherwise:
   if @waiting.get(jump.to) is some(earlier) { leaving = merge(edit @store, earlier, leaving) }
   if leaving.inputs != no { @waiting[jump.to] = leaving }
   @current = Flow { inputs: staying, state: @current.state.only(live_otherwise) }
+}
+
+spec fn Explorer.has_flows_of(self, other: Explorer) -> Bool {
+  @current == other.current and identical(@waiting, other.waiting)
 }
 
 // Joins two flows that have no input in common.

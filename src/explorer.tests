@@ -47,6 +47,18 @@ test "jumps may overlap, share a label, go nowhere or never be reached" {
   expect_same_outputs(explorer, explorer.ends[0], routine, small_inputs())
 }
 
+test "a long routine fits in a small store, with a flow waiting and a result kept" {
+  steps =
+    List.filled_by(300, step => "add r0, {step % 256}\njnc s{step}\nxor r0, r1\ns{step}: ror r0\n")
+  first = assembly.parse("observe r0, r1\nadd r1, r0")
+  second = assembly.parse("observe r0\nand r1, 1\njv end\n{steps.join("")}end:")
+  var explorer = Explorer(1 << 16)
+  explorer.run(first)
+  explorer.run(second)
+  expect_same_outputs(explorer, explorer.ends[0], first, small_inputs())
+  expect_same_outputs(explorer, explorer.ends[1], second, small_inputs())
+}
+
 test "a routine with 2^200 paths is handled in one pass" {
   steps = List.filled_by(200, step => "shl r0\njnc skip_{step}\nxor r0, 0x1d\nskip_{step}:\n")
   routine = assembly.parse("observe r0\n" + steps.join(""))

@@ -48,12 +48,15 @@ test "the generated pairs include plenty that are equal and plenty that aren't" 
   expect 50 <= equal <= 150
 }
 
-test "a small budget gives the same verdict or none" (seed: u32) {
+test "a small budget gives the same verdict or none, and more memory never loses one" (seed: u32) {
   (before, after) = random_pair(seed)
   expected = compare(before, after, ample)
-  for shift in 10..17 {
-    verdict = compare(before, after, 1 << shift)
-    expect verdict is :undecided or verdict == expected
+  var budget = diagram.min_budget, was_decided = false
+  while budget < 1 << 17 {
+    verdict = compare(before, after, budget)
+    expect verdict == expected or (verdict is :undecided and not was_decided)
+    was_decided = verdict is not :undecided
+    budget += budget / 4
   }
 }
 
