@@ -7,6 +7,8 @@
 // - no node has two equal edges, and no two nodes are the same
 // - a low edge is never inverted.
 
+import hint
+
 const level_bits = 8
 const edge_bits = 28
 const index_bits = edge_bits - 1
@@ -47,6 +49,9 @@ inline fn Node.high(self) -> u32 { u32((@word >> edge_bits) & edge_mask) }
 // A call of `choose`, and its answer. No call that's remembered has a condition of 0.
 type Memo { condition: u32 = 0, high: u32 = 0, low: u32 = 0, answer: u32 = 0 }
 
+const prefetch_distance = 16
+const min_nodes_to_reclaim = 1 << 14
+const first_room = 1 << 10
 const slots_per_node = 2
 const nodes_per_memo = 2
 const node_bytes = 8
@@ -62,33 +67,43 @@ pub type Budget = Int where min_budget <= it <= max_budget
 pub data OutOfNodes {}
 
 pub type Store {
+  pub readonly budget: Budget,
   // The first `count` are in use, and a node always comes after its children.
   nodes: List<Node>,
   count: Size,
+  // Only the start of each table is used, enough for this many nodes. It doubles as needed, so
+  // small diagrams stay in the processor's caches and never touch the rest of the budget.
+  room: Size,
   // A hash table of the nodes, with linear probing. A slot is 0, or has a node's index below a few
   // bits of its hash, which save loading most of the nodes that don't match.
   slots: List<u32>,
   // Recent answers. Each one replaces whatever had the same hash.
   memos: List<Memo>,
+  // How many calls the latest `choose` has worked out, because no memo had their answers.
+  misses: Int = 0,
+  // How many nodes the latest `reclaim` kept.
+  survivors: Size = 0,
 }
+  claim @nodes.size * node_bytes + @slots.size * slot_bytes + @memos.size * memo_bytes <= @budget
 
 pub fn Store.new(budget: Budget) -> Store {
-  claim result.bytes() <= budget
+  claim result.budget == budget
 
   capacity = budget / bytes_per_node
   var nodes = List.filled(capacity, Node { word: 0 })
   nodes[0] = Node(leaf_level, 0, 0)
   Store {
+    budget,
     nodes,
     count: 1,
+    room: min(first_room, capacity),
     slots: List.filled(capacity * slots_per_node, u32(0)),
     memos: List.filled(capacity / nodes_per_memo, Memo {}),
   }
 }
 
-pub spec fn Store.bytes(self) -> Int {
-  @nodes.size * node_bytes + @slots.size * slot_bytes + @memos.size * memo_bytes
-}
+inline fn Store.slots_in_use(self) -> Size { @room * slots_per_node }
+inline fn Store.memos_in_use(self) -> Size { @room / nodes_per_memo }
 
 // Doesn't count the leaf.
 pub fn Store.node_count(self) -> Int { @count - 1 }
@@ -102,6 +117,7 @@ pub fn Store.variable(edit self, level: Level) -> Diagram {
 pub fn Store.choose(edit self, condition: Diagram, if_yes: Diagram, if_no: Diagram) -> Diagram {
   claim never allocates
 
+  @misses = 0
   Diagram { edge: @choose_edge(condition.edge, if_yes.edge, if_no.edge) }
 }
 
@@ -138,9 +154,16 @@ inline fn Store.choose_edge(edit self, condition: u32, if_yes: u32, if_no: u32) 
 
 // Splits a call on the first variable that it tests. It recurses at most once for each level.
 fn Store.expand(edit self, condition: u32, high: u32, low: u32) -> u32 {
-  at = scale(hash(((u64(condition) << 32) | high) ^ hash(low)), @memos.size)
-  memo = @memos[at]
+  key = memo_hash(condition, high, low)
+  @nodes.prefetch(condition >> 1)
+  @nodes.prefetch(high >> 1)
+  @nodes.prefetch(low >> 1)
+  memo = @memos[scale(key, @memos_in_use())]
   if memo.condition == condition and memo.high == high and memo.low == low { return memo.answer }
+
+  // A call can have far more parts than its answer has nodes, and forgetting them is very costly.
+  @misses += 1
+  if @misses > @room and @room < @nodes.size { @grow() }
 
   level = min(@level_of(condition), min(@level_of(high), @level_of(low)))
   (condition_0, condition_1) = @branches(condition, level)
@@ -149,7 +172,7 @@ fn Store.expand(edit self, condition: u32, high: u32, low: u32) -> u32 {
   if_0 = @choose_edge(condition_0, high_0, low_0)
   if_1 = @choose_edge(condition_1, high_1, low_1)
   answer = @node_for(level, if_0, if_1)
-  @memos[at] = Memo { condition, high, low, answer }
+  @memos[scale(key, @memos_in_use())] = Memo { condition, high, low, answer }
   answer
 }
 
@@ -182,17 +205,32 @@ inline fn Store.node_for(edit self, level: Int, low: u32, high: u32) -> u32 {
   @nodes[index] = node
   @slots[at] = tag | index
   @count += 1
+  if @count == @room and @room < @nodes.size { @grow() }
   (index << 1) | inverted
+}
+
+fn Store.grow(edit self) {
+  hint.no_inline()
+  old_memos = @memos_in_use()
+  @room = min(2 * @room, @nodes.size)
+  @rebuild_slots()
+
+  // A memo never moves down, so going backward doesn't overwrite one that has yet to move.
+  for at in reverse 0..old_memos {
+    memo = @memos[at]
+    if memo.condition == 0 { continue }
+    @memos[scale(memo_hash(memo.condition, memo.high, memo.low), @memos_in_use())] = memo
+  }
 }
 
 // Returns the slot where the search for a node starts, and the bits of its hash that a slot keeps.
 inline fn Store.home_of(self, node: Node) -> (Int, u32) {
   mixed = hash(node.word)
-  (scale(mixed, @slots.size), u32.wrap(mixed) & ~u32(index_mask))
+  (scale(mixed, @slots_in_use()), u32.wrap(mixed) & ~u32(index_mask))
 }
 
 inline fn Store.slot_after(self, at: Int) -> Int {
-  if at + 1 == @slots.size { 0 } else { at + 1 }
+  if at + 1 == @slots_in_use() { 0 } else { at + 1 }
 }
 
 // The factor is 2^64 over the golden ratio.
@@ -201,8 +239,18 @@ inline fn hash(key: u64) -> u64 {
   (key *% factor) ^ key.mul_high(factor)
 }
 
+inline fn memo_hash(condition: u32, high: u32, low: u32) -> u64 {
+  hash(((u64(condition) << 32) | high) ^ hash(low))
+}
+
 // Maps a hash to a position in a table, whose size needn't be a power of two.
 inline fn scale(mixed: u64, size: Size) -> Int { Int(mixed.mul_high(u64(size))) }
+
+// Reclaiming early keeps the tables small. This waits until the nodes that have been made since the
+// last time are enough to pay for it.
+pub fn Store.is_worth_reclaiming(self) -> Bool {
+  @count > max(min_nodes_to_reclaim, max(@room / 2, 3 * @survivors))
+}
 
 // Frees every node that the roots don't lead to, and slides the others down. `each_root` has to
 // visit every diagram that will be used again, once, so that it can be given its new edge.
@@ -231,15 +279,20 @@ pub fn Store.reclaim(edit self, each_root: fn(fn(edit Diagram))) {
 
   each_root((edit root) => root.edge = @moved(root.edge))
   @count = kept
-  @memos.fill(Memo {})
+  @survivors = kept
+  @memos[..@memos_in_use()].fill(Memo {})
   @rebuild_slots()
 }
 
 inline fn Store.moved(self, edge: u32) -> u32 { @slots[edge >> 1] | (edge & 1) }
 
 fn Store.rebuild_slots(edit self) {
-  @slots.fill(0)
+  @slots[..@slots_in_use()].fill(0)
   for index in 1..@count {
+    if index + prefetch_distance < @count {
+      @slots.prefetch(@home_of(@nodes[index + prefetch_distance]).0)
+    }
+
     (home, tag) = @home_of(@nodes[index])
     var at = home
     while @slots[at] != 0 { at = @slot_after(at) }

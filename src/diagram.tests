@@ -137,3 +137,24 @@ test "the last node of the budget can be used, and the one after it can't" {
   expect store.variable(49) fails OutOfNodes {}
   expect store.variable(48) != no and store.node_count() == 49
 }
+
+// Says whether two numbers are equal. All of one's bits come first, which takes 2^width nodes.
+fn same_numbers(edit store: Store, width: Int) -> Diagram {
+  var same = yes
+  for bit in 0..width {
+    (a, b) = (store.variable(bit), store.variable(width + bit))
+    differs = store.differ(a, b)
+    same = store.both(same, differs.inverse())
+  }
+
+  same
+}
+
+test "nodes are still found after the tables grow, even to an odd size" {
+  var store = Store(each(1 << 20, 7001 * bytes_per_node))
+  same = same_numbers(edit store, 10)
+  count = store.node_count()
+  expect store.room > 4 * first_room
+  store.memos.fill(Memo {})
+  expect same_numbers(edit store, 10) == same and store.node_count() == count
+}

@@ -44,6 +44,7 @@ pub fn Explorer.run(edit self, routine: Routine) {
 // Takes a step. If the store fills up, reclaims what it can and tries once more, so a step that
 // fails has to leave the flows as they were.
 fn Explorer.with_room(edit self, step: fn(edit Explorer) fails OutOfNodes) {
+  if @store.is_worth_reclaiming() { @reclaim() }
   step(edit self) catch _ {
     @reclaim()
     step(edit self)

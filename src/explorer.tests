@@ -59,6 +59,12 @@ test "a long routine fits in a small store, with a flow waiting and a result kep
   expect_same_outputs(explorer, explorer.ends[1], second, small_inputs())
 }
 
+test "a long routine leaves most of a large budget untouched" {
+  var explorer = Explorer(1 << 26)
+  explorer.run(assembly.parse("observe r0\n" + "add r0, 77\nrol r0\nxor r0, 5\n".repeat(500)))
+  expect explorer.store.node_count() < 20_000
+}
+
 test "a routine with 2^200 paths is handled in one pass" {
   steps = List.filled_by(200, step => "shl r0\njnc skip_{step}\nxor r0, 0x1d\nskip_{step}:\n")
   routine = assembly.parse("observe r0\n" + steps.join(""))
