@@ -3,7 +3,7 @@
 import ./diagram { Diagram, Store, no, yes }
 import ./liveness { Places }
 import ./machine { Computation, Flag, Operation, Place, Test, flag_count, register_count }
-import ./ordering
+import ./ordering { Order }
 
 // The least significant bit is first.
 pub type Word = [Diagram; 8]
@@ -17,13 +17,12 @@ pub data State {
 }
 
 // Returns the state at the start, in which each bit of a live place is a variable of its own.
-pub fn State.unknown(edit store: Store, live: Places) -> State {
+pub fn State.unknown(edit store: Store, order: Order, live: Places) -> State {
   var state = State {}
   for place in machine.all_places.filter(place => live.has(place)) {
     match place {
       :register(register) => {
-        state.registers[register] =
-          word_of(bit => store.variable(ordering.bit_level(register, bit)))
+        state.registers[register] = word_of(bit => store.variable(order.bit_level(register, bit)))
       }
       :flag(flag) => state.flags[Int(flag)] = store.variable(ordering.flag_level(flag))
     }

@@ -7,6 +7,7 @@ import ./circuits { State }
 import ./diagram { Budget, Diagram, OutOfNodes, Store, no, yes }
 import ./liveness { Places }
 import ./machine { Computation, Jump, Routine }
+import ./ordering { Order }
 
 // The inputs that reach some point in a routine, and what the machine then holds. For any other
 // input, the state means nothing.
@@ -14,6 +15,7 @@ type Flow { inputs: Diagram, state: State }
 
 pub type Explorer {
   pub readonly store: Store,
+  pub readonly order: Order,
   // The state in which each routine ended, in the order that they were run.
   pub readonly ends: List<State> = [],
   current: Flow = Flow { inputs: no, state: State {} },
@@ -21,7 +23,9 @@ pub type Explorer {
   waiting: Map<Size, Flow> = Map(),
 }
 
-pub fn Explorer.new(budget: Budget) -> Explorer { Explorer { store: Store(budget) } }
+pub fn Explorer.new(budget: Budget, order: Order) -> Explorer {
+  Explorer { store: Store(budget), order }
+}
 
 // Adds the routine's final state to `ends`. Only its outputs mean anything.
 pub fn Explorer.run(edit self, routine: Routine) {
@@ -65,7 +69,7 @@ fn Flow.each_diagram(edit self, visit: fn(edit Diagram)) {
 }
 
 fn Explorer.begin(edit self, live: Places) {
-  @current = Flow { inputs: yes, state: State.unknown(edit @store, live) }
+  @current = Flow { inputs: yes, state: State.unknown(edit @store, @order, live) }
 }
 
 fn Explorer.arrive_at(edit self, at: Size) {

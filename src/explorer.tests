@@ -5,7 +5,7 @@ import ./machine { Machine }
 
 fn expect_same_outputs(explorer: Explorer, end: State, routine: Routine, inputs: [Machine]) {
   for start in inputs {
-    levels = levels_of(start)
+    levels = levels_of(start, explorer.order)
     expected = routine.run(start)
     for place in routine.outputs {
       expect value_in(explorer.store, end, place, levels) == expected.value(place)
@@ -13,8 +13,12 @@ fn expect_same_outputs(explorer: Explorer, end: State, routine: Routine, inputs:
   }
 }
 
-test "the diagrams give a routine's outputs for every input" (seed: u32, other_input: Machine) {
-  var rng = random.new(seed), explorer = Explorer(1 << 23)
+test "the diagrams give a routine's outputs for every input" (
+  seed: u32,
+  other_input: Machine,
+  order: Order,
+) {
+  var rng = random.new(seed), explorer = Explorer(1 << 23, order)
   routine = random_routine(edit rng, rng.below(24))
   explorer.run(routine)
   expect_same_outputs(explorer, explorer.ends[0], routine, small_inputs() + [other_input])
@@ -42,7 +46,7 @@ test "jumps may overlap, share a label, go nowhere or never be reached" {
       neg r0
     """)
 
-  var explorer = Explorer(1 << 20)
+  var explorer = Explorer(1 << 20, :bits)
   explorer.run(routine)
   expect_same_outputs(explorer, explorer.ends[0], routine, small_inputs())
 }
@@ -52,7 +56,7 @@ test "a long routine fits in a small store, with a flow waiting and a result kep
     List.filled_by(300, step => "add r0, {step % 256}\njnc s{step}\nxor r0, r1\ns{step}: ror r0\n")
   first = assembly.parse("observe r0, r1\nadd r1, r0")
   second = assembly.parse("observe r0\nand r1, 1\njv end\n{steps.join("")}end:")
-  var explorer = Explorer(1 << 16)
+  var explorer = Explorer(1 << 16, :bits)
   explorer.run(first)
   explorer.run(second)
   expect_same_outputs(explorer, explorer.ends[0], first, small_inputs())
@@ -60,7 +64,7 @@ test "a long routine fits in a small store, with a flow waiting and a result kep
 }
 
 test "a long routine leaves most of a large budget untouched" {
-  var explorer = Explorer(1 << 26)
+  var explorer = Explorer(1 << 26, :bits)
   explorer.run(assembly.parse("observe r0\n" + "add r0, 77\nrol r0\nxor r0, 5\n".repeat(500)))
   expect explorer.store.node_count() < 20_000
 }
@@ -68,7 +72,7 @@ test "a long routine leaves most of a large budget untouched" {
 test "a routine with 2^200 paths is handled in one pass" {
   steps = List.filled_by(200, step => "shl r0\njnc skip_{step}\nxor r0, 0x1d\nskip_{step}:\n")
   routine = assembly.parse("observe r0\n" + steps.join(""))
-  var explorer = Explorer(1 << 22)
+  var explorer = Explorer(1 << 22, :bits)
   explorer.run(routine)
   expect_same_outputs(explorer, explorer.ends[0], routine, small_inputs()[..256])
 }

@@ -5,15 +5,15 @@ import ./machine {
   Computation, Flag, Instruction, Jump, Machine, Operation, Place, Routine, Source, Test,
   register_count,
 }
-import ./ordering
+import ./ordering { Order }
 
 // Returns each level's value in a starting state.
-pub fn levels_of(start: Machine) -> [Bool; ordering.level_count] {
+pub fn levels_of(start: Machine, order: Order) -> [Bool; ordering.level_count] {
   var values = [false; ordering.level_count]
   for flag in Flag.all { values[ordering.flag_level(flag)] = start.flag(flag) }
   for register in 0..register_count {
     for bit in 0..8 {
-      values[ordering.bit_level(register, bit)] = (start.registers[register] >> bit) & 1 == 1
+      values[order.bit_level(register, bit)] = (start.registers[register] >> bit) & 1 == 1
     }
   }
 

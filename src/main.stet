@@ -1,4 +1,4 @@
-// agree BEFORE AFTER [--memory SIZE]
+// agree BEFORE AFTER [--memory SIZE] [--order bits|registers]
 import cli
 import io
 import settings
@@ -7,6 +7,7 @@ import ./assembly
 import ./diagram { Budget, max_budget, min_budget }
 import ./liveness
 import ./machine { Routine }
+import ./ordering { Order }
 import ./report
 import ./verdict { Verdict }
 
@@ -16,10 +17,11 @@ data Options {
   before: cli.File,       // the routine before it was optimized
   after: cli.File,        // the routine after it was optimized
   memory: Text = "256M",  // the budget for the diagrams
+  order: Order?,          // the variable order, in place of a guess
 }
 
 Options is cli.Cli {
-  before as "BEFORE", after as "AFTER", memory as "-m --memory SIZE"
+  before as "BEFORE", after as "AFTER", memory as "-m --memory SIZE", order as "--order"
 }
 
 // Why there's no verdict, in words for the user.
@@ -59,8 +61,9 @@ fn run(options: Options) -> Verdict {
     fail Refusal { message: "{first}, but {options.after} observes {report.names(after.outputs)}" }
   }
 
-  outcome = verdict.compare(before, after, budget)
-  text = report.describe(outcome, liveness.inputs_of(before, after), before.outputs, budget)
+  order = options.order else ordering.suggest(before, after)
+  outcome = verdict.compare(before, after, budget, order)
+  text = report.describe(outcome, liveness.inputs_of(before, after), before.outputs, budget, order)
   io.write_stdout(text) catch e {
     fail Refusal { message: "the verdict couldn't be written: {e.unquoted()}" }
   }

@@ -8,6 +8,7 @@ const files: List<(Str, [u8])> = [
   ("one", "observe r0\nmov r0, 1\n"),
   ("two", "observe r0\nmov r0, 2\n"),
   ("product", "observe r0, z\nmulh r0, r1\n"),
+  ("dot", "observe r0\nmul r0, r1\nmul r2, r3\nadd r0, r2\n"),
   ("other_outputs", "observe r0\nmul r0, 5\n"),
   ("no_outputs", "mul r0, 5\n"),
   ("loop", "observe r0, z\ntop: sub r0, 1\njnz top\n"),
@@ -51,7 +52,17 @@ test "running out of nodes exits with 3" with scenarios {
   with_tool(() => {
     expect run_command("product product --memory 64K") == CommandResult {
       exit_code: 3,
-      stdout: "undecided\nThe diagrams don't fit in 64K. Try a larger --memory.\n",
+      stdout: "undecided\nThe diagrams don't fit in 64K. Try --order bits, or a larger --memory.\n",
+    }
+  })
+}
+
+test "the order is guessed from the routines, unless it's given" with scenarios {
+  with_tool(() => {
+    expect run_command("dot dot -m 16M").exit_code == 0
+    expect run_command("dot dot -m 16M --order bits") == CommandResult {
+      exit_code: 3,
+      stdout: "undecided\nThe diagrams don't fit in 16M. Try --order registers, or a larger --memory.\n",
     }
   })
 }

@@ -1,24 +1,46 @@
-// Gives each bit of the machine's starting state its level in the diagrams. The choice never
-// changes a verdict, but it decides how many nodes are needed to reach one.
+// Gives each bit of the machine's starting state its level in the diagrams. The order can't turn
+// equal into different, but it decides how many nodes are needed to tell which it is.
 import ./diagram { Level }
-import ./machine { Flag, Machine, Register, flag_count, register_count }
+import ./liveness
+import ./machine { Flag, Machine, Register, Routine, flag_count, register_count }
 
 pub const level_count = flag_count + 8 * register_count
 
 pub type Bit = Int where 0 <= it < 8
 
+// `bits` keeps bits of the same weight together, which suits sums and comparisons. `registers`
+// keeps each register together, which suits products, where any bit affects many others.
+pub type Order = bits | registers
+
+pub fn suggest(first: Routine, second: Routine) -> Order {
+  if needs_product(first) or needs_product(second) { :registers } else { :bits }
+}
+
+fn needs_product(routine: Routine) -> Bool {
+  live = liveness.live_places(routine)
+  any at in 0..routine.instructions.size {
+    routine.instructions[at] is :compute(computation)
+      and computation.operation is :mul | :mulh
+      and liveness.is_needed(computation, live[at + 1])
+  }
+}
+
 pub fn flag_level(flag: Flag) -> Level { 8 * register_count + Int(flag) }
 
-// Bits of the same weight are kept together, which makes sums and comparisons small.
-pub fn bit_level(register: Register, bit: Bit) -> Level { (7 - bit) * register_count + register }
+pub fn Order.bit_level(self, register: Register, bit: Bit) -> Level {
+  match self {
+    :bits => (7 - bit) * register_count + register
+    :registers => (register_count - 1 - register) * 8 + (7 - bit)
+  }
+}
 
 // Returns the starting state in which just these levels are 1.
-pub fn machine_with(levels: [Level]) -> Machine {
+pub fn Order.machine_with(self, levels: [Level]) -> Machine {
   var start = Machine {}
   for flag in Flag.all { start.flags[Int(flag)] = levels.has(flag_level(flag)) }
   for register in 0..register_count {
     for bit in 0..8 {
-      if levels.has(bit_level(register, bit)) { start.registers[register] |= u8(1) << bit }
+      if levels.has(@bit_level(register, bit)) { start.registers[register] |= u8(1) << bit }
     }
   }
 
@@ -27,6 +49,7 @@ pub fn machine_with(levels: [Level]) -> Machine {
 
 // If two bits shared a level, the inputs in which they differ would never be considered.
 pub proof fn levels_are_distinct(
+  order: Order,
   a: Register,
   a_bit: Bit,
   b: Register,
@@ -34,7 +57,7 @@ pub proof fn levels_are_distinct(
   flag: Flag,
   other: Flag,
 ) {
-  claim if bit_level(a, a_bit) == bit_level(b, b_bit) { a == b and a_bit == b_bit }
+  claim if order.bit_level(a, a_bit) == order.bit_level(b, b_bit) { a == b and a_bit == b_bit }
   claim if flag_level(flag) == flag_level(other) { flag == other }
-  claim bit_level(a, a_bit) != flag_level(flag)
+  claim order.bit_level(a, a_bit) != flag_level(flag)
 }

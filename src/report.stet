@@ -2,15 +2,21 @@
 import unicode
 import ./diagram { Budget }
 import ./machine { Place }
+import ./ordering { Order }
 import ./verdict { Difference, Verdict }
 
 // `inputs` are the places whose starting values can matter.
-pub fn describe(outcome: Verdict, inputs: [Place], outputs: [Place], budget: Budget) -> Text {
+pub fn describe(
+  outcome: Verdict,
+  inputs: [Place],
+  outputs: [Place],
+  budget: Budget,
+  order: Order,
+) -> Text {
   match outcome {
     :equal => "equal\nThe routines agree on {names(outputs)} for every input.\n"
     :different(difference) => "different\n{describe_difference(difference, inputs)}"
-    :undecided =>
-      "undecided\nThe diagrams don't fit in {size_text(budget)}. Try a larger --memory.\n"
+    :undecided => "undecided\n{advice(budget, order)}"
   }
 }
 
@@ -35,6 +41,12 @@ fn describe_difference(difference: Difference, inputs: [Place]) -> Text {
 
   input = if inputs.is_empty() { "any" } else { settings.join(" ") }
   "input: {input}\n{unicode.format_table(rows, [])}"
+}
+
+fn advice(budget: Budget, order: Order) -> Text {
+  other: Order = if order is :bits { :registers } else { :bits }
+  more = if budget < diagram.max_budget { ", or a larger --memory" } else { "" }
+  "The diagrams don't fit in {size_text(budget)}. Try --order {other.name}{more}.\n"
 }
 
 fn value_text(place: Place, value: u8) -> Text {

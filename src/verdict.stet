@@ -2,7 +2,7 @@
 import ./diagram { Budget }
 import ./explorer { Explorer }
 import ./machine { Machine, Place, Routine }
-import ./ordering
+import ./ordering { Order }
 
 // What each routine leaves in one output.
 pub data Reading { place: Place, before: u8, after: u8 }
@@ -10,7 +10,7 @@ pub data Reading { place: Place, before: u8, after: u8 }
 pub data Difference { input: Machine, readings: List<Reading> }
 pub type Verdict = equal | different(Difference) | undecided
 
-pub fn compare(before: Routine, after: Routine, budget: Budget) -> Verdict {
+pub fn compare(before: Routine, after: Routine, budget: Budget, order: Order) -> Verdict {
   require before.outputs == after.outputs
 
   // The answer is undecided exactly when the nodes run out.
@@ -27,7 +27,7 @@ pub fn compare(before: Routine, after: Routine, budget: Budget) -> Verdict {
       and any reading in difference.readings { reading.before != reading.after }
   }
 
-  var explorer = Explorer(budget)
+  var explorer = Explorer(budget, order)
   explorer.run(before) catch diagram.OutOfNodes(_) { return :undecided }
   explorer.run(after) catch diagram.OutOfNodes(_) { return :undecided }
   input = separating_input(explorer, before.outputs) else return :equal
@@ -46,7 +46,7 @@ fn separating_input(explorer: Explorer, outputs: [Place]) -> Machine? {
     (a, b) = (explorer.ends[0].word(place), explorer.ends[1].word(place))
     for bit in 0..8 {
       if a[bit] != b[bit] {
-        return ordering.machine_with(explorer.store.separating_levels(a[bit], b[bit]))
+        return explorer.order.machine_with(explorer.store.separating_levels(a[bit], b[bit]))
       }
     }
   }

@@ -9,6 +9,7 @@ fn compare_text(outputs: Str, before: Str, after: Str, budget: Budget = ample) -
     assembly.parse("observe {outputs}\n{before}"),
     assembly.parse("observe {outputs}\n{after}"),
     budget,
+    each(Order.all),
   )
 }
 
@@ -32,9 +33,9 @@ fn random_pair(seed: u32) -> (Routine, Routine) {
   (before, Routine { ..before, instructions })
 }
 
-test "routines are equal exactly when trying every input says so" (seed: u32) {
+test "routines are equal exactly when trying every input says so" (seed: u32, order: Order) {
   (before, after) = random_pair(seed)
-  match compare(before, after, ample) {
+  match compare(before, after, ample, order) {
     :equal => expect agree_everywhere(before, after)
     :different(_) => expect not agree_everywhere(before, after)
     :undecided => panic("these routines are small")
@@ -44,16 +45,19 @@ test "routines are equal exactly when trying every input says so" (seed: u32) {
 test "the generated pairs include plenty that are equal and plenty that aren't" {
   equal = List
     .filled_by(200, seed => random_pair(u32(seed)))
-    .count(((before, after)) => compare(before, after, ample) is :equal)
+    .count(((before, after)) => compare(before, after, ample, :bits) is :equal)
   expect 50 <= equal <= 150
 }
 
-test "a small budget gives the same verdict or none, and more memory never loses one" (seed: u32) {
+test "a small budget gives the same verdict or none, and more memory never loses one" (
+  seed: u32,
+  order: Order,
+) {
   (before, after) = random_pair(seed)
-  expected = compare(before, after, ample)
+  expected = compare(before, after, ample, order)
   var budget = diagram.min_budget, was_decided = false
   while budget < 1 << 17 {
-    verdict = compare(before, after, budget)
+    verdict = compare(before, after, budget, order)
     expect verdict == expected or (verdict is :undecided and not was_decided)
     was_decided = verdict is not :undecided
     budget += budget / 4
