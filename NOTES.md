@@ -1,7 +1,7 @@
 # Notes
 ## Open questions about the spec
 - **What is an input?** The spec doesn't say. Here it's everything that the machine holds when a routine starts, in every register and flag. So a routine can't rely on a scratch register starting at zero, and an optimization that lets a leftover value reach an output is reported as a difference.
-- **When has the checker run out of nodes?** Here it's when one step doesn't fit in the budget even after the nodes that are no longer needed have been reclaimed. It then stops, and doesn't look for an answer in any other way.
+- **When has the checker run out of nodes?** Here it's when one step doesn't fit in the budget even after the nodes that are no longer needed have been reclaimed. Partial results count too: one operation on diagrams may work out at most 8 for each node that the budget holds, since past that it forgets and repeats them, which can take exponential time. The checker then stops, and doesn't look for an answer in any other way.
 
 ## Rules that must always hold
 1. Two routines are called equal only if every observed output matches for every input.

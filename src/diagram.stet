@@ -51,6 +51,7 @@ type Memo { condition: u32 = 0, high: u32 = 0, low: u32 = 0, answer: u32 = 0 }
 
 const prefetch_distance = 16
 const min_nodes_to_reclaim = 1 << 14
+const max_misses_per_node = 8
 const first_room = 1 << 10
 const slots_per_node = 2
 const nodes_per_memo = 2
@@ -161,10 +162,7 @@ fn Store.expand(edit self, condition: u32, high: u32, low: u32) -> u32 {
   memo = @memos[scale(key, @memos_in_use())]
   if memo.condition == condition and memo.high == high and memo.low == low { return memo.answer }
 
-  // A call can have far more parts than its answer has nodes, and forgetting them is very costly.
-  @misses += 1
-  if @misses > @room and @room < @nodes.size { @grow() }
-
+  @count_miss()
   level = min(@level_of(condition), min(@level_of(high), @level_of(low)))
   (condition_0, condition_1) = @branches(condition, level)
   (high_0, high_1) = @branches(high, level)
@@ -174,6 +172,19 @@ fn Store.expand(edit self, condition: u32, high: u32, low: u32) -> u32 {
   answer = @node_for(level, if_0, if_1)
   @memos[scale(key, @memos_in_use())] = Memo { condition, high, low, answer }
   answer
+}
+
+// A call can have far more parts than its answer has nodes. If they swamp the memos, the same parts
+// are worked out again and again, for a time that's exponential in the number of levels. So they
+// count toward the room that's needed, and too many of them is a way of running out.
+inline fn Store.count_miss(edit self) {
+  @misses += 1
+  if @misses <= @room { return }
+  if @room < @nodes.size {
+    @grow()
+  } else if @misses > max_misses_per_node * @room {
+    fail OutOfNodes {}
+  }
 }
 
 inline fn Store.level_of(self, edge: u32) -> Int { @nodes[edge >> 1].level() }

@@ -70,6 +70,19 @@ test "running out of nodes in either routine is undecided, even if they're the s
   expect compare_text("r0", before, after) is not :undecided
 }
 
+// Reversing the bits makes the comparisons start at the wrong end of the order. The diagrams then
+// fit, but merging them has so many parts that most of them are forgotten.
+test "a step whose partial results swamp the budget is undecided, and doesn't run on" {
+  var largest = ""
+  for r in 0..8 {
+    largest.add("shr r{r}\nrol r15\n".repeat(8) + "mov r{r}, r15\n")
+  }
+
+  for r in 1..8 { largest.add("cmp r0, r{r}\njhs s{r}\nmov r0, r{r}\ns{r}:\n") }
+  routine = assembly.parse("observe r0\n{largest}")
+  expect compare(routine, routine, 1 << 20, :bits) is :undecided
+}
+
 test "scratch registers and flags aren't compared" {
   by_scratch = "mov r2, r0\nmov r0, r1\nmov r1, r2"
   by_xor = "xor r0, r1\nxor r1, r0\nxor r0, r1"
