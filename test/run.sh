@@ -18,19 +18,20 @@ expect_text() {
   grep -qF -- "$2" "$1" || { echo "expected '$2' in $1, but got: $(cat "$1")"; exit 1; }
 }
 
-printf 'observe r0\nmul r0, 2\n' > before.s
-printf 'observe r0\nshl r0\n' > after.s
-printf 'observe r0\nrol r0\n' > wrong.s
-printf 'observe r0\nmulh r0, r1\n' > product.s
+cp "$(dirname "$0")"/../examples/*.s .
 
-expect_exit 0 "$PROGRAM" before.s after.s
-expect_text out equal
+expect_exit 0 "$PROGRAM" limit.s limit_fast.s
+expect_text out 'The routines agree on r0 for every input.'
 
-expect_exit 1 "$PROGRAM" before.s wrong.s
-expect_text out 'c=1'
+expect_exit 1 "$PROGRAM" limit.s limit_wrong.s
+expect_text out 'input: r0=0x65'
+expect_text out 'r0      0x64    0x9c   <- differs'
 
-expect_exit 2 "$PROGRAM" before.s missing.s
+expect_exit 2 "$PROGRAM" limit.s missing.s
 expect_text err 'no such file or folder'
 
-expect_exit 3 "$PROGRAM" product.s product.s --memory 64K
+expect_exit 0 "$PROGRAM" torque.s torque_shifts.s
+expect_exit 0 "$PROGRAM" torque.s torque_shifts.s --order bits
+
+expect_exit 3 "$PROGRAM" torque.s torque_shifts.s --memory 64K
 expect_text out undecided
