@@ -49,10 +49,12 @@ inline fn Node.high(self) -> u32 { u32((@word >> edge_bits) & edge_mask) }
 // A call of `choose`, and its answer. No call that's remembered has a condition of 0.
 type Memo { condition: u32 = 0, high: u32 = 0, low: u32 = 0, answer: u32 = 0 }
 
-const prefetch_distance = 16
+const first_room = 1 << 10
 const min_nodes_to_reclaim = 1 << 14
 const max_misses_per_node = 8
-const first_room = 1 << 10
+const prefetch_distance = 16
+
+// How the budget is shared out. At least half of the slots are always empty, so a search soon ends.
 const slots_per_node = 2
 const nodes_per_memo = 2
 const node_bytes = 8
@@ -266,6 +268,8 @@ pub fn Store.is_worth_reclaiming(self) -> Bool {
 // Frees every node that the roots don't lead to, and slides the others down. `each_root` has to
 // visit every diagram that will be used again, once, so that it can be given its new edge.
 pub fn Store.reclaim(edit self, each_root: fn(fn(edit Diagram))) {
+  claim never allocates
+
   // The hash table has to be rebuilt anyway, so meanwhile slot i has a mark for node i, and then
   // that node's new edge.
   @slots[..@count].fill(0)

@@ -16,6 +16,13 @@ pub fn compare(before: Routine, after: Routine, budget: Budget, order: Order) ->
   // The answer is undecided exactly when the nodes run out.
   claim (result is :undecided) == (Explorer.run failed _)
 
+  // It's equal only if both routines were run to the end, and their outputs' diagrams are the same.
+  claim if result is :equal {
+    Explorer.run(routine: before) returned _
+      and Explorer.run(routine: after) returned _
+      and separating_input(outputs: before.outputs) returned none
+  }
+
   // A difference shows what the routines really give for its input, in every output and nowhere
   // else, and at least one of those outputs differs.
   claim if result is :different(difference) {

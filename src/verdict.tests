@@ -90,6 +90,21 @@ test "scratch registers and flags aren't compared" {
   expect compare_text("r0, r1, {each("r2", "z", "n")}", by_scratch, by_xor) is :different(_)
 }
 
+test "overwriting any scratch register at the end changes nothing" (
+  seed: u32,
+  scratch: machine.Register,
+  source: machine.Source,
+  order: Order,
+) {
+  var rng = random.new(seed)
+  before = random_routine(edit rng, 12)
+  if before.outputs.has(:register(scratch)) { return }
+  overwrite =
+    machine.Instruction.compute(machine.Computation { operation: :mov, target: scratch, source })
+  after = Routine { ..before, instructions: before.instructions + [overwrite] }
+  expect compare(before, after, ample, order) is :equal
+}
+
 test "work on scratch registers takes no nodes" {
   expect compare_text("r0", "mulh r1, r2\nmulh r1, r3\nmulh r1, r0", "", diagram.min_budget)
     is :equal
