@@ -10,3 +10,13 @@
 4. Running out of nodes always gives "undecided", and never "equal" or "different".
 5. The nodes, and the tables that find them, never take more memory than the budget.
 6. A routine that could loop, or that has a line that can't be read, is refused and gets no verdict.
+
+## Other rules
+- A routine has to observe at least one register or flag, since any two would be equal otherwise. It may have several `observe` lines, anywhere and in any order.
+- Instructions, registers and flags are written in lower case. A label has ASCII letters, digits and underscores, doesn't start with a digit, and is case-sensitive. A line has at most one.
+- A jump backward, or to itself, is refused even if it could never be taken.
+- Files are UTF-8, and may have a byte-order mark and CR LF line ends. Only the first error is reported, as `FILE:LINE: message` on standard error.
+- Outputs and inputs are listed from r0 to r15, and then z, c, n and v. The same command always shows the same separating input.
+- Two routines with the same text are undecided too, if their diagrams don't fit.
+- The units of `--memory` are powers of 1,024. The limit of 3G is as many nodes as a 28-bit edge can name.
+- A verdict that can't be written is an error, with exit code 2.
