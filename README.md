@@ -79,7 +79,7 @@ A jump names a label that's further down.
 
 **Only tested**
 - That routines which are called equal really agree on every input. Each operation's circuit is compared with the machine on every pair of bytes and either carry, diagrams are compared with truth tables, and verdicts on generated routines are compared with trying every input that can matter. Small budgets have to give the same verdict or none.
-- Reading the routines and the command line.
+- That the machine does what the tables above say, and reading the routines and the command line.
 
 ## The code
 | File in src/ | What it has |
