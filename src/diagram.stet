@@ -7,8 +7,6 @@
 // - no node has two equal edges, and no two nodes are the same
 // - a low edge is never inverted.
 
-import hint
-
 const level_bits = 8
 const edge_bits = 28
 const index_bits = edge_bits - 1
@@ -223,7 +221,6 @@ inline fn Store.node_for(edit self, level: Int, low: u32, high: u32) -> u32 {
 }
 
 fn Store.grow(edit self) {
-  hint.no_inline()
   old_memos = @memos_in_use()
   @room = min(2 * @room, @nodes.size)
   @rebuild_slots()
