@@ -45,12 +45,22 @@ pub fn State.only(self, live: Places) -> State {
   state
 }
 
-pub fn State.each_bit(edit self, visit: fn(edit Diagram)) {
-  for edit word in @registers {
-    for edit bit in word { visit(edit bit) }
+pub fn State.mark(self, edit store: Store) {
+  for word in @registers {
+    for bit in word { store.mark(bit) }
   }
 
-  for edit flag in @flags { visit(edit flag) }
+  for flag in @flags { store.mark(flag) }
+}
+
+pub fn State.relocate(self, store: Store) -> State {
+  var state = self
+  for at, word in @registers {
+    state.registers[at] = word_of(bit => store.relocate(word[bit]))
+  }
+
+  for at, flag in @flags { state.flags[at] = store.relocate(flag) }
+  state
 }
 
 fn State.flag(self, flag: Flag) -> Diagram { @flags[Int(flag)] }

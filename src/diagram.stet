@@ -82,7 +82,7 @@ pub type Store {
   memos: List<Memo>,
   // How many calls the latest `choose` has worked out, because no memo had their answers.
   misses: Int = 0,
-  // How many nodes the latest `reclaim` kept.
+  // How many nodes the latest `compact` kept.
   survivors: Size = 0,
 }
   claim @nodes.size * node_bytes + @slots.size * slot_bytes + @memos.size * memo_bytes <= @budget
@@ -262,23 +262,16 @@ pub fn Store.is_worth_reclaiming(self) -> Bool {
   @count > max(min_nodes_to_reclaim, max(@room / 2, 3 * @survivors))
 }
 
-// Frees every node that the roots don't lead to, and slides the others down. `each_root` has to
-// visit every diagram that will be used again, once, so that it can be given its new edge.
-pub fn Store.reclaim(edit self, each_root: fn(fn(edit Diagram))) {
-  claim never allocates
+// Nodes are reclaimed in five stages: `start_marking`, `mark` for each diagram that will be used
+// again, `compact`, `relocate` for each of those diagrams, and `resume`. The hash table has to be
+// rebuilt anyway, so meanwhile slot i has a mark for node i, and then that node's new edge.
+pub fn Store.start_marking(edit self) { @slots[..@count].fill(0) }
 
-  // The hash table has to be rebuilt anyway, so meanwhile slot i has a mark for node i, and then
-  // that node's new edge.
-  @slots[..@count].fill(0)
-  each_root((edit root) => @slots[root.edge >> 1] = 1)
+pub fn Store.mark(edit self, root: Diagram) { @slots[root.edge >> 1] = 1 }
 
-  // Parents come after their children, so one backward pass marks everything, with no stack.
-  for index in reverse 1..@count {
-    if @slots[index] == 0 { continue }
-    @slots[@nodes[index].low() >> 1] = 1
-    @slots[@nodes[index].high() >> 1] = 1
-  }
-
+// Frees every node that no marked diagram leads to, and slides the others down.
+pub fn Store.compact(edit self) {
+  @spread_marks()
   @slots[0] = no.edge
   var kept: Size = 1
   for index in 1..@count {
@@ -289,14 +282,27 @@ pub fn Store.reclaim(edit self, each_root: fn(fn(edit Diagram))) {
     kept += 1
   }
 
-  each_root((edit root) => root.edge = @moved(root.edge))
   @count = kept
   @survivors = kept
+}
+
+// Parents come after their children, so one backward pass marks everything, with no stack.
+fn Store.spread_marks(edit self) {
+  for index in reverse 1..@count {
+    if @slots[index] == 0 { continue }
+    @slots[@nodes[index].low() >> 1] = 1
+    @slots[@nodes[index].high() >> 1] = 1
+  }
+}
+
+pub fn Store.relocate(self, root: Diagram) -> Diagram { Diagram { edge: @moved(root.edge) } }
+
+inline fn Store.moved(self, edge: u32) -> u32 { @slots[edge >> 1] | (edge & 1) }
+
+pub fn Store.resume(edit self) {
   @memos[..@memos_in_use()].fill(Memo {})
   @rebuild_slots()
 }
-
-inline fn Store.moved(self, edge: u32) -> u32 { @slots[edge >> 1] | (edge & 1) }
 
 fn Store.rebuild_slots(edit self) {
   @slots[..@slots_in_use()].fill(0)

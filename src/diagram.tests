@@ -71,6 +71,14 @@ test "diagrams match truth tables, and stay right when the store fills up" (seed
   expect_right_and_unique(store, samples)
 }
 
+fn reclaim(edit store: Store, edit roots: [Sample]) {
+  store.start_marking()
+  for root in roots { store.mark(root.diagram) }
+  store.compact()
+  for edit root in roots { root.diagram = store.relocate(root.diagram) }
+  store.resume()
+}
+
 test "reclaiming keeps the roots right, and later diagrams still share their nodes" (seed: u32) {
   var store = Store(1 << 16), rng = random.new(seed)
   var samples = first_samples(edit store)
@@ -78,7 +86,7 @@ test "reclaiming keeps the roots right, and later diagrams still share their nod
     for _ in 0..20 { samples.push(combine(edit store, edit rng, samples)) }
     expect_right_and_unique(store, samples)
     samples = samples[..1] + samples[1..].filter(_ => rng.below(2) == 0)
-    store.reclaim(visit => for edit sample in samples { visit(edit sample.diagram) })
+    reclaim(edit store, edit samples)
     expect_right_and_unique(store, samples)
   }
 }
@@ -86,10 +94,11 @@ test "reclaiming keeps the roots right, and later diagrams still share their nod
 test "reclaiming frees every node that no root leads to" {
   var store = Store(min_budget)
   samples = first_samples(edit store)
-  var root = store.both(samples[1].diagram, samples[2].diagram)
-  store.reclaim(visit => visit(edit root))
+  (a, b) = (samples[1], samples[2])
+  var roots = [Sample { diagram: store.both(a.diagram, b.diagram), truth: a.truth & b.truth }]
+  reclaim(edit store, edit roots)
   expect store.node_count() == 2
-  store.reclaim(_ => {})
+  reclaim(edit store, edit roots[..0])
   expect store.node_count() == 0
 }
 

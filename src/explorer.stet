@@ -56,16 +56,27 @@ fn Explorer.with_room(edit self, step: fn(edit Explorer) fails OutOfNodes) {
 }
 
 fn Explorer.reclaim(edit self) {
-  @store.reclaim(visit => {
-    for edit end in @ends { end.each_bit(visit) }
-    @current.each_diagram(visit)
-    for _, edit flow in @waiting { flow.each_diagram(visit) }
-  })
+  claim never allocates
+
+  @store.start_marking()
+  for end in @ends { end.mark(edit @store) }
+  @current.mark(edit @store)
+  for _, flow in @waiting { flow.mark(edit @store) }
+
+  @store.compact()
+  for edit end in @ends { end = end.relocate(@store) }
+  @current = @current.relocate(@store)
+  for _, edit flow in @waiting { flow = flow.relocate(@store) }
+  @store.resume()
 }
 
-fn Flow.each_diagram(edit self, visit: fn(edit Diagram)) {
-  visit(edit @inputs)
-  @state.each_bit(visit)
+fn Flow.mark(self, edit store: Store) {
+  store.mark(@inputs)
+  @state.mark(edit store)
+}
+
+fn Flow.relocate(self, store: Store) -> Flow {
+  Flow { inputs: store.relocate(@inputs), state: @state.relocate(store) }
 }
 
 fn Explorer.begin(edit self, live: Places) {
