@@ -6,6 +6,10 @@
 // - variables are always tested in the order of their levels
 // - no node has two equal edges, and no two nodes are the same
 // - a low edge is never inverted.
+//
+// The claims say what a diagram means by its answer for one setting of the variables, the store's
+// *probe*. That can be any setting, and the code can't read it, so they cover them all.
+part proofs/diagram
 
 const level_bits = 8
 const edge_bits = 28
@@ -18,17 +22,31 @@ const leaf_level = (1 << level_bits) - 1
 pub type Level = Int where 0 <= it < leaf_level
 
 // A yes-or-no function of the variables. Two from one store are == only if they're the same
-// function.
-pub type Diagram { edge: u32 }
+// function. `answer` is what it gives for the probe.
+pub type Diagram { edge: u32, pub readonly answer: ProofOnly<Bool> }
 
-pub const no = Diagram { edge: 0 }
-pub const yes = Diagram { edge: 1 }
-
-pub fn constant(value: Bool) -> Diagram {
-  if value { yes } else { no }
+Diagram is Equal {
+  fn equals(self, other: Diagram) -> Bool { @edge == other.edge }
 }
 
-pub fn Diagram.inverse(self) -> Diagram { Diagram { edge: @edge ^ 1 } }
+pub const no = constant(false)
+pub const yes = constant(true)
+
+pub fn constant(value: Bool) -> Diagram {
+  claim result.answer == value
+  claim every store: Store { store.has(result) }
+
+  Diagram { edge: if value { 1 } else { 0 }, answer: proof_only(value) }
+}
+
+pub fn Diagram.inverse(self) -> Diagram {
+  claim result.answer == not @answer
+  claim every store: Store {
+    if store.has(self) { store.has(result) }
+  }
+
+  Diagram { edge: @edge ^ 1, answer: proof_only(not @answer) }
+}
 
 // A node is one word, so that looking it up takes one load and one comparison.
 type Node { word: u64 }
@@ -67,6 +85,9 @@ pub type Budget = Int where min_budget <= it <= max_budget
 
 pub data OutOfNodes {}
 
+// A value for each level.
+pub type Setting = [Bool; leaf_level + 1]
+
 pub type Store {
   pub readonly budget: Budget,
   // The first `count` are in use, and a node always comes after its children.
@@ -84,17 +105,51 @@ pub type Store {
   misses: Int = 0,
   // How many nodes the latest `compact` kept.
   survivors: Size = 0,
+  pub readonly probe: ProofOnly<Setting>,
+  // Each node's answer for the probe.
+  answers: ProofOnly<List<Bool>> = proof_only([false]),
 }
   claim @nodes.size * node_bytes + @slots.size * slot_bytes + @memos.size * memo_bytes <= @budget
+  claim 1 <= @count <= @room <= @nodes.size <= 1 << index_bits and @room >= nodes_per_memo
+  claim @slots.size == @nodes.size * slots_per_node and @memos.size == @nodes.size / nodes_per_memo
+  claim @answers.size == @count and not @answers[0]
 
-pub fn Store.new(budget: Budget) -> Store {
-  claim result.budget == budget
+// Says that a diagram's node is in the store, and really gives the diagram's answer for the probe.
+pub spec fn Store.has(self, diagram: Diagram) -> Bool {
+  opaque
+
+  gives(@answers, diagram.edge, diagram.answer)
+}
+
+// Says that every node, slot and memo is right, as they are unless nodes are being reclaimed.
+pub spec fn Store.is_ready(self) -> Bool {
+  opaque
+
+  @has_right_nodes()
+    and @has_right_slots()
+    and @has_right_memos()
+    and (@count < @room or @room == @nodes.size)
+}
+
+// Says that the store is ready, and that all its earlier diagrams mean what they did.
+pub spec fn Store.keeps(self, earlier: Store) -> Bool {
+  @is_ready() and @probe == earlier.probe and every diagram: Diagram {
+    if earlier.has(diagram) { @has(diagram) }
+  }
+}
+
+// For a caller that proves nothing, such as a test.
+fn any_probe() -> ProofOnly<Setting> { proof_only([false; leaf_level + 1]) }
+
+pub fn Store.new(budget: Budget, probe: ProofOnly<Setting> = any_probe()) -> Store {
+  claim result.budget == budget and result.probe == probe and result.is_ready()
 
   capacity = budget / bytes_per_node
   var nodes = List.filled(capacity, Node { word: 0 })
   nodes[0] = Node(leaf_level, 0, 0)
   Store {
     budget,
+    probe,
     nodes,
     count: 1,
     room: min(first_room, capacity),
@@ -110,51 +165,112 @@ inline fn Store.memos_in_use(self) -> Size { @room / nodes_per_memo }
 pub fn Store.node_count(self) -> Int { @count - 1 }
 
 pub fn Store.variable(edit self, level: Level) -> Diagram {
-  Diagram { edge: @node_for(level, no.edge, yes.edge) }
+  proved require @is_ready()
+  claim @keeps(old self)
+  claim if succeeds { @has(result) and result.answer == @probe[level] }
+
+  Diagram { edge: @node_for(level, no.edge, yes.edge), answer: proof_only(@probe[level]) }
 }
 
 // Returns the function that's `if_yes` where the condition holds, and `if_no` elsewhere. If it runs
 // out of nodes, the diagrams that were made earlier are unharmed.
 pub fn Store.choose(edit self, condition: Diagram, if_yes: Diagram, if_no: Diagram) -> Diagram {
+  proved require @is_ready(), @has(condition), @has(if_yes), @has(if_no)
   claim never allocates
+  claim @keeps(old self)
+  claim if succeeds {
+    @has(result) and result.answer == if condition.answer { if_yes.answer } else { if_no.answer }
+  }
 
   @misses = 0
-  Diagram { edge: @choose_edge(condition.edge, if_yes.edge, if_no.edge) }
+  Diagram {
+    edge: @choose_edge(condition.edge, if_yes.edge, if_no.edge),
+    answer: proof_only(if condition.answer { if_yes.answer } else { if_no.answer }),
+  }
 }
 
-pub fn Store.both(edit self, a: Diagram, b: Diagram) -> Diagram { @choose(a, b, no) }
-pub fn Store.either(edit self, a: Diagram, b: Diagram) -> Diagram { @choose(a, yes, b) }
-pub fn Store.differ(edit self, a: Diagram, b: Diagram) -> Diagram { @choose(a, b.inverse(), b) }
+pub fn Store.both(edit self, a: Diagram, b: Diagram) -> Diagram {
+  proved require @is_ready(), @has(a), @has(b)
+  claim @keeps(old self)
+  claim if succeeds { @has(result) and result.answer == (a.answer and b.answer) }
+
+  @choose(a, b, no)
+}
+
+pub fn Store.either(edit self, a: Diagram, b: Diagram) -> Diagram {
+  proved require @is_ready(), @has(a), @has(b)
+  claim @keeps(old self)
+  claim if succeeds { @has(result) and result.answer == (a.answer or b.answer) }
+
+  @choose(a, yes, b)
+}
+
+pub fn Store.differ(edit self, a: Diagram, b: Diagram) -> Diagram {
+  proved require @is_ready(), @has(a), @has(b)
+  claim @keeps(old self)
+  claim if succeeds { @has(result) and result.answer == (a.answer != b.answer) }
+
+  @choose(a, b.inverse(), b)
+}
 
 // Answers the calls that need no node, and puts the others in one standard form, so that calls
 // which mean the same share a memo.
 inline fn Store.choose_edge(edit self, condition: u32, if_yes: u32, if_no: u32) -> u32 {
-  var test_edge = condition, high = if_yes, low = if_no
-  if test_edge <= 1 {
-    return if test_edge == 1 { high } else { low }
+  proved require @is_ready(), are_known(@answers, condition, if_yes, if_no)
+  spec answer = choice(old @answers, condition, if_yes, if_no)
+  claim @extends(old self)
+  claim if succeeds { gives(@answers, result, answer) }
+
+  if condition <= 1 {
+    return if condition == 1 { if_yes } else { if_no }
   }
 
-  if (high ^ test_edge) <= 1 { high = high ^ test_edge ^ 1 }
-  if (low ^ test_edge) <= 1 { low = low ^ test_edge }
+  // A branch that's the condition, or its inverse, has only one value there.
+  high = if (if_yes ^ condition) <= 1 { if_yes ^ condition ^ 1 } else { if_yes }
+  low = if (if_no ^ condition) <= 1 { if_no ^ condition } else { if_no }
+  proof constants_keep_choice(@answers, condition, if_yes, if_no)
+  prove are_known(@answers, condition, high, low)
+  prove choice(@answers, condition, high, low) == answer
   if high == low { return high }
-  if (high | low) <= 1 { return test_edge ^ low }
-
-  // "And", "or" and "exclusive or" take their operands in either order. Test the older one.
-  if low <= 1 {
-    if high < test_edge { (test_edge, high) = (high ^ low, test_edge ^ low) }
-  } else if high <= 1 {
-    if low < test_edge { (test_edge, low) = (low ^ high ^ 1, test_edge ^ high ^ 1) }
-  } else if (high ^ low) == 1 and low < test_edge {
-    (test_edge, high, low) = (low, test_edge ^ 1, test_edge)
+  if (high | low) <= 1 {
+    proof xor_inverts(@answers, condition, low)
+    return condition ^ low
   }
 
-  if test_edge & 1 == 1 { (test_edge, high, low) = (test_edge ^ 1, low, high) }
-  inverted = low & 1
-  @expand(test_edge, high ^ inverted, low ^ inverted) ^ inverted
+  (tested, if_1, if_0) = older_first(condition, high, low)
+  proof order_keeps_choice(@answers, condition, high, low)
+  (even, on_1, on_0) = if tested & 1 == 1 { (tested ^ 1, if_0, if_1) } else { (tested, if_1, if_0) }
+  proof xor_inverts(@answers, tested, 1)
+  inverted = on_0 & 1
+  proof xor_inverts(@answers, on_1, inverted)
+  proof xor_inverts(@answers, on_0, inverted)
+  prove choice(@answers, even, on_1 ^ inverted, on_0 ^ inverted) == (answer != (inverted == 1))
+  edge = @expand(even, on_1 ^ inverted, on_0 ^ inverted)
+  proof xor_inverts(@answers, edge, inverted)
+  edge ^ inverted
+}
+
+// "And", "or" and "exclusive or" take their operands in either order. This tests the older one.
+inline fn older_first(condition: u32, high: u32, low: u32) -> (u32, u32, u32) {
+  if low <= 1 {
+    if high < condition { return (high ^ low, condition ^ low, low) }
+  } else if high <= 1 {
+    if low < condition { return (low ^ high ^ 1, high, condition ^ high ^ 1) }
+  } else if (high ^ low) == 1 and low < condition {
+    return (low, condition ^ 1, condition)
+  }
+
+  (condition, high, low)
 }
 
 // Splits a call on the first variable that it tests. It recurses at most once for each level.
 fn Store.expand(edit self, condition: u32, high: u32, low: u32) -> u32 {
+  proved require @is_ready(), are_known(@answers, condition, high, low), condition > 1
+  claim @extends(old self)
+  claim if succeeds {
+    gives(@answers, result, choice(old @answers, condition, high, low))
+  }
+
   key = memo_hash(condition, high, low)
   @nodes.prefetch(condition >> 1)
   @nodes.prefetch(high >> 1)
@@ -178,6 +294,9 @@ fn Store.expand(edit self, condition: u32, high: u32, low: u32) -> u32 {
 // are worked out again and again, for a time that's exponential in the number of levels. So they
 // count toward the room that's needed, and too many of them is a way of running out.
 inline fn Store.count_miss(edit self) {
+  proved require @is_ready()
+  claim @extends(old self) and @answers == old @answers and @nodes == old @nodes
+
   @misses += 1
   if @misses <= @room { return }
   if @room < @nodes.size {
@@ -192,6 +311,11 @@ inline fn Store.level_of(self, edge: u32) -> Int { @nodes[edge >> 1].level() }
 // Returns what a function becomes when the variable at `level` is 0, and when it's 1. The function
 // mustn't test an earlier level.
 inline fn Store.branches(self, edge: u32, level: Int) -> (u32, u32) {
+  proved require @is_ready(), is_known(@answers, edge), 0 <= level <= leaf_level
+  claim is_known(@answers, result.0) and is_known(@answers, result.1)
+  claim answer_of(@answers, edge)
+    == answer_of(@answers, if @probe[level] { result.1 } else { result.0 })
+
   node = @nodes[edge >> 1]
   inverted = edge & 1
   if node.level() == level { (node.low() ^ inverted, node.high() ^ inverted) } else { (edge, edge) }
@@ -199,34 +323,71 @@ inline fn Store.branches(self, edge: u32, level: Int) -> (u32, u32) {
 
 // Returns the one edge that tests `level` and goes on to these two, adding a node if it has to.
 inline fn Store.node_for(edit self, level: Int, low: u32, high: u32) -> u32 {
+  proved require @is_ready(), is_known(@answers, low), is_known(@answers, high)
+  proved require 0 <= level <= leaf_level
+  spec answer = answer_of(old @answers, if (old @probe)[level] { high } else { low })
+  claim @extends(old self)
+  claim if succeeds { gives(@answers, result, answer) }
+
   if low == high { return low }
 
   inverted = low & 1
   node = Node(level, low ^ inverted, high ^ inverted)
+  prove node_answer(node, @answers, @probe) == (answer != (inverted == 1))
   (home, tag) = @home_of(node)
   var at = home
   while @slots[at] != 0 {
+    invariant 0 <= at < @slots_in_use()
+
     index = @slots[at] ^ tag
-    if index <= index_mask and @nodes[index] == node { return (index << 1) | inverted }
+    if index <= index_mask and @nodes[index] == node {
+      prove index == @slots[at] & index_mask
+      prove node_is_right(node, index, @answers, @probe)
+      proof edge_gives(@answers, index, inverted)
+      return (index << 1) | inverted
+    }
+
     at = @slot_after(at)
   }
 
   if @count == @nodes.size { fail OutOfNodes {} }
-  index = u32(@count)
-  @nodes[index] = node
-  @slots[at] = tag | index
-  @count += 1
-  if @count == @room and @room < @nodes.size { @grow() }
+  index = @add_node(node, at, tag)
+  proof edge_gives(@answers, index, inverted)
   (index << 1) | inverted
 }
 
+// Returns the node's index.
+inline fn Store.add_node(edit self, node: Node, slot: Int, tag: u32) -> u32 {
+  proved require @is_ready(), @count < @nodes.size, tag & index_mask == 0
+  proved require is_known(@answers, node.low()), is_known(@answers, node.high())
+  spec answer = node_answer(node, old @answers, old @probe)
+  claim @extends(old self) and result == old @count and @answers == old @answers + [answer]
+
+  spec earlier = self
+  index = u32(@count)
+  @nodes[index] = node
+  @slots[slot] = tag | index
+  @count += 1
+  @answers = proof_only(@answers + [answer])
+  proof nodes_stay_right(earlier.nodes, earlier.answers, @probe, node)
+  proof memos_stay_right(@memos, @memos_in_use(), earlier.answers, @answers)
+  if @count == @room and @room < @nodes.size { @grow() }
+  index
+}
+
 fn Store.grow(edit self) {
+  proved require @has_right_nodes(), @has_right_memos()
+  claim @is_ready() and @probe == old @probe and @answers == old @answers and @nodes == old @nodes
+  claim @room == min(2 * old @room, @nodes.size)
+
   old_memos = @memos_in_use()
   @room = min(2 * @room, @nodes.size)
   @rebuild_slots()
 
   // A memo never moves down, so going backward doesn't overwrite one that has yet to move.
   for at in reverse 0..old_memos {
+    invariant memos_are_right(@memos, @memos_in_use(), @answers)
+
     memo = @memos[at]
     if memo.condition == 0 { continue }
     @memos[scale(memo_hash(memo.condition, memo.high, memo.low), @memos_in_use())] = memo
@@ -235,6 +396,8 @@ fn Store.grow(edit self) {
 
 // Returns the slot where the search for a node starts, and the bits of its hash that a slot keeps.
 inline fn Store.home_of(self, node: Node) -> (Int, u32) {
+  claim 0 <= result.0 < @slots_in_use() and result.1 & index_mask == 0
+
   mixed = hash(node.word)
   (scale(mixed, @slots_in_use()), u32.wrap(mixed) & ~u32(index_mask))
 }
@@ -254,7 +417,11 @@ inline fn memo_hash(condition: u32, high: u32, low: u32) -> u64 {
 }
 
 // Maps a hash to a position in a table, whose size needn't be a power of two.
-inline fn scale(mixed: u64, size: Size) -> Int { Int(mixed.mul_high(u64(size))) }
+inline fn scale(mixed: u64, size: Size) -> Int {
+  claim if size > 0 { 0 <= result < size }
+
+  Int(mixed.mul_high(u64(size)))
+}
 
 // Reclaiming early keeps the tables small. This waits until the nodes that have been made since the
 // last time are enough to pay for it.
@@ -295,7 +462,9 @@ fn Store.spread_marks(edit self) {
   }
 }
 
-pub fn Store.relocate(self, root: Diagram) -> Diagram { Diagram { edge: @moved(root.edge) } }
+pub fn Store.relocate(self, root: Diagram) -> Diagram {
+  Diagram { ..root, edge: @moved(root.edge) }
+}
 
 inline fn Store.moved(self, edge: u32) -> u32 { @slots[edge >> 1] | (edge & 1) }
 
@@ -305,8 +474,12 @@ pub fn Store.resume(edit self) {
 }
 
 fn Store.rebuild_slots(edit self) {
+  claim @has_right_slots() and identical(self, Store { ..old self, slots: @slots })
+
   @slots[..@slots_in_use()].fill(0)
   for index in 1..@count {
+    invariant slots_are_right(@slots, @slots_in_use(), index)
+
     if index + prefetch_distance < @count {
       @slots.prefetch(@home_of(@nodes[index + prefetch_distance]).0)
     }
@@ -320,8 +493,14 @@ fn Store.rebuild_slots(edit self) {
 
 // Follows a diagram to its answer. `values` has each level's value.
 pub fn Store.evaluate(self, diagram: Diagram, values: [Bool]) -> Bool {
+  proved require @is_ready(), @has(diagram)
+  claim if values.is_prefix_of(@probe) { result == diagram.answer }
+
   var edge = diagram.edge
   while edge > 1 {
+    invariant is_known(@answers, edge)
+    invariant if values.is_prefix_of(@probe) { answer_of(@answers, edge) == diagram.answer }
+
     level = @level_of(edge)
     (if_0, if_1) = @branches(edge, level)
     edge = if values[level] { if_1 } else { if_0 }
@@ -334,11 +513,14 @@ pub fn Store.evaluate(self, diagram: Diagram, values: [Bool]) -> Bool {
 // It makes no nodes, so it works in a full store.
 pub fn Store.separating_levels(self, first: Diagram, second: Diagram) -> List<Level> {
   require first != second
+  proved require @is_ready(), @has(first), @has(second)
 
   var levels = List<Level>(), a = first.edge, b = second.edge
 
   // An edge's last bit is its answer when all the remaining variables are 0.
   while (a ^ b) & 1 == 0 {
+    invariant is_known(@answers, a) and is_known(@answers, b)
+
     level = min(@level_of(a), @level_of(b))
     (a_0, a_1) = @branches(a, level)
     (b_0, b_1) = @branches(b, level)
