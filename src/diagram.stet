@@ -131,12 +131,14 @@ pub spec fn Store.is_ready(self) -> Bool {
     and (@count < @room or @room == @nodes.size)
 }
 
-// Says that the store is ready, and that all its earlier diagrams mean what they did.
-pub spec fn Store.keeps(self, earlier: Store) -> Bool {
-  @is_ready() and @probe == earlier.probe and every diagram: Diagram {
+// Says that each of an earlier store's diagrams is still here, and means what it did.
+pub spec fn Store.has_diagrams_of(self, earlier: Store) -> Bool {
+  @probe == earlier.probe and every diagram: Diagram {
     if earlier.has(diagram) { @has(diagram) }
   }
 }
+
+pub spec fn Store.keeps(self, earlier: Store) -> Bool { @is_ready() and @has_diagrams_of(earlier) }
 
 // For a caller that proves nothing, such as a test.
 fn any_probe() -> ProofOnly<Setting> { proof_only([false; leaf_level + 1]) }
@@ -432,30 +434,85 @@ pub fn Store.is_worth_reclaiming(self) -> Bool {
 // Nodes are reclaimed in five stages: `start_marking`, `mark` for each diagram that will be used
 // again, `compact`, `relocate` for each of those diagrams, and `resume`. The hash table has to be
 // rebuilt anyway, so meanwhile slot i has a mark for node i, and then that node's new edge.
-pub fn Store.start_marking(edit self) { @slots[..@count].fill(0) }
+pub fn Store.start_marking(edit self) {
+  proved require @is_ready()
+  claim @is_paused() and @has_diagrams_of(old self)
 
-pub fn Store.mark(edit self, root: Diagram) { @slots[root.edge >> 1] = 1 }
+  @slots[..@count].fill(0)
+}
+
+pub fn Store.mark(edit self, root: Diagram) {
+  proved require @is_paused(), @has(root)
+  claim @keeps_marks(old self) and @has_marked(root)
+
+  @slots[root.edge >> 1] = 1
+}
 
 // Frees every node that no marked diagram leads to, and slides the others down.
 pub fn Store.compact(edit self) {
+  proved require @is_paused()
+  claim @is_paused() and @probe == old @probe
+  claim every root: Diagram {
+    if (old self).has_marked(root) { @can_relocate(root) }
+  }
+
   @spread_marks()
+  spec marked = self
+  spec var answers: List<Bool> = [false]
   @slots[0] = no.edge
   var kept: Size = 1
   for index in 1..@count {
+    invariant 1 <= kept <= index and answers.size == kept and not answers[0]
+    invariant nodes_are_right(@nodes, answers, @probe)
+    invariant every later in index..@count {
+      @nodes[later] == marked.nodes[later] and @slots[later] == marked.slots[later]
+    }
+
+    invariant every done in 0..index {
+      if done == 0 or marked.slots[done] != 0 { has_moved(@slots, done, @answers, answers) }
+    }
+
     if @slots[index] == 0 { continue }
     node = @nodes[index]
-    @nodes[kept] = Node(node.level(), @moved(node.low()), @moved(node.high()))
+    prove node_is_right(node, index, @answers, @probe)
+    proof moved_edge_gives(@slots, node.low(), @answers, answers)
+    proof moved_edge_gives(@slots, node.high(), @answers, answers)
+    moved = Node(node.level(), @moved(node.low()), @moved(node.high()))
+    prove node_answer(moved, answers, @probe) == @answers[index]
+    proof nodes_stay_right(@nodes, answers, @probe, moved)
+    spec answers = answers + [@answers[index]]
+    @nodes[kept] = moved
     @slots[index] = u32(kept) << 1
     kept += 1
   }
 
   @count = kept
+  @answers = proof_only(answers)
   @survivors = kept
+  prove every root: Diagram {
+    if marked.has_marked(root) { @can_relocate(root) }
+  } by {
+    moved_edge_gives(@slots, root.edge, marked.answers, answers)
+  }
 }
 
 // Parents come after their children, so one backward pass marks everything, with no stack.
 fn Store.spread_marks(edit self) {
+  proved require @is_paused()
+  claim identical(self, Store { ..old self, slots: @slots })
+  claim every index in 0..@count {
+    if (old @slots)[index] != 0 { @slots[index] != 0 }
+  }
+
+  claim every index in 1..@count { has_marked_children(@slots, @nodes[index], index) }
+
   for index in reverse 1..@count {
+    invariant every at in 0..@count {
+      if (old @slots)[at] != 0 { @slots[at] != 0 }
+    }
+
+    invariant every done in index..@count { has_marked_children(@slots, @nodes[done], done) }
+
     if @slots[index] == 0 { continue }
     @slots[@nodes[index].low() >> 1] = 1
     @slots[@nodes[index].high() >> 1] = 1
@@ -463,14 +520,46 @@ fn Store.spread_marks(edit self) {
 }
 
 pub fn Store.relocate(self, root: Diagram) -> Diagram {
+  proved require @can_relocate(root)
+  claim @has(result) and result.answer == root.answer
+
   Diagram { ..root, edge: @moved(root.edge) }
 }
 
 inline fn Store.moved(self, edge: u32) -> u32 { @slots[edge >> 1] | (edge & 1) }
 
 pub fn Store.resume(edit self) {
+  proved require @is_paused()
+  claim @keeps(old self)
+
   @memos[..@memos_in_use()].fill(Memo {})
   @rebuild_slots()
+}
+
+pub spec fn Store.is_paused(self) -> Bool {
+  opaque
+
+  @has_right_nodes()
+    and (@count < @room or @room == @nodes.size)
+    and every at in @memos_in_use()..@memos.size { @memos[at].condition == 0 }
+}
+
+pub spec fn Store.has_marked(self, root: Diagram) -> Bool {
+  opaque
+
+  gives(@answers, root.edge, root.answer) and @slots[root.edge >> 1] != 0
+}
+
+pub spec fn Store.keeps_marks(self, earlier: Store) -> Bool {
+  @is_paused() and @has_diagrams_of(earlier) and every root: Diagram {
+    if earlier.has_marked(root) { @has_marked(root) }
+  }
+}
+
+pub spec fn Store.can_relocate(self, root: Diagram) -> Bool {
+  opaque
+
+  root.edge >> 1 < @slots.size and gives(@answers, @moved(root.edge), root.answer)
 }
 
 fn Store.rebuild_slots(edit self) {

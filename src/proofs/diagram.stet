@@ -61,6 +61,22 @@ spec fn Store.extends(self, earlier: Store) -> Bool {
   @is_ready() and @probe == earlier.probe and earlier.answers.is_prefix_of(@answers)
 }
 
+spec fn has_marked_children(marks: [u32], node: Node, index: Int) -> Bool {
+  marks.get(index) == 0 or (marks.get(node.low() >> 1) != 0 and marks.get(node.high() >> 1) != 0)
+}
+
+// Says that a node's slot has the edge to its new place, which has the same answer.
+spec fn has_moved(slots: [u32], index: Int, before: [Bool], after: [Bool]) -> Bool {
+  0 <= index < min(slots.size, before.size)
+    and slots[index] & 1 == 0
+    and gives(after, slots[index], before[index])
+}
+
+proof fn moved_edge_gives(slots: [u32], edge: u32, before: [Bool], after: [Bool]) {
+  require has_moved(slots, edge >> 1, before, after)
+  claim gives(after, slots[edge >> 1] | (edge & 1), answer_of(before, edge))
+}
+
 proof fn edge_gives(answers: [Bool], index: u32, inverted: u32) {
   require index < answers.size, index <= index_mask, inverted <= 1
   claim gives(answers, (index << 1) | inverted, answers[index] != (inverted == 1))
