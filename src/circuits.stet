@@ -10,6 +10,32 @@ pub type Word = [Diagram; 8]
 
 const zero: Word = [no; 8]
 
+// What a word holds for the store's probe.
+pub spec fn byte_of(word: Word) -> u8 {
+  opaque
+
+  claim every bit in 0..8 { word[bit].answer == is_set(result, bit) }
+
+  weight(word, 0)
+    | weight(word, 1)
+    | weight(word, 2)
+    | weight(word, 3)
+    | weight(word, 4)
+    | weight(word, 5)
+    | weight(word, 6)
+    | weight(word, 7)
+}
+
+spec fn weight(word: Word, bit: ordering.Bit) -> u8 {
+  if word[bit].answer { u8(1) << bit } else { 0 }
+}
+
+spec fn is_set(byte: u8, bit: ordering.Bit) -> Bool { (byte >> bit) & 1 == 1 }
+
+pub spec fn has_word(store: Store, word: Word) -> Bool {
+  every bit in 0..8 { store.has(word[bit]) }
+}
+
 // Each bit of the machine, as a function of what it held at the start.
 pub data State {
   registers: [Word; register_count] = [zero; register_count],
@@ -133,21 +159,35 @@ pub fn choose(edit store: Store, condition: Diagram, if_yes: State, if_no: State
 // A signed result overflows when the carry into its top bit isn't the same as the carry out.
 type Outcome { value: Word, carry: Diagram = no, carry_into_sign: Diagram = no }
 
+spec fn has_outcome(store: Store, outcome: Outcome) -> Bool {
+  has_word(store, outcome.value) and store.has(outcome.carry) and store.has(outcome.carry_into_sign)
+}
+
+spec fn Outcome.overflows(self) -> Bool { @carry.answer != @carry_into_sign.answer }
+
 fn calculate(edit store: Store, operation: Operation, a: Word, b: Word, carry: Diagram) -> Outcome {
+  proved require store.is_ready(), has_word(store, a), has_word(store, b), store.has(carry)
+  spec expected = machine.calculate(operation, byte_of(a), byte_of(b), carry.answer)
+  claim store.keeps(old store)
+  claim if succeeds { has_outcome(store, result) }
+  claim if succeeds { byte_of(result.value) == expected.value }
+  claim if succeeds and operation.sets_c { result.carry.answer == expected.carry }
+  claim if succeeds and operation.sets_v { result.overflows() == expected.overflow }
+
   match operation {
     :mov => Outcome { value: b }
     :add => add(edit store, a, b, no)
     :adc => add(edit store, a, b, carry)
     :sub | :cmp => subtract(edit store, a, b, no)
     :sbc => subtract(edit store, a, b, carry)
-    :neg => subtract(edit store, zero, b, no)
+    :neg => subtract(edit store, constant_word(0), b, no)
     :mul => Outcome { value: low_product(edit store, a, b) }
     :mulh => Outcome { value: high_product(edit store, a, b) }
-    :bit_and | :bit_test => Outcome { value: word_of(bit => store.both(a[bit], b[bit])) }
-    :bit_or => Outcome { value: word_of(bit => store.either(a[bit], b[bit])) }
-    :bit_xor => Outcome { value: word_of(bit => store.differ(a[bit], b[bit])) }
+    :bit_and | :bit_test => Outcome { value: choose_bits(edit store, a, b, constant_word(0)) }
+    :bit_or => Outcome { value: choose_bits(edit store, a, constant_word(0xff), b) }
+    :bit_xor => Outcome { value: choose_bits(edit store, a, inverse(b), b) }
     :bit_not => Outcome { value: inverse(b) }
-    :swap => Outcome { value: word_of(bit => b[(bit + 4) % 8]) }
+    :swap => Outcome { value: swap_halves(b) }
     :shl => Outcome { value: shift_left(b, no), carry: b[7] }
     :rol => Outcome { value: shift_left(b, carry), carry: b[7] }
     :shr => Outcome { value: shift_right(b, no), carry: b[0] }
@@ -162,32 +202,134 @@ fn word_of<E>(make_bit: fn(ordering.Bit) -> Diagram fails E) -> Word {
   word
 }
 
-fn constant_word(value: u8) -> Word { word_of(bit => diagram.constant((value >> bit) & 1 == 1)) }
-fn inverse(word: Word) -> Word { word_of(bit => word[bit].inverse()) }
+fn constant_word(value: u8) -> Word {
+  claim byte_of(result) == value
+  claim every store: Store { has_word(store, result) }
+
+  word_of(bit => diagram.constant((value >> bit) & 1 == 1))
+}
+
+fn inverse(word: Word) -> Word {
+  claim byte_of(result) == ~byte_of(word)
+  claim every store: Store {
+    if has_word(store, word) { has_word(store, result) }
+  }
+
+  word_of(bit => word[bit].inverse())
+}
+
+fn swap_halves(word: Word) -> Word {
+  claim byte_of(result) == byte_of(word).rotate_left(4)
+  claim every store: Store {
+    if has_word(store, word) { has_word(store, result) }
+  }
+
+  word_of(bit => word[(bit + 4) % 8])
+}
 
 fn shift_left(word: Word, incoming: Diagram) -> Word {
+  claim byte_of(result) == (byte_of(word) <<% 1) | u8(Int(incoming.answer))
+  claim every store: Store {
+    if has_word(store, word) and store.has(incoming) { has_word(store, result) }
+  }
+
   word_of(bit => if bit == 0 { incoming } else { word[bit - 1] })
 }
 
 fn shift_right(word: Word, incoming: Diagram) -> Word {
+  claim byte_of(result) == (byte_of(word) >> 1) | (u8(Int(incoming.answer)) << 7)
+  claim every store: Store {
+    if has_word(store, word) and store.has(incoming) { has_word(store, result) }
+  }
+
   word_of(bit => if bit == 7 { incoming } else { word[bit + 1] })
 }
 
+// Takes each bit from `if_yes` where the mask's bit is 1, and from `if_no` elsewhere.
+fn choose_bits(edit store: Store, mask: Word, if_yes: Word, if_no: Word) -> Word {
+  proved require store.is_ready(),
+    has_word(store, mask),
+    has_word(store, if_yes),
+    has_word(store, if_no)
+  claim store.keeps(old store)
+  claim if succeeds { has_word(store, result) }
+  claim if succeeds {
+    byte_of(result) == (byte_of(mask) & byte_of(if_yes)) | (~byte_of(mask) & byte_of(if_no))
+  }
+
+  var chosen = zero
+  for bit in 0..8 {
+    invariant store.keeps(old store) and has_word(store, chosen)
+    invariant every done in 0..bit {
+      chosen[done].answer
+        == if mask[done].answer { if_yes[done].answer } else { if_no[done].answer }
+    }
+
+    chosen[bit] = store.choose(mask[bit], if_yes[bit], if_no[bit])
+  }
+
+  chosen
+}
+
 fn is_zero(edit store: Store, word: Word) -> Diagram {
+  proved require store.is_ready(), has_word(store, word)
+  claim store.keeps(old store)
+  claim if succeeds { store.has(result) and result.answer == (byte_of(word) == 0) }
+
   var all_clear = yes
-  for bit in word { all_clear = store.both(all_clear, bit.inverse()) }
+  for at, bit in word {
+    invariant store.keeps(old store) and store.has(all_clear)
+    invariant all_clear.answer == (low_bits(word, at) == 0)
+
+    all_clear = store.both(all_clear, bit.inverse())
+  }
+
   all_clear
+}
+
+// The number that a word's lowest bits hold for the probe.
+spec fn low_bits(word: Word, count: Int) -> Int {
+  require 0 <= count <= 8
+
+  Int(byte_of(word)) & ((1 << count) - 1)
 }
 
 // Returns the sum bit and the carry.
 fn add_bits(edit store: Store, a: Diagram, b: Diagram, carry: Diagram) -> (Diagram, Diagram) {
+  proved require store.is_ready(), store.has(a), store.has(b), store.has(carry)
+  claim store.keeps(old store)
+  claim if succeeds { store.has(result.0) and store.has(result.1) }
+  claim if succeeds {
+    Int(result.0.answer) + 2 * Int(result.1.answer)
+      == Int(a.answer) + Int(b.answer) + Int(carry.answer)
+  }
+
   is_one = store.differ(a, b)
   (store.differ(is_one, carry), store.choose(is_one, carry, a))
 }
 
 fn add(edit store: Store, a: Word, b: Word, carry: Diagram) -> Outcome {
+  proved require store.is_ready(), has_word(store, a), has_word(store, b), store.has(carry)
+  claim store.keeps(old store)
+  claim if succeeds { has_outcome(store, result) }
+  claim if succeeds {
+    byte_of(result.value) + 256 * Int(result.carry.answer)
+      == byte_of(a) + byte_of(b) + Int(carry.answer)
+  }
+
+  claim if succeeds {
+    result.carry_into_sign.answer == (low_bits(a, 7) + low_bits(b, 7) + Int(carry.answer) >= 128)
+  }
+
   var sum = Outcome { value: zero, carry }
   for bit in 0..8 {
+    invariant store.keeps(old store) and has_outcome(store, sum)
+    invariant low_bits(sum.value, bit) + (Int(sum.carry.answer) << bit)
+      == low_bits(a, bit) + low_bits(b, bit) + Int(carry.answer)
+    invariant if bit == 8 {
+      sum.carry_into_sign.answer == (low_bits(a, 7) + low_bits(b, 7) + Int(carry.answer) >= 128)
+    }
+
     sum.carry_into_sign = sum.carry
     (sum.value[bit], sum.carry) = add_bits(edit store, a[bit], b[bit], sum.carry)
   }
@@ -197,32 +339,109 @@ fn add(edit store: Store, a: Word, b: Word, carry: Diagram) -> Outcome {
 
 // Adds the inverse of b. A borrow is the inverse of a carry.
 fn subtract(edit store: Store, a: Word, b: Word, borrow: Diagram) -> Outcome {
+  proved require store.is_ready(), has_word(store, a), has_word(store, b), store.has(borrow)
+  claim store.keeps(old store)
+  claim if succeeds { has_outcome(store, result) }
+  claim if succeeds {
+    byte_of(result.value) - 256 * Int(result.carry.answer)
+      == byte_of(a) - byte_of(b) - Int(borrow.answer)
+  }
+
+  claim if succeeds {
+    result.carry_into_sign.answer == (low_bits(a, 7) - low_bits(b, 7) - Int(borrow.answer) < 0)
+  }
+
   sum = add(edit store, a, inverse(b), borrow.inverse())
   Outcome { ..sum, carry: sum.carry.inverse(), carry_into_sign: sum.carry_into_sign.inverse() }
 }
 
 // Long multiplication, which never builds the much larger bits of the high byte.
 fn low_product(edit store: Store, a: Word, b: Word) -> Word {
-  var product = zero
+  proved require store.is_ready(), has_word(store, a), has_word(store, b)
+  claim store.keeps(old store)
+  claim if succeeds {
+    has_word(store, result) and byte_of(result) == byte_of(a) *% byte_of(b)
+  }
+
+  var product = constant_word(0)
   for row in 0..8 {
-    var carry = no
-    for bit in row..8 {
-      term = store.both(a[bit - row], b[row])
-      (product[bit], carry) = add_bits(edit store, product[bit], term, carry)
-    }
+    invariant store.keeps(old store) and has_word(store, product)
+    invariant byte_of(product) == (byte_of(a) * low_bits(b, row)) % 256
+
+    product = add_row(edit store, product, a, b[row], row)
   }
 
   product
 }
 
+// Adds a, shifted left by `row`, where the multiplier's bit is 1.
+fn add_row(
+  edit store: Store,
+  product: Word,
+  a: Word,
+  multiplier_bit: Diagram,
+  row: ordering.Bit,
+) -> Word {
+  proved require store.is_ready(),
+    has_word(store, product),
+    has_word(store, a),
+    store.has(multiplier_bit)
+  spec addend = if multiplier_bit.answer { byte_of(a) <<% row } else { 0 }
+  claim store.keeps(old store)
+  claim if succeeds {
+    has_word(store, result) and byte_of(result) == byte_of(product) +% addend
+  }
+
+  var sum = product, carry = no
+  for bit in row..8 {
+    invariant store.keeps(old store) and has_word(store, sum) and store.has(carry)
+    invariant low_bits(sum, bit) + (Int(carry.answer) << bit)
+      == low_bits(product, bit) + (Int(addend) & ((1 << bit) - 1))
+
+    term = store.both(a[bit - row], multiplier_bit)
+    prove term.answer == is_set(addend, bit)
+    spec earlier = sum
+    (sum[bit], carry) = add_bits(edit store, product[bit], term, carry)
+    prove low_bits(sum, bit) == low_bits(earlier, bit)
+    proof one_more_bit(byte_of(sum), bit)
+    proof one_more_bit(byte_of(product), bit)
+    proof one_more_bit(addend, bit)
+  }
+
+  sum
+}
+
 // Long multiplication, which shifts each bit of the low byte out as it's finished.
 fn high_product(edit store: Store, a: Word, b: Word) -> Word {
-  var product = zero
-  for multiplier_bit in b {
-    row = word_of(bit => store.both(a[bit], multiplier_bit))
+  proved require store.is_ready(), has_word(store, a), has_word(store, b)
+  claim store.keeps(old store)
+  claim if succeeds {
+    has_word(store, result) and byte_of(result) == (Int(byte_of(a)) * byte_of(b)) >> 8
+  }
+
+  var product = constant_word(0)
+  for at, multiplier_bit in b {
+    invariant store.keeps(old store) and has_word(store, product)
+    invariant byte_of(product) == (byte_of(a) * low_bits(b, at)) >> at
+
+    row = choose_bits(edit store, a, repeated(multiplier_bit), constant_word(0))
     sum = add(edit store, product, row, no)
     product = shift_right(sum.value, sum.carry)
   }
 
   product
+}
+
+fn repeated(bit: Diagram) -> Word {
+  claim byte_of(result) == if bit.answer { 0xff } else { 0 }
+  claim every store: Store {
+    if store.has(bit) { has_word(store, result) }
+  }
+
+  [bit; 8]
+}
+
+proof fn one_more_bit(byte: u8, bit: ordering.Bit) {
+  claim Int(byte) & ((1 << (bit + 1)) - 1)
+    == (Int(byte) & ((1 << bit) - 1)) + (Int(is_set(byte, bit)) << bit)
 }

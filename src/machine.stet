@@ -166,9 +166,9 @@ pub fn Machine.after(self, computation: Computation) -> Machine {
   next
 }
 
-type Outcome { value: u8, carry: Bool = false, overflow: Bool = false }
+pub data Outcome { value: u8, carry: Bool = false, overflow: Bool = false }
 
-fn calculate(operation: Operation, target: u8, source: u8, carry: Bool) -> Outcome {
+pub fn calculate(operation: Operation, target: u8, source: u8, carry: Bool) -> Outcome {
   carry_in = u8(Int(carry))
   is_odd = source & 1 == 1
   match operation {
