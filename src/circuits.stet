@@ -1,8 +1,10 @@
 // The machine's instructions as circuits, which work on a diagram for each bit and so on every
 // input at once. They share no arithmetic with machine.stet, so each is a check on the other.
 import ./diagram { Diagram, Store, no, yes }
-import ./liveness { Places }
-import ./machine { Computation, Flag, Operation, Place, Test, flag_count, register_count }
+import ./liveness { Places, are_alike }
+import ./machine {
+  Computation, Flag, Machine, Operation, Register, Place, Test, flag_count, register_count,
+}
 import ./ordering { Order }
 
 // The least significant bit is first.
@@ -42,57 +44,195 @@ pub data State {
   flags: [Diagram; flag_count] = [no; flag_count],
 }
 
+pub spec fn State.is_in(self, store: Store) -> Bool {
+  (every at in 0..register_count { has_word(store, @registers[at]) })
+    and every at in 0..flag_count { store.has(@flags[at]) }
+}
+
+// What the machine holds for the store's probe.
+pub spec fn State.probed(self) -> Machine {
+  opaque
+
+  claim every at in 0..register_count { result.registers[at] == byte_of(@registers[at]) }
+  claim every at in 0..flag_count { result.flags[at] == @flags[at].answer }
+
+  var probed = Machine {}
+  for at in 0..register_count { probed.registers[at] = byte_of(@registers[at]) }
+  for at in 0..flag_count { probed.flags[at] = @flags[at].answer }
+  probed
+}
+
 // Returns the state at the start, in which each bit of a live place is a variable of its own.
 pub fn State.unknown(edit store: Store, order: Order, live: Places) -> State {
-  var state = State {}
-  for place in machine.all_places.filter(place => live.has(place)) {
-    match place {
-      :register(register) => {
-        state.registers[register] = word_of(bit => store.variable(order.bit_level(register, bit)))
-      }
-      :flag(flag) => state.flags[Int(flag)] = store.variable(ordering.flag_level(flag))
+  proved require store.is_ready()
+  claim store.keeps(old store)
+  claim if succeeds { result.is_in(store) }
+  claim if succeeds {
+    every start: Machine {
+      if order.encodes(store.probe, start) { are_alike(result.probed(), start, live) }
     }
+  }
+
+  var state = State {}
+  for register in 0..register_count {
+    invariant store.keeps(old store) and state.is_in(store)
+    invariant every start: Machine {
+      if order.encodes(store.probe, start) {
+        every done in 0..register {
+          if live.registers[done] { byte_of(state.registers[done]) == start.registers[done] }
+        }
+      }
+    }
+
+    if live.registers[register] {
+      state.registers[register] = unknown_word(edit store, order, register)
+    }
+  }
+
+  for at, flag in Flag.all {
+    invariant store.keeps(old store) and state.is_in(store)
+    invariant every done in 0..at {
+      if live.flags[done] {
+        state.flags[done].answer == store.probe[ordering.flag_level(Flag.all[done])]
+      }
+    }
+
+    if live.flags[at] { state.flags[at] = store.variable(ordering.flag_level(flag)) }
   }
 
   state
 }
 
+fn unknown_word(edit store: Store, order: Order, register: Register) -> Word {
+  proved require store.is_ready()
+  claim store.keeps(old store)
+  claim if succeeds { has_word(store, result) }
+  claim if succeeds {
+    every start: Machine {
+      if order.encodes(store.probe, start) { byte_of(result) == start.registers[register] }
+    }
+  }
+
+  var word = zero
+  for bit in 0..8 {
+    invariant store.keeps(old store) and has_word(store, word)
+    invariant every done in 0..bit {
+      word[done].answer == store.probe[order.bit_level(register, done)]
+    }
+
+    word[bit] = store.variable(order.bit_level(register, bit))
+  }
+
+  word
+}
+
 // Returns the state with zeros in the places that aren't live, so that they cost nothing to merge.
 pub fn State.only(self, live: Places) -> State {
+  claim are_alike(result.probed(), @probed(), live)
+  claim every store: Store {
+    if @is_in(store) { result.is_in(store) }
+  }
+
   var state = State {}
   for at, word in @registers {
+    invariant every r in 0..register_count {
+      identical(state.registers[r], if r < at and live.registers[r] { @registers[r] } else { zero })
+    }
+
     if live.registers[at] { state.registers[at] = word }
   }
 
   for at, flag in @flags {
+    invariant every f in 0..flag_count {
+      identical(state.flags[f], if f < at and live.flags[f] { @flags[f] } else { no })
+    }
+
     if live.flags[at] { state.flags[at] = flag }
   }
 
   state
 }
 
+pub spec fn State.is_marked(self, store: Store) -> Bool {
+  (every at in 0..register_count {
+    every bit in 0..8 { store.has_marked(@registers[at][bit]) }
+  }) and every at in 0..flag_count { store.has_marked(@flags[at]) }
+}
+
 pub fn State.mark(self, edit store: Store) {
-  for word in @registers {
-    for bit in word { store.mark(bit) }
+  proved require store.is_paused(), @is_in(store)
+  claim store.keeps_marks(old store) and @is_marked(store)
+
+  for at, word in @registers {
+    invariant store.keeps_marks(old store)
+    invariant every done in 0..at {
+      every bit in 0..8 { store.has_marked(@registers[done][bit]) }
+    }
+
+    mark_all(edit store, word)
   }
 
-  for flag in @flags { store.mark(flag) }
+  mark_all(edit store, @flags)
+}
+
+fn mark_all(edit store: Store, roots: [Diagram]) {
+  proved require store.is_paused(), every root in roots { store.has(root) }
+  claim store.keeps_marks(old store) and every root in roots { store.has_marked(root) }
+
+  for at, root in roots {
+    invariant store.keeps_marks(old store) and every done in 0..at { store.has_marked(roots[done]) }
+
+    store.mark(root)
+  }
+}
+
+pub spec fn State.can_relocate(self, store: Store) -> Bool {
+  (every at in 0..register_count {
+    every bit in 0..8 { store.can_relocate(@registers[at][bit]) }
+  }) and every at in 0..flag_count { store.can_relocate(@flags[at]) }
 }
 
 pub fn State.relocate(self, store: Store) -> State {
+  proved require @can_relocate(store)
+  claim result.is_in(store) and result.probed() == @probed()
+
   var state = self
   for at, word in @registers {
-    state.registers[at] = word_of(bit => store.relocate(word[bit]))
+    invariant every done in 0..at {
+      has_word(store, state.registers[done])
+        and byte_of(state.registers[done]) == byte_of(@registers[done])
+    }
+
+    state.registers[at] = relocate_word(store, word)
   }
 
-  for at, flag in @flags { state.flags[at] = store.relocate(flag) }
+  for at, flag in @flags {
+    invariant every done in 0..at {
+      store.has(state.flags[done]) and state.flags[done].answer == @flags[done].answer
+    }
+
+    state.flags[at] = store.relocate(flag)
+  }
+
   state
+}
+
+fn relocate_word(store: Store, word: Word) -> Word {
+  proved require every bit in 0..8 { store.can_relocate(word[bit]) }
+  claim has_word(store, result) and byte_of(result) == byte_of(word)
+
+  word_of(bit => store.relocate(word[bit]))
 }
 
 fn State.flag(self, flag: Flag) -> Diagram { @flags[Int(flag)] }
 
 // A flag is widened to a word whose value is 0 or 1.
 pub fn State.word(self, place: Place) -> Word {
+  claim byte_of(result) == @probed().value(place)
+  claim every store: Store {
+    if @is_in(store) { has_word(store, result) }
+  }
+
   match place {
     :register(register) => @registers[register]
     :flag(flag) => [@flag(flag), no, no, no, no, no, no, no]
@@ -100,6 +240,12 @@ pub fn State.word(self, place: Place) -> Word {
 }
 
 pub fn State.passes(self, edit store: Store, test_made: Test) -> Diagram {
+  proved require store.is_ready(), @is_in(store)
+  claim store.keeps(old store)
+  claim if succeeds {
+    store.has(result) and result.answer == @probed().passes(test_made)
+  }
+
   match test_made {
     :always => yes
     :zero => @flag(:z)
@@ -117,6 +263,13 @@ pub fn State.passes(self, edit store: Store, test_made: Test) -> Diagram {
 
 // Works out just the places that are live after the computation.
 pub fn State.after(self, edit store: Store, computation: Computation, live: Places) -> State {
+  proved require store.is_ready(), @is_in(store)
+  claim store.keeps(old store)
+  claim if succeeds { result.is_in(store) }
+  claim if succeeds {
+    are_alike(result.probed(), @probed().after(computation), live)
+  }
+
   if not liveness.is_needed(computation, live) { return self }
 
   Computation { operation, target, source } = computation
@@ -128,14 +281,19 @@ pub fn State.after(self, edit store: Store, computation: Computation, live: Plac
   outcome = calculate(edit store, operation, @registers[target], operand, @flag(:c))
   var next = self
   if operation.form.writes_target { next.registers[target] = outcome.value }
-  for flag in Flag.all {
-    if not operation.sets(flag) or not live.has(:flag(flag)) { continue }
-    next.flags[Int(flag)] = match flag {
-      :z => is_zero(edit store, outcome.value)
-      :c => outcome.carry
-      :n => outcome.value[7]
-      :v => store.differ(outcome.carry, outcome.carry_into_sign)
+  for at, flag in Flag.all {
+    invariant store.keeps(old store) and has_outcome(store, outcome)
+    invariant every f in 0..flag_count { store.has(next.flags[f]) }
+    invariant every f in 0..flag_count {
+      next.flags[f].answer
+        == if f < at and operation.sets(Flag.all[f]) and live.flags[f] {
+          outcome.sets(Flag.all[f])
+        } else {
+          @flags[f].answer
+        }
     }
+
+    if operation.sets(flag) and live.flags[at] { next.flags[at] = outcome.flag(edit store, flag) }
   }
 
   next.only(live)
@@ -143,14 +301,27 @@ pub fn State.after(self, edit store: Store, computation: Computation, live: Plac
 
 // Returns the state that's `if_yes` where the condition holds, and `if_no` elsewhere.
 pub fn choose(edit store: Store, condition: Diagram, if_yes: State, if_no: State) -> State {
+  proved require store.is_ready(), store.has(condition), if_yes.is_in(store), if_no.is_in(store)
+  spec expected = if condition.answer { if_yes.probed() } else { if_no.probed() }
+  claim store.keeps(old store)
+  claim if succeeds { result.is_in(store) and result.probed() == expected }
+
   var chosen = State {}
   for register in 0..register_count {
+    invariant store.keeps(old store) and chosen.is_in(store)
+    invariant every done in 0..register {
+      byte_of(chosen.registers[done]) == expected.registers[done]
+    }
+
     (a, b) = (if_yes.registers[register], if_no.registers[register])
-    chosen.registers[register] = word_of(bit => store.choose(condition, a[bit], b[bit]))
+    chosen.registers[register] = choose_bits(edit store, repeated(condition), a, b)
   }
 
-  for flag in Flag.all {
-    chosen.flags[Int(flag)] = store.choose(condition, if_yes.flag(flag), if_no.flag(flag))
+  for at in 0..flag_count {
+    invariant store.keeps(old store) and chosen.is_in(store)
+    invariant every done in 0..at { chosen.flags[done].answer == expected.flags[done] }
+
+    chosen.flags[at] = store.choose(condition, if_yes.flags[at], if_no.flags[at])
   }
 
   chosen
@@ -164,6 +335,28 @@ spec fn has_outcome(store: Store, outcome: Outcome) -> Bool {
 }
 
 spec fn Outcome.overflows(self) -> Bool { @carry.answer != @carry_into_sign.answer }
+
+spec fn Outcome.sets(self, flag: Flag) -> Bool {
+  match flag {
+    :z => byte_of(@value) == 0
+    :c => @carry.answer
+    :n => byte_of(@value) >= 0x80
+    :v => @overflows()
+  }
+}
+
+fn Outcome.flag(self, edit store: Store, flag: Flag) -> Diagram {
+  proved require store.is_ready(), has_outcome(store, self)
+  claim store.keeps(old store)
+  claim if succeeds { store.has(result) and result.answer == @sets(flag) }
+
+  match flag {
+    :z => is_zero(edit store, @value)
+    :c => @carry
+    :n => @value[7]
+    :v => store.differ(@carry, @carry_into_sign)
+  }
+}
 
 fn calculate(edit store: Store, operation: Operation, a: Word, b: Word, carry: Diagram) -> Outcome {
   proved require store.is_ready(), has_word(store, a), has_word(store, b), store.has(carry)

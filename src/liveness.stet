@@ -129,7 +129,7 @@ spec fn follows_from_later(live: [Places], routine: Routine, at: Int) -> Bool {
   }
 }
 
-spec fn are_alike(a: Machine, b: Machine, live: Places) -> Bool {
+pub spec fn are_alike(a: Machine, b: Machine, live: Places) -> Bool {
   every at in 0..register_count { not live.registers[at] or a.registers[at] == b.registers[at] }
     and every at in 0..flag_count { not live.flags[at] or a.flags[at] == b.flags[at] }
 }

@@ -1,6 +1,6 @@
 // Gives each bit of the machine's starting state its level in the diagrams. The order can't turn
 // equal into different, but it decides how many nodes are needed to tell which it is.
-import ./diagram { Level }
+import ./diagram { Level, Setting }
 import ./liveness
 import ./machine { Flag, Machine, Register, Routine, flag_count, register_count }
 
@@ -32,6 +32,16 @@ pub fn Order.bit_level(self, register: Register, bit: Bit) -> Level {
     :bits => (7 - bit) * register_count + register
     :registers => (register_count - 1 - register) * 8 + (7 - bit)
   }
+}
+
+// Says that each bit of a starting state is the value of its level.
+pub spec fn Order.encodes(self, setting: Setting, start: Machine) -> Bool {
+  (every flag: Flag { setting[flag_level(flag)] == start.flag(flag) })
+    and every register in 0..register_count {
+      every bit in 0..8 {
+        setting[@bit_level(register, bit)] == ((start.registers[register] >> bit) & 1 == 1)
+      }
+    }
 }
 
 // Returns the starting state in which just these levels are 1.
