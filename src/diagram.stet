@@ -121,6 +121,11 @@ pub spec fn Store.has(self, diagram: Diagram) -> Bool {
   gives(@answers, diagram.edge, diagram.answer)
 }
 
+pub proof fn equal_diagrams_agree(store: Store, a: Diagram, b: Diagram) {
+  require store.has(a), store.has(b)
+  claim if a == b { a.answer == b.answer }
+}
+
 // Says that every node, slot and memo is right, as they are unless nodes are being reclaimed.
 pub spec fn Store.is_ready(self) -> Bool {
   opaque

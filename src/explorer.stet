@@ -3,19 +3,27 @@
 // Every jump goes forward, so one pass over the instructions is enough. A jump splits the inputs in
 // two, and those that take it wait at its label to be merged with the ones that arrive there later.
 // Each instruction is therefore handled once, however many paths lead through it.
+//
+// The claims follow one starting state, the *probe*, which can be any. Whichever flow has the probe
+// among its inputs would go on to give the outputs that the routine really gives for it.
+part proofs/explorer
+
 import ./circuits { State }
 import ./diagram { Budget, Diagram, OutOfNodes, Store, no, yes }
-import ./liveness { Places }
-import ./machine { Computation, Jump, Routine }
+import ./liveness { Places, are_alike }
+import ./machine { Computation, Jump, Machine, Routine }
 import ./ordering { Order }
 
 // The inputs that reach some point in a routine, and what the machine then holds. For any other
 // input, the state means nothing.
 type Flow { inputs: Diagram, state: State }
 
+type Step = begin | arrive_at(Size) | execute(Size)
+
 pub type Explorer {
   pub readonly store: Store,
   pub readonly order: Order,
+  pub readonly probe: ProofOnly<Machine>,
   // The state in which each routine ended, in the order that they were run.
   pub readonly ends: List<State> = [],
   current: Flow = Flow { inputs: no, state: State {} },
@@ -23,82 +31,252 @@ pub type Explorer {
   waiting: Map<Size, Flow> = Map(),
 }
 
-pub fn Explorer.new(budget: Budget, order: Order) -> Explorer {
-  Explorer { store: Store(budget), order }
+// Says that the explorer is between routines.
+pub spec fn Explorer.is_idle(self) -> Bool { @is_ready() and @waiting.is_empty() }
+
+// For a caller that proves nothing, such as a test.
+fn any_probe() -> ProofOnly<Machine> { proof_only(Machine {}) }
+
+pub fn Explorer.new(
+  budget: Budget,
+  order: Order,
+  probe: ProofOnly<Machine> = any_probe(),
+) -> Explorer {
+  claim result.is_idle() and result.ends.is_empty()
+  claim result.probe == probe and result.store.budget == budget
+
+  Explorer { store: Store(budget, proof_only(order.setting_of(probe))), order, probe }
 }
 
 // Adds the routine's final state to `ends`. Only its outputs mean anything.
 pub fn Explorer.run(edit self, routine: Routine) {
-  live = liveness.live_places(routine)
-  @with_room((edit explorer) => explorer.begin(live[0]))
-  for at, instruction in routine.instructions {
-    @with_room((edit explorer) => explorer.arrive_at(at))
-    if @current.inputs == no { continue }
-    @with_room((edit explorer) => match instruction {
-      :compute(computation) => explorer.compute(computation, live[at + 1])
-      :jump(jump) => explorer.branch(jump, live[jump.to], live[at + 1])
-    })
+  proved require @is_idle()
+  spec earlier = old @ends
+  claim if succeeds {
+    @is_idle() and @probe == old @probe and @ends.size == earlier.size + 1
   }
 
-  @with_room((edit explorer) => explorer.arrive_at(routine.instructions.size))
+  claim if succeeds {
+    every at in 0..earlier.size { @ends[at].probed() == earlier[at].probed() }
+  }
+
+  claim if succeeds {
+    every place in routine.outputs {
+      @ends[earlier.size].probed().value(place) == routine.run(@probe).value(place)
+    }
+  }
+
+  live = liveness.live_places(routine)
+  @take_with_room(:begin, routine, live)
+  for at in 0..routine.instructions.size {
+    invariant @keeps_ends(old self) and @is_on_track(routine, at)
+
+    @take_with_room(:arrive_at(at), routine, live)
+    if @current.inputs == no {
+      proof diagram.equal_diagrams_agree(@store, @current.inputs, no)
+      continue
+    }
+
+    @take_with_room(:execute(at), routine, live)
+  }
+
+  @take_with_room(:arrive_at(routine.instructions.size), routine, live)
   if @current.inputs != yes { panic("every input reaches the end of a routine") }
+  proof diagram.equal_diagrams_agree(@store, @current.inputs, yes)
   @ends.push(@current.state)
 }
 
 // Takes a step. If the store fills up, reclaims what it can and tries once more, so a step that
 // fails has to leave the flows as they were.
-fn Explorer.with_room(edit self, step: fn(edit Explorer) fails OutOfNodes) {
+fn Explorer.take_with_room(edit self, step: Step, routine: Routine, live: [Places]) {
+  proved require @is_ready(), @can_take(step, routine), liveness.describes(live, routine)
+  claim @keeps_ends(old self)
+  claim if succeeds { @has_taken(step, routine) }
+
   if @store.is_worth_reclaiming() { @reclaim() }
-  step(edit self) catch _ {
+  prove @keeps_ends(old self) and @can_take(step, routine)
+  @take_step(step, routine, live) catch _ {
     @reclaim()
-    step(edit self)
+    @take_step(step, routine, live)
+  }
+}
+
+fn Explorer.take_step(edit self, step: Step, routine: Routine, live: [Places]) {
+  proved require @is_ready(), @can_take(step, routine), liveness.describes(live, routine)
+  claim @keeps_ends(old self)
+  claim if fails { @has_flows_of(old self) }
+  claim if succeeds { @has_taken(step, routine) }
+
+  match step {
+    :begin => @begin(routine, live)
+    :arrive_at(at) => @arrive_at(at)
+    :execute(at) => @execute(routine, live, at)
   }
 }
 
 fn Explorer.reclaim(edit self) {
+  proved require @is_ready()
   claim never allocates
+  claim @keeps_ends(old self) and @means_the_same(old self)
 
   @store.start_marking()
-  for end in @ends { end.mark(edit @store) }
+  for at, end in @ends {
+    invariant @store.is_paused() and @store.has_diagrams_of(old @store)
+    invariant every done in 0..at { @ends[done].is_marked(@store) }
+
+    end.mark(edit @store)
+  }
+
   @current.mark(edit @store)
-  for _, flow in @waiting { flow.mark(edit @store) }
+  spec marked = @store
+  for _, flow in @waiting {
+    invariant @store.keeps_marks(marked)
+    invariant every to, done in @waiting { _rest.has(to) or done.is_marked(@store) }
+
+    flow.mark(edit @store)
+  }
 
   @store.compact()
-  for edit end in @ends { end = end.relocate(@store) }
+  for at, edit end in @ends {
+    invariant @ends.size == old @ends.size
+    invariant every done in 0..at {
+      @ends[done].is_in(@store) and @ends[done].probed() == (old @ends)[done].probed()
+    }
+
+    invariant every later in at..@ends.size {
+      @ends[later].can_relocate(@store) and identical(@ends[later], (old @ends)[later])
+    }
+
+    end = end.relocate(@store)
+  }
+
   @current = @current.relocate(@store)
-  for _, edit flow in @waiting { flow = flow.relocate(@store) }
+  relocate_all(edit @waiting, @store)
   @store.resume()
 }
 
+fn relocate_all(edit flows: Map<Size, Flow>, store: Store) {
+  proved require every _, flow in flows { flow.can_relocate(store) }
+  claim every to, flow in flows {
+    flow.is_in(store) and (old flows).get(to) is some(was) and flow.probed() == was.probed()
+  }
+
+  for _, edit flow in flows {
+    invariant every to, now in flows {
+      (old flows).get(to) is some(was)
+        and if _rest.has(to) {
+          identical(now, was)
+        } else {
+          now.is_in(store) and now.probed() == was.probed()
+        }
+    }
+
+    flow = flow.relocate(store)
+  }
+}
+
 fn Flow.mark(self, edit store: Store) {
+  proved require store.is_paused(), @is_in(store)
+  claim store.keeps_marks(old store) and @is_marked(store)
+
   store.mark(@inputs)
   @state.mark(edit store)
 }
 
 fn Flow.relocate(self, store: Store) -> Flow {
+  proved require @can_relocate(store)
+  claim result.is_in(store) and result.probed() == @probed()
+
   Flow { inputs: store.relocate(@inputs), state: @state.relocate(store) }
 }
 
-fn Explorer.begin(edit self, live: Places) {
-  @current = Flow { inputs: yes, state: State.unknown(edit @store, @order, live) }
+fn Explorer.begin(edit self, routine: Routine, live: [Places]) {
+  proved require @is_idle(), liveness.describes(live, routine)
+  claim @keeps_ends(old self)
+  claim if fails { @has_flows_of(old self) }
+  claim if succeeds { @is_on_track(routine, 0) }
+
+  @current = Flow { inputs: yes, state: State.unknown(edit @store, @order, live[0]) }
+  proof liveness.runs_stay_alike(routine, live, 0, @current.state.probed(), @probe)
 }
 
 fn Explorer.arrive_at(edit self, at: Size) {
+  proved require @is_ready()
+  claim @keeps_ends(old self)
   claim if fails { @has_flows_of(old self) }
+  claim if succeeds { not @waiting.has(at) }
+  claim if succeeds {
+    every routine: Routine {
+      if (old self).is_on_track(routine, at) { @is_on_track(routine, at) }
+    }
+  }
 
   jumped = @waiting.get(at) else return
   @current = merge(edit @store, jumped, @current)
   _ = @waiting.swap_remove(at)
 }
 
-fn Explorer.compute(edit self, computation: Computation, live_after: Places) {
+fn Explorer.execute(edit self, routine: Routine, live: [Places], at: Size) {
+  proved require at < routine.instructions.size, liveness.describes(live, routine)
+  proved require @is_ready(), @has_arrived(routine, at)
+  claim @keeps_ends(old self)
   claim if fails { @has_flows_of(old self) }
+  claim if succeeds { @is_on_track(routine, at + 1) }
+
+  spec before = @current.state.probed()
+  match routine.instructions[at] {
+    :compute(computation) => {
+      @compute(computation, live[at + 1])
+      proof liveness.runs_stay_alike(
+        routine,
+        live,
+        at + 1,
+        @current.state.probed(),
+        before.after(computation),
+      )
+    }
+    :jump(jump) => {
+      spec taken = @current.state.only(live[jump.to]).probed()
+      @branch(jump, live[jump.to], live[at + 1])
+      proof liveness.runs_stay_alike(routine, live, at + 1, @current.state.probed(), before)
+      proof liveness.runs_stay_alike(routine, live, jump.to, taken, before)
+    }
+  }
+}
+
+fn Explorer.compute(edit self, computation: Computation, live_after: Places) {
+  proved require @is_ready()
+  claim @keeps_ends(old self)
+  claim if fails { @has_flows_of(old self) }
+  claim identical(@waiting, old @waiting) and identical(@current.inputs, old @current.inputs)
+  claim if succeeds {
+    are_alike(@current.state.probed(), (old @current).state.probed().after(computation), live_after)
+  }
 
   @current.state = @current.state.after(edit @store, computation, live_after)
 }
 
 fn Explorer.branch(edit self, jump: Jump, live_if_taken: Places, live_otherwise: Places) {
+  proved require @is_ready()
+  spec before = old @current
+  spec is_probe_taken = before.state.probed().passes(jump.test) == jump.when
+  claim @keeps_ends(old self)
   claim if fails { @has_flows_of(old self) }
+  claim if succeeds {
+    @current.inputs.answer == (before.inputs.answer and not is_probe_taken)
+      and are_alike(@current.state.probed(), before.state.probed(), live_otherwise)
+  }
+
+  claim if succeeds {
+    every to, flow in @waiting {
+      ((old @waiting).get(to) is some(earlier) and flow.probed() == earlier.probed())
+        or (to == jump.to
+          and (flow.probed() is none
+            or (before.inputs.answer
+              and is_probe_taken
+              and flow.probed() == before.state.only(live_if_taken).probed())))
+    }
+  }
 
   passes = @current.state.passes(edit @store, jump.test)
   is_taken = if jump.when { passes } else { passes.inverse() }
@@ -114,11 +292,18 @@ fn Explorer.branch(edit self, jump: Jump, live_if_taken: Places, live_otherwise:
 }
 
 spec fn Explorer.has_flows_of(self, other: Explorer) -> Bool {
-  @current == other.current and identical(@waiting, other.waiting)
+  identical(@current, other.current) and identical(@waiting, other.waiting)
 }
 
 // Joins two flows that have no input in common.
 fn merge(edit store: Store, a: Flow, b: Flow) -> Flow {
+  proved require store.is_ready(), a.is_in(store), b.is_in(store)
+  claim store.keeps(old store)
+  claim if succeeds {
+    result.is_in(store) and result.probed() == (a.probed() else b.probed())
+  }
+
+  proof diagram.equal_diagrams_agree(store, b.inputs, no)
   if b.inputs == no { return a }
   Flow {
     inputs: store.either(a.inputs, b.inputs),

@@ -115,7 +115,7 @@ pub proof fn only_inputs_matter(first: Routine, second: Routine, a: Machine, b: 
   runs_stay_alike(second, live_places(second), 0, a, b)
 }
 
-spec fn describes(live: [Places], routine: Routine) -> Bool {
+pub spec fn describes(live: [Places], routine: Routine) -> Bool {
   size = routine.instructions.size
   live.size == size + 1
     and every place in routine.outputs { live[size].has(place) }
@@ -144,7 +144,7 @@ proof fn computation_stays_alike(
   claim are_alike(a.after(computation), b.after(computation), live_after)
 }
 
-proof fn runs_stay_alike(routine: Routine, live: [Places], at: Size, a: Machine, b: Machine) {
+pub proof fn runs_stay_alike(routine: Routine, live: [Places], at: Size, a: Machine, b: Machine) {
   require describes(live, routine), at <= routine.instructions.size, are_alike(a, b, live[at])
   claim every place in routine.outputs {
     machine.run_from(routine, at, a).value(place) == machine.run_from(routine, at, b).value(place)

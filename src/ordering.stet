@@ -44,6 +44,33 @@ pub spec fn Order.encodes(self, setting: Setting, start: Machine) -> Bool {
     }
 }
 
+pub spec fn Order.setting_of(self, start: Machine) -> Setting {
+  opaque
+
+  claim @encodes(result, start)
+
+  var setting: Setting = [false; 256]
+  for level in 0..level_count {
+    invariant every done in 0..level { setting[done] == @value_at(done, start) }
+
+    setting[level] = @value_at(level, start)
+  }
+
+  setting
+}
+
+spec fn Order.value_at(self, level: Int, start: Machine) -> Bool {
+  require 0 <= level < level_count
+
+  if level >= 8 * register_count { return start.flags[level - 8 * register_count] }
+  (register, bit) = match self {
+    :bits => (level % register_count, 7 - level / register_count)
+    :registers => (register_count - 1 - level / 8, 7 - level % 8)
+  }
+
+  (start.registers[register] >> bit) & 1 == 1
+}
+
 // Returns the starting state in which just these levels are 1.
 pub fn Order.machine_with(self, levels: [Level]) -> Machine {
   var start = Machine {}

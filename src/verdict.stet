@@ -43,6 +43,7 @@ pub fn compare(before: Routine, after: Routine, budget: Budget, order: Order) ->
 
 // Returns none if each bit of each output has the same diagram after both routines.
 fn separating_input(explorer: Explorer, outputs: [Place]) -> Machine? {
+  proved require explorer.is_idle(), explorer.ends.size == 2
   claim (result is none) == every place in outputs {
     every bit in 0..8 {
       explorer.ends[0].word(place)[bit] == explorer.ends[1].word(place)[bit]

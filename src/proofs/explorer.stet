@@ -1,0 +1,76 @@
+// What stays true of an explorer's flows as it goes through a routine.
+part of explorer
+
+spec fn Flow.is_in(self, store: Store) -> Bool { store.has(@inputs) and @state.is_in(store) }
+
+spec fn Flow.is_marked(self, store: Store) -> Bool {
+  store.has_marked(@inputs) and @state.is_marked(store)
+}
+
+spec fn Flow.can_relocate(self, store: Store) -> Bool {
+  store.can_relocate(@inputs) and @state.can_relocate(store)
+}
+
+// What the machine holds for the probe, if that's one of the flow's inputs.
+spec fn Flow.probed(self) -> Machine? {
+  if @inputs.answer { @state.probed() } else { none }
+}
+
+// Says that the store has every diagram that the explorer holds.
+spec fn Explorer.is_ready(self) -> Bool {
+  @store.is_ready()
+    and @order.encodes(@store.probe, @probe)
+    and @current.is_in(@store)
+    and (every end in @ends { end.is_in(@store) })
+    and every _, flow in @waiting { flow.is_in(@store) }
+}
+
+spec fn Explorer.keeps_ends(self, earlier: Explorer) -> Bool {
+  @is_ready()
+    and @probe == earlier.probe
+    and @ends.size == earlier.ends.size
+    and every at in 0..@ends.size { @ends[at].probed() == earlier.ends[at].probed() }
+}
+
+spec fn Explorer.means_the_same(self, earlier: Explorer) -> Bool {
+  @current.probed() == earlier.current.probed() and every to, flow in @waiting {
+    earlier.waiting.get(to) is some(was) and flow.probed() == was.probed()
+  }
+}
+
+// Says that running on from `at` gives the outputs that the whole routine gives for the probe.
+spec fn leads_to_outputs(routine: Routine, at: Int, held: Machine?, probe: Machine) -> Bool {
+  opaque
+
+  now = held else return true
+  every place in routine.outputs {
+    machine.run_from(routine, at, now).value(place)
+      == machine.run_from(routine, 0, probe).value(place)
+  }
+}
+
+spec fn Explorer.is_on_track(self, routine: Routine, at: Int) -> Bool {
+  leads_to_outputs(routine, at, @current.probed(), @probe) and every to, flow in @waiting {
+    at <= to <= routine.instructions.size and leads_to_outputs(routine, to, flow.probed(), @probe)
+  }
+}
+
+spec fn Explorer.can_take(self, step: Step, routine: Routine) -> Bool {
+  match step {
+    :begin => @waiting.is_empty()
+    :arrive_at(at) => @is_on_track(routine, at)
+    :execute(at) => at < routine.instructions.size and @has_arrived(routine, at)
+  }
+}
+
+spec fn Explorer.has_taken(self, step: Step, routine: Routine) -> Bool {
+  match step {
+    :begin => @is_on_track(routine, 0)
+    :arrive_at(at) => @has_arrived(routine, at)
+    :execute(at) => @is_on_track(routine, at + 1)
+  }
+}
+
+spec fn Explorer.has_arrived(self, routine: Routine, at: Int) -> Bool {
+  @is_on_track(routine, at) and not @waiting.has(at)
+}
