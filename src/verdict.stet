@@ -1,7 +1,10 @@
 // Decides whether two routines agree.
-import ./diagram { Budget }
+part proofs/verdict
+
+import ./circuits { Word, byte_of, has_word }
+import ./diagram { Budget, Store }
 import ./explorer { Explorer }
-import ./machine { Machine, Place, Routine }
+import ./machine { Machine, Place, Routine, flag_count, register_count }
 import ./ordering { Order }
 
 // What each routine leaves in one output.
@@ -10,8 +13,20 @@ pub data Reading { place: Place, before: u8, after: u8 }
 pub data Difference { input: Machine, readings: List<Reading> }
 pub type Verdict = equal | different(Difference) | undecided
 
+// Says that two routines leave the same value in each output, when they start from one state.
+pub spec fn agree_on(before: Routine, after: Routine, start: Machine) -> Bool {
+  every place in before.outputs {
+    before.run(start).value(place) == after.run(start).value(place)
+  }
+}
+
 pub fn compare(before: Routine, after: Routine, budget: Budget, order: Order) -> Verdict {
   require before.outputs == after.outputs
+
+  // Routines are equal only if every output matches, whatever the machine holds at the start.
+  claim if result is :equal {
+    every start: Machine { agree_on(before, after, start) }
+  }
 
   // The answer is undecided exactly when the nodes run out.
   claim (result is :undecided) == (Explorer.run failed _)
@@ -34,10 +49,19 @@ pub fn compare(before: Routine, after: Routine, budget: Budget, order: Order) ->
       and any reading in difference.readings { reading.before != reading.after }
   }
 
-  var explorer = Explorer(budget, order)
+  // The proof follows an input that separates the routines, if there is one.
+  var explorer = Explorer(budget, order, proof_only(worst_input(before, after)))
   explorer.run(before) catch diagram.OutOfNodes(_) { return :undecided }
   explorer.run(after) catch diagram.OutOfNodes(_) { return :undecided }
-  input = separating_input(explorer, before.outputs) else return :equal
+  input = separating_input(explorer, before.outputs) else {
+    prove agree_on(before, after, worst_input(before, after))
+    prove every start: Machine { agree_on(before, after, start) } by {
+      worst_input_separates(before, after, start)
+    }
+
+    return :equal
+  }
+
   :different(replay(before, after, input))
 }
 
@@ -50,6 +74,12 @@ fn separating_input(explorer: Explorer, outputs: [Place]) -> Machine? {
     }
   }
 
+  claim if result is none {
+    every place in outputs {
+      explorer.ends[0].probed().value(place) == explorer.ends[1].probed().value(place)
+    }
+  }
+
   for place in outputs {
     (a, b) = (explorer.ends[0].word(place), explorer.ends[1].word(place))
     for bit in 0..8 {
@@ -57,6 +87,12 @@ fn separating_input(explorer: Explorer, outputs: [Place]) -> Machine? {
         return explorer.order.machine_with(explorer.store.separating_levels(a[bit], b[bit]))
       }
     }
+  }
+
+  prove every place in outputs {
+    explorer.ends[0].probed().value(place) == explorer.ends[1].probed().value(place)
+  } by {
+    equal_words_agree(explorer.store, explorer.ends[0].word(place), explorer.ends[1].word(place))
   }
 
   none
