@@ -1,6 +1,6 @@
 // The machine's instructions as circuits, which work on a diagram for each bit and so on every
 // input at once. They share no arithmetic with machine.stet, so each is a check on the other.
-import ./diagram { Diagram, Store, no, yes }
+import ./diagram { Diagram, Store, no, ran_out, yes }
 import ./liveness { Places, are_alike }
 import ./machine {
   Computation, Flag, Machine, Operation, Register, Place, Test, flag_count, register_count,
@@ -65,7 +65,7 @@ pub spec fn State.probed(self) -> Machine {
 // Returns the state at the start, in which each bit of a live place is a variable of its own.
 pub fn State.unknown(edit store: Store, order: Order, live: Places) -> State {
   proved require store.is_ready()
-  claim store.keeps(old store)
+  claim store.keeps(old store) and fails == ran_out()
   claim if succeeds { result.is_in(store) }
   claim if succeeds {
     every start: Machine {
@@ -105,7 +105,7 @@ pub fn State.unknown(edit store: Store, order: Order, live: Places) -> State {
 
 fn unknown_word(edit store: Store, order: Order, register: Register) -> Word {
   proved require store.is_ready()
-  claim store.keeps(old store)
+  claim store.keeps(old store) and fails == ran_out()
   claim if succeeds { has_word(store, result) }
   claim if succeeds {
     every start: Machine {
@@ -241,7 +241,7 @@ pub fn State.word(self, place: Place) -> Word {
 
 pub fn State.passes(self, edit store: Store, test_made: Test) -> Diagram {
   proved require store.is_ready(), @is_in(store)
-  claim store.keeps(old store)
+  claim store.keeps(old store) and fails == ran_out()
   claim if succeeds {
     store.has(result) and result.answer == @probed().passes(test_made)
   }
@@ -264,7 +264,7 @@ pub fn State.passes(self, edit store: Store, test_made: Test) -> Diagram {
 // Works out just the places that are live after the computation.
 pub fn State.after(self, edit store: Store, computation: Computation, live: Places) -> State {
   proved require store.is_ready(), @is_in(store)
-  claim store.keeps(old store)
+  claim store.keeps(old store) and fails == ran_out()
   claim if succeeds { result.is_in(store) }
   claim if succeeds {
     are_alike(result.probed(), @probed().after(computation), live)
@@ -303,7 +303,7 @@ pub fn State.after(self, edit store: Store, computation: Computation, live: Plac
 pub fn choose(edit store: Store, condition: Diagram, if_yes: State, if_no: State) -> State {
   proved require store.is_ready(), store.has(condition), if_yes.is_in(store), if_no.is_in(store)
   spec expected = if condition.answer { if_yes.probed() } else { if_no.probed() }
-  claim store.keeps(old store)
+  claim store.keeps(old store) and fails == ran_out()
   claim if succeeds { result.is_in(store) and result.probed() == expected }
 
   var chosen = State {}
@@ -347,7 +347,7 @@ spec fn Outcome.sets(self, flag: Flag) -> Bool {
 
 fn Outcome.flag(self, edit store: Store, flag: Flag) -> Diagram {
   proved require store.is_ready(), has_outcome(store, self)
-  claim store.keeps(old store)
+  claim store.keeps(old store) and fails == ran_out()
   claim if succeeds { store.has(result) and result.answer == @sets(flag) }
 
   match flag {
@@ -361,7 +361,7 @@ fn Outcome.flag(self, edit store: Store, flag: Flag) -> Diagram {
 fn calculate(edit store: Store, operation: Operation, a: Word, b: Word, carry: Diagram) -> Outcome {
   proved require store.is_ready(), has_word(store, a), has_word(store, b), store.has(carry)
   spec expected = machine.calculate(operation, byte_of(a), byte_of(b), carry.answer)
-  claim store.keeps(old store)
+  claim store.keeps(old store) and fails == ran_out()
   claim if succeeds { has_outcome(store, result) }
   claim if succeeds { byte_of(result.value) == expected.value }
   claim if succeeds and operation.sets_c { result.carry.answer == expected.carry }
@@ -444,7 +444,7 @@ fn choose_bits(edit store: Store, mask: Word, if_yes: Word, if_no: Word) -> Word
     has_word(store, mask),
     has_word(store, if_yes),
     has_word(store, if_no)
-  claim store.keeps(old store)
+  claim store.keeps(old store) and fails == ran_out()
   claim if succeeds { has_word(store, result) }
   claim if succeeds {
     byte_of(result) == (byte_of(mask) & byte_of(if_yes)) | (~byte_of(mask) & byte_of(if_no))
@@ -466,7 +466,7 @@ fn choose_bits(edit store: Store, mask: Word, if_yes: Word, if_no: Word) -> Word
 
 fn is_zero(edit store: Store, word: Word) -> Diagram {
   proved require store.is_ready(), has_word(store, word)
-  claim store.keeps(old store)
+  claim store.keeps(old store) and fails == ran_out()
   claim if succeeds { store.has(result) and result.answer == (byte_of(word) == 0) }
 
   var all_clear = yes
@@ -490,7 +490,7 @@ spec fn low_bits(word: Word, count: Int) -> Int {
 // Returns the sum bit and the carry.
 fn add_bits(edit store: Store, a: Diagram, b: Diagram, carry: Diagram) -> (Diagram, Diagram) {
   proved require store.is_ready(), store.has(a), store.has(b), store.has(carry)
-  claim store.keeps(old store)
+  claim store.keeps(old store) and fails == ran_out()
   claim if succeeds { store.has(result.0) and store.has(result.1) }
   claim if succeeds {
     Int(result.0.answer) + 2 * Int(result.1.answer)
@@ -503,7 +503,7 @@ fn add_bits(edit store: Store, a: Diagram, b: Diagram, carry: Diagram) -> (Diagr
 
 fn add(edit store: Store, a: Word, b: Word, carry: Diagram) -> Outcome {
   proved require store.is_ready(), has_word(store, a), has_word(store, b), store.has(carry)
-  claim store.keeps(old store)
+  claim store.keeps(old store) and fails == ran_out()
   claim if succeeds { has_outcome(store, result) }
   claim if succeeds {
     byte_of(result.value) + 256 * Int(result.carry.answer)
@@ -533,7 +533,7 @@ fn add(edit store: Store, a: Word, b: Word, carry: Diagram) -> Outcome {
 // Adds the inverse of b. A borrow is the inverse of a carry.
 fn subtract(edit store: Store, a: Word, b: Word, borrow: Diagram) -> Outcome {
   proved require store.is_ready(), has_word(store, a), has_word(store, b), store.has(borrow)
-  claim store.keeps(old store)
+  claim store.keeps(old store) and fails == ran_out()
   claim if succeeds { has_outcome(store, result) }
   claim if succeeds {
     byte_of(result.value) - 256 * Int(result.carry.answer)
@@ -551,7 +551,7 @@ fn subtract(edit store: Store, a: Word, b: Word, borrow: Diagram) -> Outcome {
 // Long multiplication, which never builds the much larger bits of the high byte.
 fn low_product(edit store: Store, a: Word, b: Word) -> Word {
   proved require store.is_ready(), has_word(store, a), has_word(store, b)
-  claim store.keeps(old store)
+  claim store.keeps(old store) and fails == ran_out()
   claim if succeeds {
     has_word(store, result) and byte_of(result) == byte_of(a) *% byte_of(b)
   }
@@ -580,7 +580,7 @@ fn add_row(
     has_word(store, a),
     store.has(multiplier_bit)
   spec addend = if multiplier_bit.answer { byte_of(a) <<% row } else { 0 }
-  claim store.keeps(old store)
+  claim store.keeps(old store) and fails == ran_out()
   claim if succeeds {
     has_word(store, result) and byte_of(result) == byte_of(product) +% addend
   }
@@ -607,7 +607,7 @@ fn add_row(
 // Long multiplication, which shifts each bit of the low byte out as it's finished.
 fn high_product(edit store: Store, a: Word, b: Word) -> Word {
   proved require store.is_ready(), has_word(store, a), has_word(store, b)
-  claim store.keeps(old store)
+  claim store.keeps(old store) and fails == ran_out()
   claim if succeeds {
     has_word(store, result) and byte_of(result) == (Int(byte_of(a)) * byte_of(b)) >> 8
   }

@@ -111,8 +111,10 @@ pub type Store {
 }
   claim @nodes.size * node_bytes + @slots.size * slot_bytes + @memos.size * memo_bytes <= @budget
   claim 1 <= @count <= @room <= @nodes.size <= 1 << index_bits and @room >= nodes_per_memo
+  claim @nodes.size == @budget / bytes_per_node
   claim @slots.size == @nodes.size * slots_per_node and @memos.size == @nodes.size / nodes_per_memo
   claim @answers.size == @count and not @answers[0]
+  claim every method { @budget == old @budget }
 
 // Says that a diagram's node is in the store, and really gives the diagram's answer for the probe.
 pub spec fn Store.has(self, diagram: Diagram) -> Bool {
@@ -135,6 +137,15 @@ pub spec fn Store.is_ready(self) -> Bool {
     and @has_right_memos()
     and (@count < @room or @room == @nodes.size)
 }
+
+// Says that the budget has no node left, or that the latest `choose` had too many partial results.
+pub spec fn Store.is_full(self) -> Bool {
+  capacity = @budget / bytes_per_node
+  @count == capacity or @misses > max_misses_per_node * capacity
+}
+
+// Says that one of a function's calls found the store full.
+pub spec fn ran_out() -> Bool { Store.choose failed _ or Store.variable failed _ }
 
 // Says that each of an earlier store's diagrams is still here, and means what it did.
 pub spec fn Store.has_diagrams_of(self, earlier: Store) -> Bool {
@@ -174,6 +185,7 @@ pub fn Store.node_count(self) -> Int { @count - 1 }
 pub fn Store.variable(edit self, level: Level) -> Diagram {
   proved require @is_ready()
   claim @keeps(old self)
+  claim if fails { @is_full() }
   claim if succeeds { @has(result) and result.answer == @probe[level] }
 
   Diagram { edge: @node_for(level, no.edge, yes.edge), answer: proof_only(@probe[level]) }
@@ -184,7 +196,10 @@ pub fn Store.variable(edit self, level: Level) -> Diagram {
 pub fn Store.choose(edit self, condition: Diagram, if_yes: Diagram, if_no: Diagram) -> Diagram {
   proved require @is_ready(), @has(condition), @has(if_yes), @has(if_no)
   claim never allocates
+  claim never panics except ["deep recursion"]
+  claim terminates
   claim @keeps(old self)
+  claim if fails { @is_full() }
   claim if succeeds {
     @has(result) and result.answer == if condition.answer { if_yes.answer } else { if_no.answer }
   }
@@ -224,7 +239,10 @@ pub fn Store.differ(edit self, a: Diagram, b: Diagram) -> Diagram {
 // which mean the same share a memo.
 inline fn Store.choose_edge(edit self, condition: u32, if_yes: u32, if_no: u32) -> u32 {
   proved require @is_ready(), are_known(@answers, condition, if_yes, if_no)
+  proved require @has_misses_left()
+  decreases (max_misses_per_node * @nodes.size - @misses, 1)
   spec answer = choice(old @answers, condition, if_yes, if_no)
+  claim if fails { @is_full() } else { @has_misses_left() and @misses >= old @misses }
   claim @extends(old self)
   claim if succeeds { gives(@answers, result, answer) }
 
@@ -273,6 +291,9 @@ inline fn older_first(condition: u32, high: u32, low: u32) -> (u32, u32, u32) {
 // Splits a call on the first variable that it tests. It recurses at most once for each level.
 fn Store.expand(edit self, condition: u32, high: u32, low: u32) -> u32 {
   proved require @is_ready(), are_known(@answers, condition, high, low), condition > 1
+  proved require @has_misses_left()
+  decreases (max_misses_per_node * @nodes.size - @misses, 0)
+  claim if fails { @is_full() } else { @has_misses_left() and @misses >= old @misses }
   claim @extends(old self)
   claim if succeeds {
     gives(@answers, result, choice(old @answers, condition, high, low))
@@ -282,6 +303,7 @@ fn Store.expand(edit self, condition: u32, high: u32, low: u32) -> u32 {
   @nodes.prefetch(condition >> 1)
   @nodes.prefetch(high >> 1)
   @nodes.prefetch(low >> 1)
+  prove 0 < @memos_in_use() <= @memos.size
   memo = @memos[scale(key, @memos_in_use())]
   if memo.condition == condition and memo.high == high and memo.low == low { return memo.answer }
 
@@ -293,6 +315,7 @@ fn Store.expand(edit self, condition: u32, high: u32, low: u32) -> u32 {
   if_0 = @choose_edge(condition_0, high_0, low_0)
   if_1 = @choose_edge(condition_1, high_1, low_1)
   answer = @node_for(level, if_0, if_1)
+  prove 0 < @memos_in_use() <= @memos.size
   @memos[scale(key, @memos_in_use())] = Memo { condition, high, low, answer }
   answer
 }
@@ -301,7 +324,8 @@ fn Store.expand(edit self, condition: u32, high: u32, low: u32) -> u32 {
 // are worked out again and again, for a time that's exponential in the number of levels. So they
 // count toward the room that's needed, and too many of them is a way of running out.
 inline fn Store.count_miss(edit self) {
-  proved require @is_ready()
+  proved require @is_ready(), @has_misses_left()
+  claim if fails { @is_full() } else { @has_misses_left() and @misses == old @misses + 1 }
   claim @extends(old self) and @answers == old @answers and @nodes == old @nodes
 
   @misses += 1
@@ -335,6 +359,8 @@ inline fn Store.node_for(edit self, level: Int, low: u32, high: u32) -> u32 {
   spec answer = answer_of(old @answers, if (old @probe)[level] { high } else { low })
   claim @extends(old self)
   claim if succeeds { gives(@answers, result, answer) }
+  claim if fails { @count == @nodes.size }
+  claim @misses == old @misses and @room >= old @room
 
   if low == high { return low }
 
@@ -342,13 +368,15 @@ inline fn Store.node_for(edit self, level: Int, low: u32, high: u32) -> u32 {
   node = Node(level, low ^ inverted, high ^ inverted)
   prove node_answer(node, @answers, @probe) == (answer != (inverted == 1))
   (home, tag) = @home_of(node)
+  spec empty = empty_slot(@slots[..@slots_in_use()])
   var at = home
   while @slots[at] != 0 {
     invariant 0 <= at < @slots_in_use()
+    decreases steps_between(at, empty, @slots_in_use())
 
     index = @slots[at] ^ tag
+    prove if index <= index_mask { index == @slots[at] & index_mask and index < @count }
     if index <= index_mask and @nodes[index] == node {
-      prove index == @slots[at] & index_mask
       prove node_is_right(node, index, @answers, @probe)
       proof edge_gives(@answers, index, inverted)
       return (index << 1) | inverted
@@ -366,9 +394,11 @@ inline fn Store.node_for(edit self, level: Int, low: u32, high: u32) -> u32 {
 // Returns the node's index.
 inline fn Store.add_node(edit self, node: Node, slot: Int, tag: u32) -> u32 {
   proved require @is_ready(), @count < @nodes.size, tag & index_mask == 0
+  proved require 0 <= slot < @slots_in_use()
   proved require is_known(@answers, node.low()), is_known(@answers, node.high())
   spec answer = node_answer(node, old @answers, old @probe)
   claim @extends(old self) and result == old @count and @answers == old @answers + [answer]
+  claim @misses == old @misses and @room >= old @room
 
   spec earlier = self
   index = u32(@count)
@@ -385,7 +415,7 @@ inline fn Store.add_node(edit self, node: Node, slot: Int, tag: u32) -> u32 {
 fn Store.grow(edit self) {
   proved require @has_right_nodes(), @has_right_memos()
   claim @is_ready() and @probe == old @probe and @answers == old @answers and @nodes == old @nodes
-  claim @room == min(2 * old @room, @nodes.size)
+  claim @room == min(2 * old @room, @nodes.size) and @misses == old @misses
 
   old_memos = @memos_in_use()
   @room = min(2 * @room, @nodes.size)
@@ -579,8 +609,15 @@ fn Store.rebuild_slots(edit self) {
     }
 
     (home, tag) = @home_of(@nodes[index])
+    spec empty = empty_slot(@slots[..@slots_in_use()])
     var at = home
-    while @slots[at] != 0 { at = @slot_after(at) }
+    while @slots[at] != 0 {
+      invariant 0 <= at < @slots_in_use()
+      decreases steps_between(at, empty, @slots_in_use())
+
+      at = @slot_after(at)
+    }
+
     @slots[at] = tag | u32(index)
   }
 }

@@ -9,7 +9,7 @@
 part proofs/explorer
 
 import ./circuits { State }
-import ./diagram { Budget, Diagram, OutOfNodes, Store, no, yes }
+import ./diagram { Budget, Diagram, OutOfNodes, Store, no, ran_out, yes }
 import ./liveness { Places, are_alike }
 import ./machine { Computation, Jump, Machine, Routine }
 import ./ordering { Order }
@@ -51,6 +51,12 @@ pub fn Explorer.new(
 // Adds the routine's final state to `ends`. Only its outputs mean anything.
 pub fn Explorer.run(edit self, routine: Routine) {
   proved require @is_idle()
+
+  // However full the store gets, this returns or fails, and it fails exactly if a step doesn't fit.
+  claim terminates
+  claim never panics except [an_input_is_missing, "deep recursion"]
+  claim fails == (Explorer.take_with_room failed _)
+
   spec earlier = old @ends
   claim if succeeds {
     @is_idle() and @probe == old @probe and @ends.size == earlier.size + 1
@@ -81,10 +87,12 @@ pub fn Explorer.run(edit self, routine: Routine) {
   }
 
   @take_with_room(:arrive_at(routine.instructions.size), routine, live)
-  if @current.inputs != yes { panic("every input reaches the end of a routine") }
+  if @current.inputs != yes { an_input_is_missing() }
   proof diagram.equal_diagrams_agree(@store, @current.inputs, yes)
   @ends.push(@current.state)
 }
+
+fn an_input_is_missing() -> never { panic("every input reaches the end of a routine") }
 
 // Takes a step. If the store fills up, reclaims what it can and tries once more, so a step that
 // fails has to leave the flows as they were.
@@ -92,6 +100,10 @@ fn Explorer.take_with_room(edit self, step: Step, routine: Routine, live: [Place
   proved require @is_ready(), @can_take(step, routine), liveness.describes(live, routine)
   claim @keeps_ends(old self)
   claim if succeeds { @has_taken(step, routine) }
+  claim succeeds == (Explorer.take_step returned _)
+  claim if fails {
+    Explorer.reclaim called and Explorer.take_step.calls.size == 2
+  }
 
   if @store.is_worth_reclaiming() { @reclaim() }
   prove @keeps_ends(old self) and @can_take(step, routine)
@@ -103,7 +115,7 @@ fn Explorer.take_with_room(edit self, step: Step, routine: Routine, live: [Place
 
 fn Explorer.take_step(edit self, step: Step, routine: Routine, live: [Places]) {
   proved require @is_ready(), @can_take(step, routine), liveness.describes(live, routine)
-  claim @keeps_ends(old self)
+  claim @keeps_ends(old self) and fails == ran_out()
   claim if fails { @has_flows_of(old self) }
   claim if succeeds { @has_taken(step, routine) }
 
@@ -192,7 +204,7 @@ fn Flow.relocate(self, store: Store) -> Flow {
 
 fn Explorer.begin(edit self, routine: Routine, live: [Places]) {
   proved require @is_idle(), liveness.describes(live, routine)
-  claim @keeps_ends(old self)
+  claim @keeps_ends(old self) and fails == ran_out()
   claim if fails { @has_flows_of(old self) }
   claim if succeeds { @is_on_track(routine, 0) }
 
@@ -202,7 +214,7 @@ fn Explorer.begin(edit self, routine: Routine, live: [Places]) {
 
 fn Explorer.arrive_at(edit self, at: Size) {
   proved require @is_ready()
-  claim @keeps_ends(old self)
+  claim @keeps_ends(old self) and fails == ran_out()
   claim if fails { @has_flows_of(old self) }
   claim if succeeds { not @waiting.has(at) }
   claim if succeeds {
@@ -219,7 +231,7 @@ fn Explorer.arrive_at(edit self, at: Size) {
 fn Explorer.execute(edit self, routine: Routine, live: [Places], at: Size) {
   proved require at < routine.instructions.size, liveness.describes(live, routine)
   proved require @is_ready(), @has_arrived(routine, at)
-  claim @keeps_ends(old self)
+  claim @keeps_ends(old self) and fails == ran_out()
   claim if fails { @has_flows_of(old self) }
   claim if succeeds { @is_on_track(routine, at + 1) }
 
@@ -246,7 +258,7 @@ fn Explorer.execute(edit self, routine: Routine, live: [Places], at: Size) {
 
 fn Explorer.compute(edit self, computation: Computation, live_after: Places) {
   proved require @is_ready()
-  claim @keeps_ends(old self)
+  claim @keeps_ends(old self) and fails == ran_out()
   claim if fails { @has_flows_of(old self) }
   claim identical(@waiting, old @waiting) and identical(@current.inputs, old @current.inputs)
   claim if succeeds {
@@ -260,7 +272,7 @@ fn Explorer.branch(edit self, jump: Jump, live_if_taken: Places, live_otherwise:
   proved require @is_ready()
   spec before = old @current
   spec is_probe_taken = before.state.probed().passes(jump.test) == jump.when
-  claim @keeps_ends(old self)
+  claim @keeps_ends(old self) and fails == ran_out()
   claim if fails { @has_flows_of(old self) }
   claim if succeeds {
     @current.inputs.answer == (before.inputs.answer and not is_probe_taken)
@@ -298,7 +310,7 @@ spec fn Explorer.has_flows_of(self, other: Explorer) -> Bool {
 // Joins two flows that have no input in common.
 fn merge(edit store: Store, a: Flow, b: Flow) -> Flow {
   proved require store.is_ready(), a.is_in(store), b.is_in(store)
-  claim store.keeps(old store)
+  claim store.keeps(old store) and fails == ran_out()
   claim if succeeds {
     result.is_in(store) and result.probed() == (a.probed() else b.probed())
   }

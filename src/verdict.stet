@@ -31,6 +31,10 @@ pub fn compare(before: Routine, after: Routine, budget: Budget, order: Order) ->
   // The answer is undecided exactly when the nodes run out.
   claim (result is :undecided) == (Explorer.run failed _)
 
+  // There's only one store, and it has the budget that was asked for.
+  claim Store.new.calls.size <= 1
+  claim before Store.new(size, _) { size == budget }
+
   // It's equal only if both routines were run to the end, and their outputs' diagrams are the same.
   claim if result is :equal {
     Explorer.run(routine: before) returned _

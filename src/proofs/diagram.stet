@@ -36,9 +36,25 @@ spec fn nodes_are_right(nodes: [Node], answers: [Bool], probe: Setting) -> Bool 
     and every index in 0..answers.size { node_is_right(nodes[index], index, answers, probe) }
 }
 
-// No slot leads to a node that has been freed.
+// No slot leads to a node that has been freed, and no more slots are taken than there are nodes.
 spec fn slots_are_right(slots: [u32], in_use: Int, count: Int) -> Bool {
-  in_use <= slots.size and every at in 0..in_use { slots[at] & index_mask < count }
+  0 <= in_use <= slots.size
+    and (every at in 0..in_use { slots[at] & index_mask < count })
+    and slots[..in_use].count(slot => slot != 0) < count
+}
+
+// A search of the slots ends at this one, if not before.
+spec fn empty_slot(slots: [u32]) -> Int {
+  opaque
+
+  require slots.count(slot => slot != 0) < slots.size
+  claim 0 <= result < slots.size and slots[result] == 0
+
+  slots.find_where(slot => slot == 0) else 0
+}
+
+spec fn steps_between(from: Int, to: Int, size: Int) -> Int {
+  if from <= to { to - from } else { to + size - from }
 }
 
 spec fn memo_is_right(memo: Memo, answers: [Bool]) -> Bool {
@@ -56,9 +72,14 @@ spec fn Store.has_right_nodes(self) -> Bool { nodes_are_right(@nodes, @answers, 
 spec fn Store.has_right_slots(self) -> Bool { slots_are_right(@slots, @slots_in_use(), @count) }
 spec fn Store.has_right_memos(self) -> Bool { memos_are_right(@memos, @memos_in_use(), @answers) }
 
+spec fn Store.has_misses_left(self) -> Bool { 0 <= @misses <= max_misses_per_node * @room }
+
 // Says that the store is ready, and has only had nodes added.
 spec fn Store.extends(self, earlier: Store) -> Bool {
-  @is_ready() and @probe == earlier.probe and earlier.answers.is_prefix_of(@answers)
+  @is_ready()
+    and @budget == earlier.budget
+    and @probe == earlier.probe
+    and earlier.answers.is_prefix_of(@answers)
 }
 
 spec fn has_marked_children(marks: [u32], node: Node, index: Int) -> Bool {
