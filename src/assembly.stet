@@ -41,6 +41,10 @@ pub fn parse(text: Str) -> Routine {
 }
 
 fn Assembler.read_line(edit self, line: Str, line_number: Int) {
+  if has_hidden_break(line) {
+    fail BadLine { message: "a line has to end with LF or CR LF" }
+  }
+
   (code, _) = line.cut(';')
   (first, rest) = code.cut(':')
   if rest is not none { @define_label(first.trim()) }
@@ -70,6 +74,13 @@ fn Assembler.read_line(edit self, line: Str, line_number: Int) {
   } else {
     @instructions.push(:compute(parse_computation(mnemonic, operands)))
   }
+}
+
+// An editor may start a new line at one of these, and a comment would then swallow that line.
+const other_line_breaks: List<Text> = ["\r", "\u{85}", "\u{2028}", "\u{2029}"]
+
+fn has_hidden_break(line: Str) -> Bool {
+  other_line_breaks.any(line_break => line.trim().contains(line_break))
 }
 
 fn Assembler.define_label(edit self, label: Str) {

@@ -43,6 +43,17 @@ test "a file from Windows is read" {
   expect parse("\u{feff}observe r0\r\nnot r0\r\n") == parse("observe r0\nnot r0")
 }
 
+test "a comment can't swallow a line that follows another kind of line break" {
+  line_break = each("\r", "\u{85}", "\u{2028}", "\u{2029}")
+  expect problem_with("; Adds one.{line_break}add r0, 1") == "2: a line has to end with LF or CR LF"
+  expect parse("observe r0 ; out{line_break}add r0, 1{line_break}") fails SyntaxError {
+    line: 1,
+    ..,
+  }
+
+  expect problem_with("add r0, 1 ; Adds one.\r\r\nnot r0\r") == "no problem"
+}
+
 test "each jump after a comparison is taken when its name says" (a: u8, b: u8) {
   (signed_a, signed_b) = (Int(i8.wrap(a)), Int(i8.wrap(b)))
   overflows = not -128 <= signed_a - signed_b <= 127
