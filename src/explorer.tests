@@ -1,6 +1,8 @@
 import random
 import ./assembly
-import ./helpers { levels_of, random_routine, small_inputs, value_in }
+import ./helpers {
+  levels_of, random_registers, random_routine, random_start, small_inputs, value_in, wide_routine,
+}
 import ./machine { Machine }
 
 fn expect_same_outputs(explorer: Explorer, end: State, routine: Routine, inputs: [Machine]) {
@@ -23,6 +25,39 @@ test "the diagrams give a routine's outputs for every input" (
   explorer.run(routine)
   expect_same_outputs(explorer, explorer.ends[0], routine, small_inputs() + [other_input])
   expect explorer.waiting.is_empty()
+}
+
+// Two registers and four flags have only 2^20 values, so any function of them fits.
+test "the diagrams give the outputs of routines on any two whole registers" (
+  seed: u32,
+  order: Order,
+) {
+  var rng = random.new(seed), explorer = Explorer(1 << 27, order)
+  registers = random_registers(edit rng, 2)
+  routines = List.filled_by(2, _ => wide_routine(edit rng, registers, 1 + rng.below(6)))
+  for routine in routines { explorer.run(routine) }
+  starts = List.filled_by(500, _ => random_start(edit rng))
+  for at, routine in routines {
+    expect_same_outputs(explorer, explorer.ends[at], routine, starts)
+  }
+}
+
+test "the diagrams give a 64-bit sum or difference, and a sum of two products" {
+  set_time_limit(120s)
+  (lines, order) = each(
+    (List.filled_by(8, r => "adc r{r}, r{r + 8}\n").join(""), Order.bits),
+    (List.filled_by(8, r => "sbc r{r}, r{15 - r}\n").join(""), Order.bits),
+    (
+      "mov r1, r0\nmul r0, r9\nmulh r1, r9\nadd r0, r1\njc end\nmul r12, r15\nadd r0, r12\nend:",
+      Order.registers,
+    ),
+  )
+
+  routine = assembly.parse("observe r0, r1, r2, r3, r4, r5, r6, r7, z, c, n, v\n{lines}")
+  var rng = random.new(1), explorer = Explorer(1 << 27, order)
+  explorer.run(routine)
+  starts = List.filled_by(2000, _ => random_start(edit rng))
+  expect_same_outputs(explorer, explorer.ends[0], routine, starts)
 }
 
 test "jumps may overlap, share a label, go nowhere or never be reached" {

@@ -2,7 +2,7 @@ import random
 import ./circuits { State }
 import ./diagram { Store }
 import ./machine {
-  Computation, Flag, Instruction, Jump, Machine, Operation, Place, Routine, Source, Test,
+  Computation, Flag, Instruction, Jump, Machine, Operation, Place, Register, Routine, Source, Test,
   register_count,
 }
 import ./ordering { Order }
@@ -81,4 +81,60 @@ pub fn small_inputs() -> List<Machine> {
     start.flags[Int(Flag.v)] = (input >> 11) & 1 == 1
     start
   })
+}
+
+pub fn pick<T: Copy>(edit rng: random.Rng, choices: [T]) -> T { choices[rng.below(choices.size)] }
+
+// Half of these are values at which a carry or a sign changes.
+pub fn random_byte(edit rng: random.Rng) -> u8 {
+  if rng.below(2) == 0 { return u8(rng.below(256)) }
+  pick<u8>(edit rng, [0, 1, 0x7f, 0x80, 0x81, 0xfe, 0xff])
+}
+
+pub fn random_start(edit rng: random.Rng) -> Machine {
+  var start = Machine {}
+  for edit register in start.registers { register = random_byte(edit rng) }
+  for edit flag in start.flags { flag = rng.below(2) == 0 }
+  start
+}
+
+// Returns an instruction on these registers, of a kind that assembly text can spell.
+pub fn wide_instruction(
+  edit rng: random.Rng,
+  registers: [Register],
+  at: Size,
+  size: Size,
+) -> Instruction {
+  target = pick(edit rng, registers)
+  match random_instruction(edit rng, at, size) {
+    :jump(jump) => :jump(Jump { ..jump, when: jump.when or jump.test is :always })
+    :compute(Computation { operation, .. }) => {
+      source: Source = if operation.form is :unary {
+        :register(target)
+      } else if rng.below(4) == 0 {
+        :constant(random_byte(edit rng))
+      } else {
+        :register(pick(edit rng, registers))
+      }
+
+      :compute(Computation { operation, target, source })
+    }
+  }
+}
+
+pub fn random_registers(edit rng: random.Rng, count: Size) -> List<Register> {
+  var registers = List.filled_by(register_count, r => Register(r))
+  rng.shuffle(edit registers)
+  registers[..count]
+}
+
+// Every bit of these registers and every flag is unknown when it starts, and most are observed.
+pub fn wide_routine(edit rng: random.Rng, registers: [Register], size: Size) -> Routine {
+  instructions = List.filled_by(size, at => wide_instruction(edit rng, registers, at, size))
+  outputs = machine.all_places.filter(place => match place {
+    :register(r) => r == registers[0] or (registers.has(r) and rng.below(4) != 0)
+    :flag(_) => rng.below(2) == 0
+  })
+
+  Routine { instructions, outputs }
 }

@@ -1,6 +1,9 @@
 import random
 import ./assembly
-import ./helpers { random_instruction, random_routine, small_inputs }
+import ./helpers {
+  random_instruction, random_registers, random_routine, random_start, small_inputs,
+  wide_instruction, wide_routine,
+}
 
 const ample = 1 << 23
 
@@ -13,12 +16,14 @@ fn compare_text(outputs: Str, before: Str, after: Str, budget: Budget = ample) -
   )
 }
 
+fn agree_at(before: Routine, after: Routine, input: Machine) -> Bool {
+  (a, b) = (before.run(input), after.run(input))
+  before.outputs.all(place => a.value(place) == b.value(place))
+}
+
 // The plain version tries every input that can matter to a generated routine.
 fn agree_everywhere(before: Routine, after: Routine) -> Bool {
-  small_inputs().all(input => {
-    (a, b) = (before.run(input), after.run(input))
-    before.outputs.all(place => a.value(place) == b.value(place))
-  })
+  small_inputs().all(input => agree_at(before, after, input))
 }
 
 // Returns a routine, and a copy with one instruction replaced. That often makes no difference, or
@@ -62,6 +67,60 @@ test "a small budget gives the same verdict or none, and more memory never loses
     was_decided = verdict is not :undecided
     budget += budget / 4
   }
+}
+
+// Returns a routine on two to four whole registers, and a copy with one instruction replaced.
+fn wide_pair(edit rng: random.Rng) -> (Routine, Routine) {
+  registers = random_registers(edit rng, 2 + rng.below(3))
+  size = 1 + rng.below(8)
+  before = wide_routine(edit rng, registers, size)
+  var instructions = before.instructions
+  at = rng.below(size)
+  instructions[at] = wide_instruction(edit rng, registers, at, size)
+  (before, Routine { ..before, instructions })
+}
+
+fn compare_wide(before: Routine, after: Routine) -> Verdict {
+  compare(before, after, 1 << 21, ordering.suggest(before, after))
+}
+
+test "verdicts on wide routines match the machine" (seed: u32) {
+  var rng = random.new(seed)
+  for _ in 0..10 {
+    (before, after) = wide_pair(edit rng)
+    match compare_wide(before, after) {
+      :equal => for _ in 0..500 { expect agree_at(before, after, random_start(edit rng)) }
+      :different(difference) => expect not agree_at(before, after, difference.input)
+      :undecided => {}
+    }
+  }
+}
+
+test "the wide pairs include plenty that are equal, and few that are undecided" {
+  var rng = random.new(1)
+  verdicts = List.filled_by(200, _ => {
+    (before, after) = wide_pair(edit rng)
+    compare_wide(before, after)
+  })
+
+  expect verdicts.count(verdict => verdict is :equal) >= 20
+  expect verdicts.count(verdict => verdict is :undecided) <= 20
+}
+
+// These build one function in two ways, so they'd be different if a large table ever lost a node.
+test "the laws of wide arithmetic hold" {
+  set_time_limit(120s)
+  sum = List.filled_by(8, r => "adc r{r}, r{r + 8}\n").join("")
+  swapped_sum = List.filled_by(8, r => "adc r{r + 8}, r{r}\nmov r{r}, r{r + 8}\n").join("")
+  (outputs, first, second) = each(
+    ("r0, r1, r2, r3, r4, r5, r6, r7, z, c, n, v", sum[..], swapped_sum[..]),
+    ("r5, z, n, c", "mulh r5, r12", "mulh r12, r5\nmov r5, r12"),
+    ("r3, z, n", "add r3, r9\nmul r3, r14", "mul r3, r14\nmul r9, r14\nadd r3, r9"),
+  )
+
+  before = assembly.parse("observe {outputs}\n{first}")
+  after = assembly.parse("observe {outputs}\n{second}")
+  expect compare(before, after, 1 << 26, ordering.suggest(before, after)) is :equal
 }
 
 test "running out of nodes in either routine is undecided, even if they're the same" {
