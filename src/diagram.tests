@@ -167,3 +167,97 @@ test "nodes are still found after the tables grow, even to an odd size" {
   store.memos.fill(Memo {})
   expect same_numbers(edit store, 10) == same and store.node_count() == count
 }
+
+// With 14 variables a function can take 2,000 nodes, so the tables grow several times.
+const wide_count = 14
+const wide_rows = 1 << wide_count
+
+type WideSample { diagram: Diagram, truth: List<u64> }
+
+fn WideSample.is_true_in(self, row: Int) -> Bool { (@truth[row / 64] >> (row % 64)) & 1 == 1 }
+
+// The variables are spread from the first level to the last.
+fn wide_level(variable: Int) -> Level { variable * (leaf_level - 1) / (wide_count - 1) }
+
+// Builds the part of a truth table that starts at `first` and has this many variables.
+fn build(edit store: Store, sample: WideSample, first: Int, variables: Int) -> Diagram {
+  if variables == 0 { return constant(sample.is_true_in(first)) }
+  if_0 = build(edit store, sample, first, variables - 1)
+  if_1 = build(edit store, sample, first + (1 << (variables - 1)), variables - 1)
+  variable = store.variable(wide_level(wide_count - variables))
+  store.choose(variable, if_1, if_0)
+}
+
+fn from_truth(edit store: Store, take truth: List<u64>) -> WideSample {
+  var sample = WideSample { diagram: no, truth }
+  sample.diagram = build(edit store, sample, 0, wide_count)
+  sample
+}
+
+fn wide_values(row: Int) -> List<Bool> {
+  var values = List.filled(leaf_level, false)
+  for variable in 0..wide_count {
+    values[wide_level(variable)] = (row >> (wide_count - 1 - variable)) & 1 == 1
+  }
+
+  values
+}
+
+// Checks the rules that give each function just one edge, which no claim covers.
+fn expect_canonical(edit store: Store) {
+  count = store.count
+  for index in 1..count {
+    node = store.nodes[index]
+    expect node.low() != node.high() and node.low() & 1 == 0
+    expect node.level() < min(store.level_of(node.low()), store.level_of(node.high()))
+    expect store.node_for(node.level(), node.low(), node.high()) == index << 1
+  }
+
+  expect store.count == count
+}
+
+test "large diagrams match truth tables and stay unique, as the store grows and is reclaimed" (
+  seed: u32,
+) {
+  var rng = random.new(seed), samples = List<WideSample>()
+  var store = Store((40_000 + rng.below(20_000)) * bytes_per_node)
+  for _ in 0..3 {
+    while samples.size < 3 {
+      truth = List.filled_by(wide_rows / 64, _ => {
+        (u64(rng.below(1 << 32)) << 32) | u64(rng.below(1 << 32))
+      })
+
+      samples.push(from_truth(edit store, truth))
+    }
+
+    for _ in 0..6 {
+      [a, b, c] = List.filled_by(3, _ => samples[rng.below(samples.size)]) else never
+      truth = List.filled_by(wide_rows / 64, at => {
+        (a.truth[at] & ~b.truth[at]) | (~a.truth[at] & c.truth[at])
+      })
+
+      diagram = store.choose(a.diagram, b.diagram.inverse(), c.diagram)
+      samples.push(from_truth(edit store, truth))
+      expect samples[samples.size - 1].diagram == diagram
+    }
+
+    expect store.room >= 8 * first_room
+    expect_canonical(edit store)
+
+    rng.shuffle(edit samples)
+    samples.truncate(2)
+    store.start_marking()
+    for sample in samples { store.mark(sample.diagram) }
+    store.compact()
+    for edit sample in samples { sample.diagram = store.relocate(sample.diagram) }
+    store.resume()
+    expect_canonical(edit store)
+
+    for sample in samples {
+      for _ in 0..200 {
+        row = rng.below(wide_rows)
+        expect store.evaluate(sample.diagram, wide_values(row)) == sample.is_true_in(row)
+      }
+    }
+  }
+}
