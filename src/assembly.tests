@@ -1,4 +1,7 @@
+import random
+import ./helpers { pick, random_registers, wide_routine }
 import ./machine { Machine }
+import ./writer { file_of, lines_of, mnemonic_of, spellings_of, takes_one_operand }
 
 fn compute(operation: Operation, target: Register, source: Source) -> Instruction {
   :compute(Computation { operation, target, source })
@@ -37,6 +40,102 @@ test "every part of the language is read" {
     compute(:bit_test, 2, :constant(5)),
     compute(:bit_not, 3, :register(3)),
   ]
+}
+
+fn any_routine(edit rng: random.Rng) -> Routine {
+  registers = random_registers(edit rng, 1 + rng.below(machine.register_count))
+  wide_routine(edit rng, registers, rng.below(40))
+}
+
+test "a routine reads back the same, however it's written" (seed: u32) {
+  var rng = random.new(seed)
+  routine = any_routine(edit rng)
+  lines = lines_of(edit rng, routine)
+  expect parse(file_of(edit rng, lines)) == routine
+}
+
+test "every operation is read with every register, and every number in every spelling" {
+  operation = each(Operation.all)
+  var text = "observe r0\n", expected = List<Instruction>()
+  for target in 0..machine.register_count {
+    start = "{mnemonic_of(operation)} r{target}"
+    if takes_one_operand(operation) {
+      text.add("{start}\n")
+      expected.push(compute(operation, target, :register(target)))
+      continue
+    }
+
+    for source in 0..machine.register_count {
+      text.add("{start}, r{source}\n")
+      expected.push(compute(operation, target, :register(source)))
+    }
+
+    for value in 0..256 {
+      for number in spellings_of(u8(value)) {
+        text.add("{start}, {number}\n")
+        expected.push(compute(operation, target, :constant(u8(value))))
+      }
+    }
+  }
+
+  expect parse(text).instructions == expected
+}
+
+const bad_lines: List<Text> = [
+  "nop",
+  "r0",
+  ",",
+  "# note",
+  "// note",
+  "ADD r0, 1",
+  "add r0",
+  "add r0, 1,",
+  "add r0,, 1",
+  "add r0, 1 2",
+  "add r0, r1 r2",
+  "add r0, 1 not r0",
+  "add,r0, 1",
+  "add r0, 1.5",
+  "add r0, 1x",
+  "add r0, 0x1g",
+  "add r0, --1",
+  "add\u{a0}r0, 1",
+  "not r0 r1",
+  "not r0, r0",
+  "not 1",
+  "ret 0",
+  "jmp",
+  "jmp nowhere",
+  "jz one, two",
+  "observe r0 r1",
+  "observe r0,",
+  "x: y: ret",
+  "x y:",
+  "back: jmp back",
+  "\u{0}",
+]
+
+test "a bad line is refused wherever it is, and its number is given" (seed: u32) {
+  var rng = random.new(seed)
+  routine = any_routine(edit rng)
+  good = lines_of(edit rng, routine)
+  for bad in bad_lines {
+    at = rng.below(good.size + 1)
+    lines = good[..at] + [bad + pick<Str>(edit rng, ["", " ; why"])] + good[at..]
+    _ = parse(file_of(edit rng, lines)) catch e {
+      expect (bad, e.line) == (bad, some(at + 1))
+      continue
+    }
+
+    panic("`{bad}` was accepted")
+  }
+}
+
+test "the first error is the one that's reported" {
+  expect problem_with("a:\na:\nnop") == "3: the label `a` is already defined"
+  expect problem_with("a:\nnop\na:") == "3: there's no instruction `nop`"
+  expect problem_with("a:\na: nop") == "3: the label `a` is already defined"
+  expect problem_with("jz gone\njz lost") == "2: there's no label `gone`"
 }
 
 test "a file from Windows is read" {
