@@ -9,50 +9,158 @@ pub data SyntaxError { line: Int?, message: Text }
 // A problem with the line that's being read.
 type BadLine { message: Text }
 
-// A jump whose label may not have been seen yet. Without a label, it goes to the end.
-type OpenJump { at: Size, line: Int, test: Test, when: Bool, label: Text? }
+// Without a label, a jump goes to the end.
+type OpenJump { test: Test, when: Bool, label: Text? }
 
-type Assembler {
-  instructions: List<Instruction> = [],
-  labels: Map<Text, Size> = Map(),
-  jumps: List<OpenJump> = [],
-  outputs: List<Place> = [],
-}
+type Statement = blank | observe(List<Place>) | compute(Computation) | jump(OpenJump)
+type Line { label: Text?, statement: Statement }
+
+fn Line.is_instruction(self) -> Bool { @statement is :compute(_) | :jump(_) }
 
 const blank = ascii_set(" \t")
 
 pub fn parse(text: Str) -> Routine {
-  var assembler = Assembler {}
-  for index, line in text.trim_prefix("\u{feff}").lines() {
-    assembler.read_line(line, index + 1) catch problem {
-      fail SyntaxError { line: index + 1, message: problem.message }
+  claim if succeeds { spells(read_lines(text), result) }
+
+  assemble(read_lines(text))
+}
+
+// Says that a routine has the lines' instructions, in order and with no others, and observes just
+// the places that they list.
+spec fn spells(lines: [Line], routine: Routine) -> Bool {
+  routine.instructions.size == position(lines, lines.size)
+    and (every at in 0..lines.size { is_assembled(lines, at, routine.instructions) })
+    and every place: Place { routine.outputs.has(place) == observes(lines, place) }
+}
+
+// The number of instructions above a line.
+spec fn position(lines: [Line], at: Int) -> Int {
+  require 0 <= at <= lines.size
+
+  lines[..at].count(line => line.is_instruction())
+}
+
+spec fn is_assembled(lines: [Line], at: Int, instructions: [Instruction]) -> Bool {
+  require 0 <= at < lines.size
+
+  instruction = instructions.get(position(lines, at))
+  match lines[at].statement {
+    :blank | :observe(_) => true
+    :compute(computation) => instruction is some(:compute(made)) and made == computation
+    :jump(open) => instruction is some(:jump(jump)) and is_resolved(lines, at, open, jump)
+  }
+}
+
+// A jump goes to the instruction that follows its label, which is on a later line.
+spec fn is_resolved(lines: [Line], at: Int, open: OpenJump, jump: Jump) -> Bool {
+  require 0 <= at < lines.size
+
+  jump.test == open.test
+    and jump.when == open.when
+    and if open.label is none {
+      jump.to == position(lines, lines.size)
+    } else {
+      any later in at + 1..lines.size {
+        lines[later].label == open.label and jump.to == position(lines, later)
+      }
+    }
+}
+
+spec fn observes(lines: [Line], place: Place) -> Bool {
+  any line in lines { line.statement is :observe(places) and places.has(place) }
+}
+
+fn read_lines(text: Str) -> List<Line> {
+  // Every line is read, so one that can't be read has the whole routine refused.
+  claim if succeeds {
+    result.size == text.lines().size and every at, line in text.lines() {
+      result[at].label == label_in(line) and result[at].statement == statement_in(line)
     }
   }
 
-  assembler.resolve_jumps()
-
-  // With no outputs, any two routines would be equal.
-  if assembler.outputs.is_empty() {
-    fail SyntaxError { line: none, message: "no outputs: add a line such as `observe r0`" }
+  // No label is defined twice.
+  claim if succeeds {
+    every b in 0..result.size {
+      every a in 0..b {
+        result[a].label is none or result[a].label != result[b].label
+      }
+    }
   }
 
-  outputs = machine.all_places.filter(place => assembler.outputs.has(place))
-  Routine { instructions: assembler.instructions, outputs }
+  var lines = List<Line>(), labels = Set<Text>()
+  for at, line in text.lines() {
+    invariant lines.size == at
+    invariant every done in 0..at {
+      lines[done].label == label_in(text.lines()[done])
+        and lines[done].statement == statement_in(text.lines()[done])
+    }
+
+    invariant every done in lines {
+      if done.label is some(name) { labels.has(name) }
+    }
+
+    invariant every b in 0..at {
+      every a in 0..b { lines[a].label is none or lines[a].label != lines[b].label }
+    }
+
+    lines.push(read_line(line, edit labels)) catch problem {
+      fail SyntaxError { line: at + 1, message: problem.message }
+    }
+  }
+
+  lines
 }
 
-fn Assembler.read_line(edit self, line: Str, line_number: Int) {
+// `labels` has those that are defined so far.
+fn read_line(line: Str, edit labels: Set<Text>) -> Line {
   if has_hidden_break(line) {
     fail BadLine { message: "a line has to end with LF or CR LF" }
   }
 
-  (code, _) = line.cut(';')
-  (first, rest) = code.cut(':')
-  if rest is not none { @define_label(first.trim()) }
-  statement = (rest else first).trim()
-  if statement.is_empty() { return }
+  label = label_in(line)
+  if label is some(name) {
+    if labels.has(name) {
+      fail BadLine { message: "the label `{name}` is already defined" }
+    }
 
-  mnemonic = statement[..statement.find_in(blank) else statement.size]
-  listed = statement[mnemonic.size..]
+    labels.add(name)
+  }
+
+  Line { label, statement: statement_in(line) }
+}
+
+// An editor may start a new line at one of these, and a comment would then swallow that line.
+const other_line_breaks: List<Text> = ["\r", "\u{85}", "\u{2028}", "\u{2029}"]
+
+fn has_hidden_break(line: Str) -> Bool {
+  other_line_breaks.any(line_break => line.trim().contains(line_break))
+}
+
+fn label_in(line: Str) -> Text? {
+  (first, some(_)) = line.cut(';').0.cut(':') else return none
+  label = first.trim()
+  is_name = label.get(0) is some(initial)
+    and not initial.is_digit()
+    and label.bytes.all(byte => byte.is_letter() or byte.is_digit() or byte == '_')
+  if not is_name { fail BadLine { message: "`{label}` can't be a label" } }
+  label
+}
+
+// Returns what comes after any label and before any comment.
+fn code_in(line: Str) -> Str {
+  (first, rest) = line.cut(';').0.cut(':')
+  (rest else first).trim()
+}
+
+fn statement_in(line: Str) -> Statement {
+  // Nothing but white space, a label and a comment is ever passed over.
+  claim if succeeds { (result is :blank) == code_in(line).is_empty() }
+
+  code = code_in(line)
+  if code.is_empty() { return :blank }
+
+  mnemonic = code[..code.find_in(blank) else code.size]
+  listed = code[mnemonic.size..]
   operands = if listed.is_empty() {
     List<Str>()
   } else {
@@ -64,57 +172,91 @@ fn Assembler.read_line(edit self, line: Str, line_number: Int) {
       fail BadLine { message: "`observe` needs a register or a flag" }
     }
 
-    for operand in operands { @outputs.push_unique(parse_place(operand)) }
+    :observe(operands.map(operand => parse_place(operand)))
   } else if mnemonic == "ret" {
     if not operands.is_empty() { fail BadLine { message: "`ret` takes no operands" } }
-    @add_jump(:always, true, none, line_number)
+    :jump(OpenJump { test: :always, when: true, label: none })
   } else if condition_of(mnemonic) is some((test_made, when)) {
     [label] = operands else fail BadLine { message: "`{mnemonic}` takes one label" }
-    @add_jump(test_made, when, label, line_number)
+    :jump(OpenJump { test: test_made, when, label })
   } else {
-    @instructions.push(:compute(parse_computation(mnemonic, operands)))
+    :compute(parse_computation(mnemonic, operands))
   }
 }
 
-// An editor may start a new line at one of these, and a comment would then swallow that line.
-const other_line_breaks: List<Text> = ["\r", "\u{85}", "\u{2028}", "\u{2029}"]
+fn assemble(lines: [Line]) -> Routine {
+  claim if succeeds { spells(lines, result) and not result.outputs.is_empty() }
 
-fn has_hidden_break(line: Str) -> Bool {
-  other_line_breaks.any(line_break => line.trim().contains(line_break))
-}
+  (labels, size) = find_labels(lines)
+  var instructions = List<Instruction>()
+  for at, line in lines {
+    invariant instructions.size == position(lines, at)
+    invariant every done in 0..at { is_assembled(lines, done, instructions) }
 
-fn Assembler.define_label(edit self, label: Str) {
-  is_name = label.get(0) is some(first)
-    and not first.is_digit()
-    and label.bytes.all(byte => byte.is_letter() or byte.is_digit() or byte == '_')
-  if not is_name { fail BadLine { message: "`{label}` can't be a label" } }
-  if @labels.has(label) {
-    fail BadLine { message: "the label `{label}` is already defined" }
-  }
-
-  @labels[label] = @instructions.size
-}
-
-// Holds the jump's place with one that does nothing, until `resolve_jumps` replaces it.
-fn Assembler.add_jump(edit self, test_made: Test, when: Bool, take label: Text?, line: Int) {
-  at = @instructions.size
-  @jumps.push(OpenJump { at, line, test: test_made, when, label })
-  @instructions.push(:jump(Jump { test: :always, when: true, to: at + 1 }))
-}
-
-fn Assembler.resolve_jumps(edit self) {
-  for jump in @jumps {
-    var to = @instructions.size
-    if jump.label is some(label) {
-      to = @labels.get(label)
-        else fail SyntaxError { line: jump.line, message: "there's no label `{label}`" }
-      if to <= jump.at {
-        fail SyntaxError { line: jump.line, message: "the jump back to `{label}` could loop" }
+    match line.statement {
+      :blank | :observe(_) => {}
+      :compute(computation) => instructions.push(:compute(computation))
+      :jump(open) => {
+        jump = resolve(open, at, labels, size)
+        prove is_resolved(lines, at, open, jump)
+        instructions.push(:jump(jump))
       }
     }
-
-    @instructions[jump.at] = :jump(Jump { test: jump.test, when: jump.when, to })
   }
+
+  // With no outputs, any two routines would be equal.
+  outputs = observed_places(lines)
+  if outputs.is_empty() {
+    fail SyntaxError { line: none, message: "no outputs: add a line such as `observe r0`" }
+  }
+
+  Routine { instructions, outputs }
+}
+
+// Where a label is, among the lines and among the instructions.
+type Target { at: Size, position: Size }
+
+// Also returns the number of instructions.
+fn find_labels(lines: [Line]) -> (Map<Text, Target>, Size) {
+  claim result.1 == position(lines, lines.size)
+  claim every name, target in result.0 { is_label(lines, name, target) }
+
+  var labels = Map<Text, Target>(), size: Size = 0
+  for at, line in lines {
+    invariant size == position(lines, at)
+    invariant every name, target in labels { is_label(lines, name, target) }
+
+    if line.label is some(name) { labels[name] = Target { at, position: size } }
+    if line.is_instruction() { size += 1 }
+  }
+
+  (labels, size)
+}
+
+spec fn is_label(lines: [Line], name: Text, target: Target) -> Bool {
+  target.at < lines.size
+    and lines[target.at].label == name
+    and target.position == position(lines, target.at)
+}
+
+fn resolve(open: OpenJump, at: Size, labels: Map<Text, Target>, size: Size) -> Jump {
+  label = open.label else return Jump { test: open.test, when: open.when, to: size }
+  target = labels.get(label)
+    else fail SyntaxError { line: at + 1, message: "there's no label `{label}`" }
+  if target.at <= at {
+    fail SyntaxError { line: at + 1, message: "the jump back to `{label}` could loop" }
+  }
+
+  Jump { test: open.test, when: open.when, to: target.position }
+}
+
+fn observed_places(lines: [Line]) -> List<Place> {
+  claim every place: Place { result.has(place) == observes(lines, place) }
+
+  proof machine.every_place_is_listed()
+  machine.all_places.filter(
+    place => lines.any(line => line.statement is :observe(places) and places.has(place))
+  )
 }
 
 table condition_of(mnemonic: Str) -> (Test, Bool)? {

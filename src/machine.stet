@@ -15,6 +15,10 @@ pub type Place = register(Register) | flag(Flag)
 pub const all_places: List<Place> =
   List.filled_by(register_count, r => Place.register(r)) + Flag.all.map(flag => Place.flag(flag))
 
+pub proof fn every_place_is_listed() {
+  claim every place: Place { all_places.has(place) }
+}
+
 pub fn Place.label(self) -> Text {
   match self {
     :register(register) => "r{register}"
