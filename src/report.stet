@@ -1,9 +1,10 @@
 // Puts a verdict into words. The first line is always the verdict alone, for scripts to read.
-import unicode
 import ./diagram { Budget }
-import ./machine { Place }
+import ./machine { Machine, Place }
 import ./ordering { Order }
-import ./verdict { Difference, Verdict }
+import ./verdict { Difference, Reading, Verdict }
+
+const heading = "output  before  after\n"
 
 // `inputs` are the places whose starting values can matter.
 pub fn describe(
@@ -13,34 +14,99 @@ pub fn describe(
   budget: Budget,
   order: Order,
 ) -> Text {
+  claim result.starts_with("equal\n") == (outcome is :equal)
+  claim result.starts_with("undecided\n") == (outcome is :undecided)
+
+  // A difference shows its own input and readings, all of them, and nothing else.
+  claim if outcome is :different(difference) {
+    result
+      == "different\ninput: "
+        + shown_input(difference.input, inputs)
+        + "\n"
+        + heading
+        + difference.readings.flat_map(reading => shown_row(reading))
+  }
+
   match outcome {
     :equal => "equal\nThe routines agree on {names(outputs)} for every input.\n"
-    :different(difference) => "different\n{describe_difference(difference, inputs)}"
+    :different(difference) => "different\ninput: {input_text(difference.input, inputs)}\n{heading}{rows_text(difference.readings)}"
     :undecided => "undecided\n{advice(budget, order)}"
   }
 }
 
 pub fn names(places: [Place]) -> Text { places.map(place => place.label()).join(", ") }
 
-fn describe_difference(difference: Difference, inputs: [Place]) -> Text {
-  settings = inputs.map(place => {
-    "{place.label()}={value_text(place, difference.input.value(place))}"
-  })
+spec fn shown_input(input: Machine, inputs: [Place]) -> [u8] {
+  if inputs.is_empty() { return "any" }
+  inputs.flat_map(place => " " + shown_setting(input, place))[1..]
+}
 
-  var rows: List<List<Text>> = [["output", "before", "after"]]
-  for reading in difference.readings {
-    place = reading.place
-    var row: List<Text> = [
-      place.label(),
-      value_text(place, reading.before),
-      value_text(place, reading.after),
-    ]
-    if reading.before != reading.after { row.push("<- differs") }
-    rows.push(row)
+spec fn shown_setting(input: Machine, place: Place) -> [u8] {
+  shown_name(place) + "=" + shown_value(place, input.value(place))
+}
+
+spec fn shown_row(reading: Reading) -> [u8] {
+  Reading { place, before, after } = reading
+  start = shown_name(place).pad_end(8, ' ') + shown_value(place, before).pad_end(8, ' ')
+  if before == after { return start + shown_value(place, after) + "\n" }
+  start + shown_value(place, after).pad_end(7, ' ') + "<- differs\n"
+}
+
+spec fn shown_name(place: Place) -> [u8] {
+  match place {
+    :register(register) => "r" + signed_decimal(register)
+    :flag(flag) => flag.name.bytes
+  }
+}
+
+spec fn shown_value(place: Place, value: u8) -> [u8] {
+  if place is :flag(_) { return signed_decimal(value) }
+  "0x" + [shown_digit(value / 16), shown_digit(value % 16)]
+}
+
+spec fn shown_digit(digit: u8) -> u8 {
+  require digit < 16
+
+  if digit < 10 { '0' + digit } else { 'a' + (digit - 10) }
+}
+
+fn input_text(input: Machine, inputs: [Place]) -> Text {
+  claim result == shown_input(input, inputs)
+
+  if inputs.is_empty() { return "any" }
+  var text = ""
+  for at, place in inputs {
+    invariant inputs[..at].flat_map(done => " " + shown_setting(input, done))
+      == if at == 0 { "" } else { " " + text }
+    invariant at > 0 or text == ""
+
+    if at > 0 { text.add(" ") }
+    text.add("{place.label()}={value_text(place, input.value(place))}")
   }
 
-  input = if inputs.is_empty() { "any" } else { settings.join(" ") }
-  "input: {input}\n{unicode.format_table(rows, [])}"
+  text
+}
+
+fn rows_text(readings: [Reading]) -> Text {
+  claim result == readings.flat_map(reading => shown_row(reading))
+
+  var text = ""
+  for at, reading in readings {
+    invariant text == readings[..at].flat_map(done => shown_row(done))
+
+    text.add(row_text(reading))
+  }
+
+  text
+}
+
+fn row_text(reading: Reading) -> Text {
+  claim result == shown_row(reading)
+
+  place = reading.place
+  (before, after) = (value_text(place, reading.before), value_text(place, reading.after))
+  last = if reading.before == reading.after { after } else { "{after.pad_end(7)}<- differs" }
+  "{place.label().pad_end(8)}{before.pad_end(8)}{last}\n"
 }
 
 fn advice(budget: Budget, order: Order) -> Text {
@@ -49,9 +115,18 @@ fn advice(budget: Budget, order: Order) -> Text {
   "The diagrams don't fit in {size_text(budget)}. Try --order {other.name}{more}.\n"
 }
 
+const hex_digits = "0123456789abcdef"
+
 fn value_text(place: Place, value: u8) -> Text {
+  claim result == shown_value(place, value)
+
   match place {
-    :register(_) => "0x{Int(value).hex(2)}"
+    :register(_) => {
+      var text = "0x"
+      text.push(hex_digits[value >> 4])
+      text.push(hex_digits[value & 0xf])
+      text
+    }
     :flag(_) => "{value}"
   }
 }
