@@ -138,3 +138,14 @@ pub fn wide_routine(edit rng: random.Rng, registers: [Register], size: Size) -> 
 
   Routine { instructions, outputs }
 }
+
+// Returns a routine on two to four whole registers, and a copy with one instruction replaced.
+pub fn wide_pair(edit rng: random.Rng) -> (Routine, Routine) {
+  registers = random_registers(edit rng, 2 + rng.below(3))
+  size = 1 + rng.below(8)
+  before = wide_routine(edit rng, registers, size)
+  var instructions = before.instructions
+  at = rng.below(size)
+  instructions[at] = wide_instruction(edit rng, registers, at, size)
+  (before, Routine { ..before, instructions })
+}

@@ -45,6 +45,12 @@ fn parse_budget(text: Str) -> Budget {
 }
 
 fn read_routine(file: cli.File) -> Routine {
+  claim if succeeds {
+    any io.read_text(path, _) returned text {
+      path == file.path() and result == assembly.parse(text)
+    }
+  }
+
   text = io.read_text(file.path()) catch e { fail Refusal { message: "{e.unquoted()}" } }
   assembly.parse(text) catch e {
     place = if e.line is some(line) { "{file}:{line}" } else { "{file}" }
@@ -53,6 +59,31 @@ fn read_routine(file: cli.File) -> Routine {
 }
 
 fn run(options: Options) -> Verdict {
+  // What's compared is what the two files hold, in the right order and within the given budget.
+  claim before verdict.compare(first, second, budget, _) {
+    (any read_routine(file) returned routine { file == options.before and routine == first })
+      and (any read_routine(file) returned routine { file == options.after and routine == second })
+      and budget == parse_budget(options.memory)
+  }
+
+  // What's printed is that comparison's verdict, with the inputs that can matter, and nothing else.
+  claim if succeeds {
+    any verdict.compare(first, second, budget, order) returned outcome {
+      outcome == result
+        and io.printed()
+          == report.describe(
+            outcome,
+            liveness.inputs_of(first, second),
+            first.outputs,
+            budget,
+            order,
+          ).bytes
+    }
+  }
+
+  // A routine that's refused gets no verdict.
+  claim before io.write_stdout(_) { read_routine never failed and verdict.compare returned _ }
+
   budget = parse_budget(options.memory)
   before = read_routine(options.before)
   after = read_routine(options.after)
@@ -72,6 +103,12 @@ fn run(options: Options) -> Verdict {
 }
 
 fn main() -> u8 {
+  claim if cli.read<Options> returned _ {
+    (result == 0) == (run returned :equal)
+      and (result == 1) == (run returned :different(_))
+      and (result == 3) == (run returned :undecided)
+  }
+
   options = cli.read<Options>("agree") catch e { return cli.report(e) }
   outcome = run(options) catch refusal {
     return io.report(refusal_code, "agree: {system.unquoted_line(refusal.message)}")

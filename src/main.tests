@@ -1,5 +1,9 @@
 // These tests run the real main on a simulated machine.
-import server/scenarios { CommandResult, run_command, start_command }
+import random
+import server/scenarios { CommandResult, run_command, start_command, write_file }
+import ./helpers { random_start, wide_pair }
+import ./machine { Machine, Place }
+import ./writer { file_of, lines_of, name_of }
 
 const files: List<(Str, [u8])> = [
   ("times_5", "observe r0, z\nmul r0, 5\n"),
@@ -46,6 +50,65 @@ test "routines that read nothing differ for any input" with scenarios {
     expect run_command("one two -m 1M").stdout
       == "different\ninput: any\noutput  before  after\nr0      0x01    0x02   <- differs\n"
   })
+}
+
+fn number_in(word: Str) -> u8 {
+  u8(word.trim_prefix("0x").parse_digits(16) else panic("a number"))
+}
+
+// Does what a user would: sets the places that a line such as `input: r0=0x65 c=1` lists.
+fn set_inputs(edit start: Machine, line: Str) {
+  settings = line.strip_prefix("input: ") else panic("an input")
+  if settings == "any" { return }
+  for setting in settings.words() {
+    (name, some(value)) = setting.cut('=') else panic("a setting")
+    match machine.all_places.first_where(place => name_of(place) == name) else panic("a place") {
+      :register(register) => start.registers[register] = number_in(value)
+      :flag(flag) => start.flags[Int(flag)] = number_in(value) == 1
+    }
+  }
+}
+
+fn expect_row(row: Str, place: Place, before: u8, after: u8) {
+  words = row.words().list()
+  expect (words[0], number_in(words[1]), number_in(words[2])) == (name_of(place)[..], before, after)
+  expect row.ends_with("<- differs") == (before != after)
+}
+
+test "the printed input gives the printed results, whatever the other places hold" (seed: u32)
+    with scenarios {
+  var rng = random.new(seed)
+  with_tool(
+    () => for _ in 0..4 {
+      (before, after) = wide_pair(edit rng)
+      for (name, routine) in [("before", before), ("after", after)] {
+        lines = lines_of(edit rng, routine)
+        write_file("./{name}", file_of(edit rng, lines))
+      }
+
+      ran = run_command("before after -m 1M")
+      printed = ran.stdout.lines()
+      expect (printed[0], ran.exit_code)
+        == match verdict.compare(before, after, 1 << 20, ordering.suggest(before, after)) {
+          :equal => ("equal", 0)
+          :different(_) => ("different", 1)
+          :undecided => ("undecided", 3)
+        }
+
+      if ran.exit_code != 1 { continue }
+      var start = random_start(edit rng)
+      set_inputs(edit start, printed[1])
+      expect printed.size == 3 + before.outputs.size and ran.stdout.contains("<- differs")
+      for at, place in before.outputs {
+        expect_row(
+          printed[3 + at],
+          place,
+          before.run(start).value(place),
+          after.run(start).value(place),
+        )
+      }
+    }
+  )
 }
 
 test "running out of nodes exits with 3" with scenarios {

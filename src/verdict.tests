@@ -1,9 +1,6 @@
 import random
 import ./assembly
-import ./helpers {
-  random_instruction, random_registers, random_routine, random_start, small_inputs,
-  wide_instruction, wide_routine,
-}
+import ./helpers { random_instruction, random_routine, random_start, small_inputs, wide_pair }
 
 const ample = 1 << 23
 
@@ -67,17 +64,6 @@ test "a small budget gives the same verdict or none, and more memory never loses
     was_decided = verdict is not :undecided
     budget += budget / 4
   }
-}
-
-// Returns a routine on two to four whole registers, and a copy with one instruction replaced.
-fn wide_pair(edit rng: random.Rng) -> (Routine, Routine) {
-  registers = random_registers(edit rng, 2 + rng.below(3))
-  size = 1 + rng.below(8)
-  before = wide_routine(edit rng, registers, size)
-  var instructions = before.instructions
-  at = rng.below(size)
-  instructions[at] = wide_instruction(edit rng, registers, at, size)
-  (before, Routine { ..before, instructions })
 }
 
 fn compare_wide(before: Routine, after: Routine) -> Verdict {
