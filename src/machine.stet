@@ -230,3 +230,30 @@ pub proof fn jumps_compare(start: Machine, target: Register, b: u8) {
   claim compared.passes(:less) == (i8.wrap(a) < i8.wrap(b))
   claim compared.passes(:less_or_equal) == (i8.wrap(a) <= i8.wrap(b))
 }
+
+// The table of operations agrees with README.md's, on what each one writes and what it leaves
+// alone. The circuits read the same table, so they're no check on it.
+pub proof fn operations_write_what_they_say(
+  start: Machine,
+  operation: Operation,
+  target: Register,
+  b: u8,
+) {
+  spec end = start.after(Computation { operation, target, source: :constant(b) })
+  spec outcome = calculate(operation, start.registers[target], b, start.flag(:c))
+  spec is_arithmetic = operation is :add | :adc | :sub | :sbc | :neg | :cmp
+  spec is_shift = operation is :shl | :shr | :sar | :rol | :ror
+  claim every r in 0..register_count {
+    end.registers[r]
+      == if r == target and operation is not :cmp | :bit_test {
+        outcome.value
+      } else {
+        start.registers[r]
+      }
+  }
+
+  claim end.flag(:z) == if operation is :mov { start.flag(:z) } else { outcome.value == 0 }
+  claim end.flag(:n) == if operation is :mov { start.flag(:n) } else { i8.wrap(outcome.value) < 0 }
+  claim end.flag(:c) == if is_arithmetic or is_shift { outcome.carry } else { start.flag(:c) }
+  claim end.flag(:v) == if is_arithmetic { outcome.overflow } else { start.flag(:v) }
+}
