@@ -101,8 +101,9 @@ fn Explorer.take_with_room(edit self, step: Step, routine: Routine, live: [Place
   claim @keeps_ends(old self)
   claim if succeeds { @has_taken(step, routine) }
   claim succeeds == (Explorer.take_step returned _)
-  claim if fails {
-    Explorer.reclaim called and Explorer.take_step.calls.size == 2
+  claim if fails { Explorer.take_step.calls.size == 2 }
+  claim before Explorer.take_step {
+    after Explorer.take_step failed _ { Explorer.reclaim called }
   }
 
   if @store.is_worth_reclaiming() { @reclaim() }
