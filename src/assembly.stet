@@ -89,7 +89,6 @@ fn read_lines(text: Str) -> List<Line> {
 
   var lines = List<Line>(), labels = Set<Text>()
   for at, line in text.lines() {
-    invariant lines.size == at
     invariant every done in 0..at {
       lines[done].label == label_in(text.lines()[done])
         and lines[done].statement == statement_in(text.lines()[done])
@@ -97,10 +96,6 @@ fn read_lines(text: Str) -> List<Line> {
 
     invariant every done in lines {
       if done.label is some(name) { labels.has(name) }
-    }
-
-    invariant every b in 0..at {
-      every a in 0..b { lines[a].label is none or lines[a].label != lines[b].label }
     }
 
     lines.push(read_line(line, edit labels)) catch problem {
@@ -198,7 +193,6 @@ fn assemble(lines: [Line]) -> Routine {
       :compute(computation) => instructions.push(:compute(computation))
       :jump(open) => {
         jump = resolve(open, at, labels, size)
-        prove is_resolved(lines, at, open, jump)
         instructions.push(:jump(jump))
       }
     }
@@ -224,7 +218,6 @@ fn find_labels(lines: [Line]) -> (Map<Text, Target>, Size) {
   var labels = Map<Text, Target>(), size: Size = 0
   for at, line in lines {
     invariant size == position(lines, at)
-    invariant every name, target in labels { is_label(lines, name, target) }
 
     if line.label is some(name) { labels[name] = Target { at, position: size } }
     if line.is_instruction() { size += 1 }

@@ -75,7 +75,6 @@ pub fn State.unknown(edit store: Store, order: Order, live: Places) -> State {
 
   var state = State {}
   for register in 0..register_count {
-    invariant store.keeps(old store) and state.is_in(store)
     invariant every start: Machine {
       if order.encodes(store.probe, start) {
         every done in 0..register {
@@ -90,7 +89,6 @@ pub fn State.unknown(edit store: Store, order: Order, live: Places) -> State {
   }
 
   for at, flag in Flag.all {
-    invariant store.keeps(old store) and state.is_in(store)
     invariant every done in 0..at {
       if live.flags[done] {
         state.flags[done].answer == store.probe[ordering.flag_level(Flag.all[done])]
@@ -115,7 +113,6 @@ fn unknown_word(edit store: Store, order: Order, register: Register) -> Word {
 
   var word = zero
   for bit in 0..8 {
-    invariant store.keeps(old store) and has_word(store, word)
     invariant every done in 0..bit {
       word[done].answer == store.probe[order.bit_level(register, done)]
     }
@@ -135,18 +132,10 @@ pub fn State.only(self, live: Places) -> State {
 
   var state = State {}
   for at, word in @registers {
-    invariant every r in 0..register_count {
-      identical(state.registers[r], if r < at and live.registers[r] { @registers[r] } else { zero })
-    }
-
     if live.registers[at] { state.registers[at] = word }
   }
 
   for at, flag in @flags {
-    invariant every f in 0..flag_count {
-      identical(state.flags[f], if f < at and live.flags[f] { @flags[f] } else { no })
-    }
-
     if live.flags[at] { state.flags[at] = flag }
   }
 
@@ -163,14 +152,7 @@ pub fn State.mark(self, edit store: Store) {
   proved require store.is_paused(), @is_in(store)
   claim store.keeps_marks(old store) and @is_marked(store)
 
-  for at, word in @registers {
-    invariant store.keeps_marks(old store)
-    invariant every done in 0..at {
-      every bit in 0..8 { store.has_marked(@registers[done][bit]) }
-    }
-
-    mark_all(edit store, word)
-  }
+  for word in @registers { mark_all(edit store, word) }
 
   mark_all(edit store, @flags)
 }
@@ -179,11 +161,7 @@ fn mark_all(edit store: Store, roots: [Diagram]) {
   proved require store.is_paused(), every root in roots { store.has(root) }
   claim store.keeps_marks(old store) and every root in roots { store.has_marked(root) }
 
-  for at, root in roots {
-    invariant store.keeps_marks(old store) and every done in 0..at { store.has_marked(roots[done]) }
-
-    store.mark(root)
-  }
+  for root in roots { store.mark(root) }
 }
 
 pub spec fn State.can_relocate(self, store: Store) -> Bool {
@@ -206,13 +184,7 @@ pub fn State.relocate(self, store: Store) -> State {
     state.registers[at] = relocate_word(store, word)
   }
 
-  for at, flag in @flags {
-    invariant every done in 0..at {
-      store.has(state.flags[done]) and state.flags[done].answer == @flags[done].answer
-    }
-
-    state.flags[at] = store.relocate(flag)
-  }
+  for at, flag in @flags { state.flags[at] = store.relocate(flag) }
 
   state
 }
@@ -282,8 +254,6 @@ pub fn State.after(self, edit store: Store, computation: Computation, live: Plac
   var next = self
   if operation.form.writes_target { next.registers[target] = outcome.value }
   for at, flag in Flag.all {
-    invariant store.keeps(old store) and has_outcome(store, outcome)
-    invariant every f in 0..flag_count { store.has(next.flags[f]) }
     invariant every f in 0..flag_count {
       next.flags[f].answer
         == if f < at and operation.sets(Flag.all[f]) and live.flags[f] {
@@ -318,7 +288,6 @@ pub fn choose(edit store: Store, condition: Diagram, if_yes: State, if_no: State
   }
 
   for at in 0..flag_count {
-    invariant store.keeps(old store) and chosen.is_in(store)
     invariant every done in 0..at { chosen.flags[done].answer == expected.flags[done] }
 
     chosen.flags[at] = store.choose(condition, if_yes.flags[at], if_no.flags[at])
@@ -452,7 +421,6 @@ fn choose_bits(edit store: Store, mask: Word, if_yes: Word, if_no: Word) -> Word
 
   var chosen = zero
   for bit in 0..8 {
-    invariant store.keeps(old store) and has_word(store, chosen)
     invariant every done in 0..bit {
       chosen[done].answer
         == if mask[done].answer { if_yes[done].answer } else { if_no[done].answer }

@@ -269,7 +269,6 @@ inline fn Store.choose_edge(edit self, condition: u32, if_yes: u32, if_no: u32) 
   inverted = on_0 & 1
   proof xor_inverts(@answers, on_1, inverted)
   proof xor_inverts(@answers, on_0, inverted)
-  prove choice(@answers, even, on_1 ^ inverted, on_0 ^ inverted) == (answer != (inverted == 1))
   edge = @expand(even, on_1 ^ inverted, on_0 ^ inverted)
   proof xor_inverts(@answers, edge, inverted)
   edge ^ inverted
@@ -303,7 +302,6 @@ fn Store.expand(edit self, condition: u32, high: u32, low: u32) -> u32 {
   @nodes.prefetch(condition >> 1)
   @nodes.prefetch(high >> 1)
   @nodes.prefetch(low >> 1)
-  prove 0 < @memos_in_use() <= @memos.size
   memo = @memos[scale(key, @memos_in_use())]
   if memo.condition == condition and memo.high == high and memo.low == low { return memo.answer }
 
@@ -377,7 +375,6 @@ inline fn Store.node_for(edit self, level: Int, low: u32, high: u32) -> u32 {
     index = @slots[at] ^ tag
     prove if index <= index_mask { index == @slots[at] & index_mask and index < @count }
     if index <= index_mask and @nodes[index] == node {
-      prove node_is_right(node, index, @answers, @probe)
       proof edge_gives(@answers, index, inverted)
       return (index << 1) | inverted
     }
@@ -387,7 +384,6 @@ inline fn Store.node_for(edit self, level: Int, low: u32, high: u32) -> u32 {
 
   if @count == @nodes.size { fail OutOfNodes {} }
   index = @add_node(node, at, tag)
-  proof edge_gives(@answers, index, inverted)
   (index << 1) | inverted
 }
 
@@ -406,7 +402,6 @@ inline fn Store.add_node(edit self, node: Node, slot: Int, tag: u32) -> u32 {
   @slots[slot] = tag | index
   @count += 1
   @answers = proof_only(@answers + [answer])
-  proof nodes_stay_right(earlier.nodes, earlier.answers, @probe, node)
   proof memos_stay_right(@memos, @memos_in_use(), earlier.answers, @answers)
   if @count == @room and @room < @nodes.size { @grow() }
   index
@@ -423,8 +418,6 @@ fn Store.grow(edit self) {
 
   // A memo never moves down, so going backward doesn't overwrite one that has yet to move.
   for at in reverse 0..old_memos {
-    invariant memos_are_right(@memos, @memos_in_use(), @answers)
-
     memo = @memos[at]
     if memo.condition == 0 { continue }
     @memos[scale(memo_hash(memo.condition, memo.high, memo.low), @memos_in_use())] = memo
@@ -498,6 +491,9 @@ pub fn Store.compact(edit self) {
   var kept: Size = 1
   for index in 1..@count {
     invariant 1 <= kept <= index and answers.size == kept and not answers[0]
+
+    // The nodes that have been moved make a whole store, and none has overwritten one still to
+    // come.
     invariant nodes_are_right(@nodes, answers, @probe)
     invariant every later in index..@count {
       @nodes[later] == marked.nodes[later] and @slots[later] == marked.slots[later]
@@ -513,8 +509,6 @@ pub fn Store.compact(edit self) {
     proof moved_edge_gives(@slots, node.low(), @answers, answers)
     proof moved_edge_gives(@slots, node.high(), @answers, answers)
     moved = Node(node.level(), @moved(node.low()), @moved(node.high()))
-    prove node_answer(moved, answers, @probe) == @answers[index]
-    proof nodes_stay_right(@nodes, answers, @probe, moved)
     spec answers = answers + [@answers[index]]
     @nodes[kept] = moved
     @slots[index] = u32(kept) << 1
@@ -542,12 +536,6 @@ fn Store.spread_marks(edit self) {
   claim every index in 1..@count { has_marked_children(@slots, @nodes[index], index) }
 
   for index in reverse 1..@count {
-    invariant every at in 0..@count {
-      if (old @slots)[at] != 0 { @slots[at] != 0 }
-    }
-
-    invariant every done in index..@count { has_marked_children(@slots, @nodes[done], done) }
-
     if @slots[index] == 0 { continue }
     @slots[@nodes[index].low() >> 1] = 1
     @slots[@nodes[index].high() >> 1] = 1
@@ -629,7 +617,6 @@ pub fn Store.evaluate(self, diagram: Diagram, values: [Bool]) -> Bool {
 
   var edge = diagram.edge
   while edge > 1 {
-    invariant is_known(@answers, edge)
     invariant if values.is_prefix_of(@probe) { answer_of(@answers, edge) == diagram.answer }
 
     level = @level_of(edge)
@@ -650,8 +637,6 @@ pub fn Store.separating_levels(self, first: Diagram, second: Diagram) -> List<Le
 
   // An edge's last bit is its answer when all the remaining variables are 0.
   while (a ^ b) & 1 == 0 {
-    invariant is_known(@answers, a) and is_known(@answers, b)
-
     level = min(@level_of(a), @level_of(b))
     (a_0, a_1) = @branches(a, level)
     (b_0, b_1) = @branches(b, level)

@@ -107,7 +107,6 @@ fn Explorer.take_with_room(edit self, step: Step, routine: Routine, live: [Place
   }
 
   if @store.is_worth_reclaiming() { @reclaim() }
-  prove @keeps_ends(old self) and @can_take(step, routine)
   @take_step(step, routine, live) catch _ {
     @reclaim()
     @take_step(step, routine, live)
@@ -151,13 +150,8 @@ fn Explorer.reclaim(edit self) {
 
   @store.compact()
   for at, edit end in @ends {
-    invariant @ends.size == old @ends.size
     invariant every done in 0..at {
       @ends[done].is_in(@store) and @ends[done].probed() == (old @ends)[done].probed()
-    }
-
-    invariant every later in at..@ends.size {
-      @ends[later].can_relocate(@store) and identical(@ends[later], (old @ends)[later])
     }
 
     end = end.relocate(@store)
@@ -316,7 +310,6 @@ fn merge(edit store: Store, a: Flow, b: Flow) -> Flow {
     result.is_in(store) and result.probed() == (a.probed() else b.probed())
   }
 
-  proof diagram.equal_diagrams_agree(store, b.inputs, no)
   if b.inputs == no { return a }
   Flow {
     inputs: store.either(a.inputs, b.inputs),

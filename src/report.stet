@@ -91,11 +91,7 @@ fn rows_text(readings: [Reading]) -> Text {
   claim result == readings.flat_map(reading => shown_row(reading))
 
   var text = ""
-  for at, reading in readings {
-    invariant text == readings[..at].flat_map(done => shown_row(done))
-
-    text.add(row_text(reading))
-  }
+  for reading in readings { text.add(row_text(reading)) }
 
   text
 }

@@ -58,7 +58,6 @@ pub fn compare(before: Routine, after: Routine, budget: Budget, order: Order) ->
   explorer.run(before) catch diagram.OutOfNodes(_) { return :undecided }
   explorer.run(after) catch diagram.OutOfNodes(_) { return :undecided }
   input = separating_input(explorer, before.outputs) else {
-    prove agree_on(before, after, worst_input(before, after))
     prove every start: Machine { agree_on(before, after, start) } by {
       worst_input_separates(before, after, start)
     }

@@ -103,16 +103,6 @@ proof fn edge_gives(answers: [Bool], index: u32, inverted: u32) {
   claim gives(answers, (index << 1) | inverted, answers[index] != (inverted == 1))
 }
 
-proof fn nodes_stay_right(nodes: [Node], answers: [Bool], probe: Setting, node: Node) {
-  require nodes_are_right(nodes, answers, probe), answers.size < nodes.size
-  require is_known(answers, node.low()), is_known(answers, node.high())
-  claim nodes_are_right(
-    nodes.with_item_at(answers.size, node),
-    answers + [node_answer(node, answers, probe)],
-    probe,
-  )
-}
-
 proof fn memos_stay_right(memos: [Memo], in_use: Int, answers: [Bool], more: [Bool]) {
   require memos_are_right(memos, in_use, answers), answers.is_prefix_of(more)
   claim memos_are_right(memos, in_use, more)
@@ -146,13 +136,10 @@ proof fn order_keeps_choice(answers: [Bool], condition: u32, high: u32, low: u32
   xor_inverts(answers, condition, 1)
   if low <= 1 {
     xor_inverts(answers, high, low)
-    xor_inverts(answers, condition, low)
   } else if high <= 1 {
     prove low ^ high ^ 1 == low ^ (high ^ 1) and condition ^ high ^ 1 == condition ^ (high ^ 1)
     xor_inverts(answers, low, high ^ 1)
-    xor_inverts(answers, condition, high ^ 1)
   } else if (high ^ low) == 1 {
-    prove high == low ^ 1
     xor_inverts(answers, low, 1)
   }
 }

@@ -63,10 +63,7 @@ proof fn search_finds(
   claim search(before, after, start, at, value) is not none
   decreases (place_count - at, 256 - value)
 
-  if at == place_count {
-    prove start == target
-    return
-  }
+  if at == place_count { return }
 
   if value < value_at(target, at) {
     search_finds(before, after, target, start, at, value + 1)
@@ -86,7 +83,5 @@ proof fn equal_words_agree(store: Store, a: Word, b: Word) {
   require has_word(store, a), has_word(store, b), every bit in 0..8 { a[bit] == b[bit] }
   claim byte_of(a) == byte_of(b)
 
-  prove every bit in 0..8 { a[bit].answer == b[bit].answer } by {
-    diagram.equal_diagrams_agree(store, a[bit], b[bit])
-  }
+  prove every bit in 0..8 { a[bit].answer == b[bit].answer }
 }
