@@ -67,19 +67,29 @@ A jump names a label that's further down.
 
 ## How far to trust it
 **Proved**
-- A difference has the values that the two routines really give for its input, for every output and for no scratch register. The registers and flags that its input leaves out can't change those values. Printing them is only tested.
-- The answer is undecided exactly when building a routine's diagrams stops for lack of nodes. That a full store always stops it is only tested.
-- The answer is equal only if both routines' diagrams were finished, and no output bit's two diagrams differ. That the diagrams are right is only tested.
-- The nodes and their tables never add up to more than the budget, and combining or reclaiming diagrams allocates nothing else. The size in bytes of each entry was checked by measuring the program.
-- A routine whose jumps all go forward ends, on every input.
+- Two routines are called equal only if they leave the same value in every output, whatever the registers and flags hold at the start. This is about running them on the machine, so it covers the diagrams, the circuits, the merging of branches and the reclaiming of nodes, in either order and any budget.
+- A difference has the values that the two routines really give for its input, for every output and for no scratch register. The registers and flags that its input leaves out can't change those values.
+- The answer is undecided exactly when a step finds the store full, and does so again after reclaiming. Full means that no node is left, or that one operation had more than 8 partial results for each node of the budget. That reclaiming frees all that it could is only tested.
+- Building a routine's diagrams always ends. It can't crash either, unless the stack runs out or the last check below fails.
+- What's compared is what was read from the two files. What's printed is that verdict, with a difference's own input and results, and the exit code is that verdict's.
+- If a routine is accepted, every line of it was read, and it has those lines' instructions in order and no others. Each jump goes to its own label, which is further down and is defined once, and the outputs are just those that the lines observe. Splitting one line into a label, an instruction and its operands is only tested.
+- There's one store, whose nodes and tables never add up to more than the budget, and combining or reclaiming diagrams allocates nothing else. The size in bytes of each entry was checked by measuring the program.
+- A routine whose jumps all go forward ends, on every input. An operation writes just the register and flags that its row above lists, and the jumps after a `cmp` make the comparisons that they name.
+
+The proofs take src/machine.stet as the definition of the machine, and rely on Stet's compiler and standard library.
 
 **Checked on every call**
-- Before a difference is shown, both routines are run on its input, and have to disagree.
+
+If one of these fails, the program stops with exit code 101 and gives no verdict.
 - A routine's jumps all go forward.
+- Before a difference is shown, both routines are run on its input, and have to disagree.
+- Every input reaches the end of each routine's diagrams.
 
 **Only tested**
-- That routines which are called equal really agree on every input. Each operation's circuit is compared with the machine on every pair of bytes and either carry, diagrams are compared with truth tables, and verdicts on generated routines are compared with trying every input that can matter. Small budgets have to give the same verdict or none.
-- That the machine does what the tables above say, and reading the routines and the command line.
+- That a function has just one diagram, and that the search for a separating input finds one. A mistake there could cause a crash, a hang or a needless undecided, but not a wrong verdict. Diagrams of up to 14 variables are compared with truth tables and checked for duplicate nodes, as the tables grow and are reclaimed. Verdicts on small generated routines are compared with trying every input, and those on whole registers with running sample inputs. Small budgets have to give the same verdict or none.
+- How one line is read, and that a valid routine is accepted. Every operation is read with every register and number, generated routines have to read back the same however they're laid out, and bad lines are put among good ones.
+- That the values which the machine works out are those in the table above. The circuits are a second definition of them, and the two are proved to agree.
+- Reading the command line, and the words of the messages.
 
 ## The code
 | File in src/ | What it has |
@@ -93,3 +103,6 @@ A jump names a label that's further down.
 | explorer.stet | The pass over a routine that splits and merges its branches |
 | verdict.stet | The comparison, and the replay of a separating input |
 | report.stet, main.stet | The output and the command line |
+| proofs/ | The invariants and lemmas that the claims rest on |
+
+The proof of "equal" follows one starting state, the *probe*, through the whole run. Each diagram carries its answer for the probe, which only claims can read and which costs nothing at run time. The probe is a separating input if there is one, so routines that agree on it agree everywhere.

@@ -1,5 +1,6 @@
 // The machine's instructions as circuits, which work on a diagram for each bit and so on every
 // input at once. They share no arithmetic with machine.stet, so each is a check on the other.
+// The claims are about the answers for the store's probe, which diagram.stet describes.
 import ./diagram { Diagram, Store, no, ran_out, yes }
 import ./liveness { Places, are_alike }
 import ./machine {

@@ -492,8 +492,7 @@ pub fn Store.compact(edit self) {
   for index in 1..@count {
     invariant 1 <= kept <= index and answers.size == kept and not answers[0]
 
-    // The nodes that have been moved make a whole store, and none has overwritten one still to
-    // come.
+    // The moved nodes make a whole store, and none has overwritten a node that's still to come.
     invariant nodes_are_right(@nodes, answers, @probe)
     invariant every later in index..@count {
       @nodes[later] == marked.nodes[later] and @slots[later] == marked.slots[later]
@@ -559,6 +558,7 @@ pub fn Store.resume(edit self) {
   @rebuild_slots()
 }
 
+// Says that the nodes are right. The slots and the memos needn't be, until `resume`.
 pub spec fn Store.is_paused(self) -> Bool {
   opaque
 
@@ -579,6 +579,7 @@ pub spec fn Store.keeps_marks(self, earlier: Store) -> Bool {
   }
 }
 
+// Says that a diagram's old slot has its new edge, which gives the same answer.
 pub spec fn Store.can_relocate(self, root: Diagram) -> Bool {
   opaque
 
