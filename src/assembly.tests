@@ -153,6 +153,12 @@ test "a comment can't swallow a line that follows another kind of line break" {
   expect problem_with("add r0, 1 ; Adds one.\r\r\nnot r0\r") == "no problem"
 }
 
+test "a comment can't swallow a line that follows a page break or a vertical tab" {
+  line_break = each("\u{c}", "\u{b}")
+  expect parse("observe r0\n; Adds one.{line_break}add r0, 1") fails SyntaxError { line: 2, .. }
+  expect problem_with("add r0, 1 ; Adds one.\n\u{c}\n\u{c}not r0") == "no problem"
+}
+
 test "each jump after a comparison is taken when its name says" (a: u8, b: u8) {
   (signed_a, signed_b) = (Int(i8.wrap(a)), Int(i8.wrap(b)))
   overflows = not -128 <= signed_a - signed_b <= 127
