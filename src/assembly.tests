@@ -1,4 +1,5 @@
 import random
+import unicode
 import ./helpers { pick, random_registers, wide_routine }
 import ./machine { Machine }
 import ./writer { file_of, lines_of, mnemonic_of, spellings_of, takes_one_operand }
@@ -157,6 +158,22 @@ test "a comment can't swallow a line that follows a page break or a vertical tab
   line_break = each("\u{c}", "\u{b}")
   expect parse("observe r0\n; Adds one.{line_break}add r0, 1") fails SyntaxError { line: 2, .. }
   expect problem_with("add r0, 1 ; Adds one.\n\u{c}\n\u{c}not r0") == "no problem"
+}
+
+// Unicode's tables say which characters can move what follows them to another line, or hide it.
+test "a comment may hold any character that can't break its line or control a terminal, and no other" {
+  var misjudged = List<Int>()
+  for code in 0..=0x10ffff {
+    character = Char.of(u32(code)) else continue
+    if character == '\n' { continue }
+
+    is_safe = character == '\t'
+      or unicode.category(character) is not :control | :line_separator | :paragraph_separator
+    is_accepted = problem_with("; Adds one.{character}add r0, 1") == "no problem"
+    if is_accepted != is_safe { misjudged.push(code) }
+  }
+
+  expect misjudged == []
 }
 
 test "each jump after a comparison is taken when its name says" (a: u8, b: u8) {
