@@ -16,7 +16,7 @@
 - Instructions, registers and flags are written in lower case. A label has ASCII letters, digits and underscores, doesn't start with a digit, and is case-sensitive. A line has at most one.
 - A jump backward, or to itself, is refused even if it could never be taken.
 - Files are UTF-8, and may have a byte-order mark and CR LF line ends. Only the first error is reported, as `FILE:LINE: message` on standard error.
-- A CR, U+0085, U+2028 or U+2029 in the middle of a line is refused, even in a comment, since an editor may show what follows as a line of its own.
+- A control character other than a tab, or U+2028 or U+2029, is refused inside a line, even in a comment, since an editor or a terminal may show what follows as a line of its own. A CR or a page break may start or end a line.
 - Outputs and inputs are listed from r0 to r15, and then z, c, n and v. The same command always shows the same separating input.
 - Two routines with the same text are undecided too, if their diagrams don't fit.
 - The units of `--memory` are powers of 1,024. The limit of 3G is as many nodes as a 28-bit edge can name.

@@ -108,8 +108,9 @@ fn read_lines(text: Str) -> List<Line> {
 
 // `labels` has those that are defined so far.
 fn read_line(line: Str, edit labels: Set<Text>) -> Line {
-  if has_hidden_break(line) {
-    fail BadLine { message: "a line has to end with LF or CR LF" }
+  if line.trim().chars.first_where(c => could_break_line(c)) is some(character) {
+    name = "U+{Int(character).hex(4).upper_ascii()}"
+    fail BadLine { message: "{name} can't be inside a line, which has to end with LF or CR LF" }
   }
 
   label = label_in(line)
@@ -124,11 +125,11 @@ fn read_line(line: Str, edit labels: Set<Text>) -> Line {
   Line { label, statement: statement_in(line) }
 }
 
-// An editor may start a new line at one of these, and a comment would then swallow that line.
-const other_line_breaks: List<Text> = ["\r", "\u{85}", "\u{2028}", "\u{2029}"]
-
-fn has_hidden_break(line: Str) -> Bool {
-  other_line_breaks.any(line_break => line.trim().contains(line_break))
+// At a control character or a separator, an editor or a terminal may start a new line, or erase
+// part of this one. The rest of a comment would then look like an instruction.
+fn could_break_line(character: Char) -> Bool {
+  character != '\t'
+    and character is '\u{0}'..='\u{1f}' | '\u{7f}'..='\u{9f}' | '\u{2028}' | '\u{2029}'
 }
 
 fn label_in(line: Str) -> Text? {

@@ -144,8 +144,10 @@ test "a file from Windows is read" {
 }
 
 test "a comment can't swallow a line that follows another kind of line break" {
-  line_break = each("\r", "\u{85}", "\u{2028}", "\u{2029}")
-  expect problem_with("; Adds one.{line_break}add r0, 1") == "2: a line has to end with LF or CR LF"
+  (line_break, name) =
+    each(("\r", "U+000D"), ("\u{85}", "U+0085"), ("\u{2028}", "U+2028"), ("\u{2029}", "U+2029"))
+  expect problem_with("; Adds one.{line_break}add r0, 1")
+    == "2: {name} can't be inside a line, which has to end with LF or CR LF"
   expect parse("observe r0 ; out{line_break}add r0, 1{line_break}") fails SyntaxError {
     line: 1,
     ..,
