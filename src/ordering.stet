@@ -16,13 +16,29 @@ pub fn suggest(first: Routine, second: Routine) -> Order {
   if needs_product(first) or needs_product(second) { :registers } else { :bits }
 }
 
+// Says whether some path through the routine has a product that may affect an output.
 fn needs_product(routine: Routine) -> Bool {
   live = liveness.live_places(routine)
-  any at in 0..routine.instructions.size {
-    routine.instructions[at] is :compute(computation)
-      and computation.operation is :mul | :mulh
-      and liveness.is_needed(computation, live[at + 1])
+  var is_reached = List.filled(routine.instructions.size + 1, false)
+  is_reached[0] = true
+  for at, instruction in routine.instructions {
+    if not is_reached[at] { continue }
+
+    match instruction {
+      :compute(computation) => {
+        is_product = computation.operation is :mul | :mulh
+        if is_product and liveness.is_needed(computation, live[at + 1]) { return true }
+        is_reached[at + 1] = true
+      }
+      :jump(jump) => {
+        is_conditional = jump.test is not :always
+        if is_conditional or jump.when { is_reached[jump.to] = true }
+        if is_conditional or not jump.when { is_reached[at + 1] = true }
+      }
+    }
   }
+
+  false
 }
 
 pub fn flag_level(flag: Flag) -> Level { 8 * register_count + Int(flag) }

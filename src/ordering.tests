@@ -14,6 +14,12 @@ test "registers are kept together only if a product reaches an output" {
   expect suggested("mul r1, r0", "mulh r1, r0") == :bits
 }
 
+test "a product counts on either side of a branch" {
+  branch = each("jz", "jnz")
+  expect suggested("{branch} end\nmul r0, r1\nend:", "") == :registers
+  expect suggested("{branch} scale\nret\nscale: mul r0, r1", "") == :registers
+}
+
 // Returns a copy that jumps over `size` new instructions, just before the one at `start`.
 fn with_dead_code(edit rng: random.Rng, routine: Routine, start: Size, size: Size) -> Routine {
   resume = start + 1 + size

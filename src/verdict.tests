@@ -113,7 +113,7 @@ test "a wide sum is decided even if it has a product that never runs" {
   sum = List.filled_by(8, r => "adc r{r}, r{r + 8}\n").join("")
   before = assembly.parse("observe r0, r7\n{sum}ret\nmul r0, r1")
   after = assembly.parse("observe r0, r7\n{sum}")
-  expect compare_wide(before, after) is :equal
+  expect compare(before, after, ample, ordering.suggest(before, after)) is :equal
 }
 
 test "running out of nodes in either routine is undecided, even if they're the same" {
