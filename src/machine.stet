@@ -220,10 +220,17 @@ fn signed(byte: u8) -> Int {
   if byte < 0x80 { byte } else { Int(byte) - 256 }
 }
 
-// The jumps that follow a `cmp` mean what their names say.
-pub proof fn jumps_compare(start: Machine, target: Register, b: u8) {
+// Says that a source is this number, or a register that holds it.
+pub spec fn Source.gives(self, start: Machine, value: u8) -> Bool {
+  self == :constant(value) or (self is :register(register) and start.registers[register] == value)
+}
+
+// The tests that follow a `cmp` mean what their names say.
+pub proof fn jumps_compare(start: Machine, target: Register, source: Source, b: u8) {
+  require source.gives(start, b)
+
   spec a = start.registers[target]
-  spec compared = start.after(Computation { operation: :cmp, target, source: :constant(b) })
+  spec compared = start.after(Computation { operation: :cmp, target, source })
   claim compared.passes(:zero) == (a == b)
   claim compared.passes(:below) == (a < b)
   claim compared.passes(:below_or_equal) == (a <= b)
@@ -237,9 +244,12 @@ pub proof fn operations_write_what_they_say(
   start: Machine,
   operation: Operation,
   target: Register,
+  source: Source,
   b: u8,
 ) {
-  spec end = start.after(Computation { operation, target, source: :constant(b) })
+  require source.gives(start, b)
+
+  spec end = start.after(Computation { operation, target, source })
   spec outcome = calculate(operation, start.registers[target], b, start.flag(:c))
   spec is_arithmetic = operation is :add | :adc | :sub | :sbc | :neg | :cmp
   spec is_shift = operation is :shl | :shr | :sar | :rol | :ror
