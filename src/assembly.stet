@@ -1,6 +1,6 @@
 // Reads a routine from its assembly text. README.md describes the language.
 import ./machine {
-  Computation, Instruction, Jump, Operation, Place, Register, Routine, Source, Test,
+  Computation, Instruction, Jump, Machine, Operation, Place, Register, Routine, Source, Test,
 }
 
 // The line is none for a problem with the routine as a whole.
@@ -270,6 +270,31 @@ table condition_of(mnemonic: Str) -> (Test, Bool)? {
   "jle"          => (:less_or_equal, true)
   "jgt"          => (:less_or_equal, false)
   else           => none
+}
+
+spec fn is_taken(mnemonic: Str, state: Machine) -> Bool {
+  condition_of(mnemonic) is some((test_made, when)) and state.passes(test_made) == when
+}
+
+// Each jump is taken just when README.md says. Both routines are read by the same table, so
+// comparing them is no check on it.
+pub proof fn jumps_do_as_named(start: Machine, target: Register, source: Source, b: u8) {
+  require source.gives(start, b)
+  claim is_taken("jmp", start)
+  claim is_taken("jz", start) == start.flag(:z) and is_taken("jnz", start) != start.flag(:z)
+  claim is_taken("jc", start) == start.flag(:c) and is_taken("jnc", start) != start.flag(:c)
+  claim is_taken("jn", start) == start.flag(:n) and is_taken("jnn", start) != start.flag(:n)
+  claim is_taken("jv", start) == start.flag(:v) and is_taken("jnv", start) != start.flag(:v)
+
+  spec a = start.registers[target]
+  spec compared = start.after(Computation { operation: :cmp, target, source })
+  claim is_taken("jeq", compared) == (a == b) and is_taken("jne", compared) == (a != b)
+  claim is_taken("jlo", compared) == (a < b) and is_taken("jls", compared) == (a <= b)
+  claim is_taken("jhi", compared) == (a > b) and is_taken("jhs", compared) == (a >= b)
+
+  spec (x, y) = (i8.wrap(a), i8.wrap(b))
+  claim is_taken("jlt", compared) == (x < y) and is_taken("jle", compared) == (x <= y)
+  claim is_taken("jgt", compared) == (x > y) and is_taken("jge", compared) == (x >= y)
 }
 
 // An operation is written by its name, without any "bit_" in front.

@@ -1,7 +1,6 @@
 import random
 import unicode
 import ./helpers { pick, random_registers, wide_routine }
-import ./machine { Machine }
 import ./writer { file_of, lines_of, mnemonic_of, spellings_of, takes_one_operand }
 
 fn compute(operation: Operation, target: Register, source: Source) -> Instruction {
