@@ -88,7 +88,8 @@ pub data OutOfNodes {}
 // A value for each level.
 pub type Setting = [Bool; leaf_level + 1]
 
-pub type Store {
+// It can't be copied, since a copy would take a second budget.
+pub unique type Store {
   pub readonly budget: Budget,
   // The first `count` are in use, and a node always comes after its children.
   nodes: List<Node>,
