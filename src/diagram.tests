@@ -1,3 +1,4 @@
+import bytes
 import random
 
 // The plain version of a diagram is a truth table. With six variables, that's the bits of a u64.
@@ -138,6 +139,14 @@ test "the separating levels give two diagrams different answers" (seed: u32) {
 
     samples.push(a)
   }
+}
+
+// The store's claim takes the size of each entry on trust. The allocator rounds each table up to
+// whole pages, so this budget is one that needs no rounding.
+test "a store really takes its budget, and a few fields more" {
+  budget = 3 << 20
+  size = bytes.memory_size(Store(budget)) else panic("a store can be measured")
+  expect budget <= size <= budget + 256
 }
 
 test "the last node of the budget can be used, and the one after it can't" {
