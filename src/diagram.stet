@@ -140,9 +140,10 @@ pub spec fn Store.is_ready(self) -> Bool {
 }
 
 // Says that the budget has no node left, or that the latest `choose` had too many partial results.
+// The numbers are README.md's and not the code's, so the code can't give up sooner than it says.
 pub spec fn Store.is_full(self) -> Bool {
-  capacity = @budget / bytes_per_node
-  @count == capacity or @misses > max_misses_per_node * capacity
+  capacity = @budget / 24
+  @count == capacity or @misses > 8 * capacity
 }
 
 // Says that one of a function's calls found the store full.
