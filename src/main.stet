@@ -103,13 +103,17 @@ fn run(options: Options) -> Verdict {
 }
 
 fn main() -> u8 {
-  claim if cli.read<Options> returned _ {
-    (result == 0) == (run returned :equal)
-      and (result == 1) == (run returned :different(_))
-      and (result == 3) == (run returned :undecided)
+  claim cli.read<Options> failed _ or run called
+  claim (result == 0) == (run returned :equal)
+  claim (result == 1) == (run returned :different(_))
+  claim (result == 3) == (run returned :undecided)
+
+  // `cli.read` answers --help itself and ends the program, so it only fails for a mistake.
+  options = cli.read<Options>("agree") catch e {
+    _ = cli.report(e)
+    return refusal_code
   }
 
-  options = cli.read<Options>("agree") catch e { return cli.report(e) }
   outcome = run(options) catch refusal {
     return io.report(refusal_code, "agree: {system.unquoted_line(refusal.message)}")
   }

@@ -149,7 +149,8 @@ test "a bad command line exits with 2" with scenarios {
     }
 
     expect run_command("times_5").exit_code == 2
-    expect run_command("--help").stdout.contains("usage")
+    help = run_command("--help")
+    expect help.stdout.contains("usage") and help.exit_code == 0
   })
 }
 
