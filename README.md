@@ -17,13 +17,13 @@ Checks that optimizing a routine didn't change what it does. It takes two loop-f
     undecided
     The diagrams don't fit in 64K. Try --order bits, or a larger --memory.
 
-It exits with 0 for equal, 1 for different, 2 for an error and 3 for undecided. An input lists the registers and flags that can matter, and the others may hold anything.
+It exits with 0 for equal, 1 for different, 2 for an error and 3 for undecided. It stops with 102 if the system won't give it the memory that it asks for. An input lists the registers and flags that can matter, and the others may hold anything.
 
 | Option | What it sets |
 |-|-|
-| `-m`, `--memory SIZE` | The budget for the nodes and their tables, at 24 bytes a node. It's from 1K to 3G, and 256M by default. The routines themselves, and about half a kilobyte for each label that a jump is waiting at, come on top. |
+| `-m`, `--memory SIZE` | The budget for the nodes and their tables, at 24 bytes a node. It's from 1K to 3G, and 256M by default. The routines themselves, and up to about a kilobyte for each label that a jump is waiting at, come on top. |
 | `--order bits` | Keeps bits of the same weight together in the diagrams, which suits sums and comparisons. |
-| `--order registers` | Keeps each register's bits together. This is the default if a `mul` or a `mulh` can affect an output. |
+| `--order registers` | Keeps each register's bits together. This is the default if a `mul` or a `mulh` is on some path to an output. |
 
 A 64-bit sum or a 16-bit product takes under 0.1 s, and two routines of 100,000 instructions on one byte take about 3 s. Filling the default budget can take from a few seconds to a minute.
 
@@ -71,10 +71,10 @@ A jump names a label that's further down.
 - A difference has the values that the two routines really give for its input, for every output and for no scratch register. The registers and flags that its input leaves out can't change those values.
 - The answer is undecided exactly when a step finds the store full, and does so again after reclaiming. Full means that no node is left, or that one operation had more than 8 partial results for each node of the budget. That reclaiming frees all that it could is only tested.
 - Building a routine's diagrams always ends. It can't crash either, unless the stack runs out or the last check below fails.
-- What's compared is what was read from the two files. What's printed is that verdict, with a difference's own input and results, and the exit code is that verdict's.
+- What's compared is what was read from the two files. What's printed is that verdict, with a difference's own input and results, and the exit code is that verdict's. A command line or a file that's refused never gets a verdict's code.
 - If a routine is accepted, every line of it was read, and it has those lines' instructions in order and no others. Each jump goes to its own label, which is further down and is defined once, and the outputs are just those that the lines observe. Splitting one line into a label, an instruction and its operands is only tested.
-- There's one store, whose nodes and tables never add up to more than the budget, and combining or reclaiming diagrams allocates nothing else. The size in bytes of each entry was checked by measuring the program.
-- A routine whose jumps all go forward ends, on every input. An operation writes just the register and flags that its row above lists, and the jumps after a `cmp` make the comparisons that they name.
+- There's one store, which can't be copied. Its nodes and tables never add up to more than the budget, and combining or reclaiming diagrams allocates nothing else. The size in bytes of each entry is only tested, and the system rounds each of the three tables up to whole pages.
+- A routine whose jumps all go forward ends, on every input. An operation writes just the register and flags that its row above lists, and each jump's name stands for the condition that its row gives.
 
 The proofs take src/machine.stet as the definition of the machine, and rely on Stet's compiler and standard library.
 
@@ -87,9 +87,9 @@ If one of these fails, the program stops with exit code 101 and gives no verdict
 
 **Only tested**
 - That a function has just one diagram, and that the search for a separating input finds one. A mistake there could cause a crash, a hang or a needless undecided, but not a wrong verdict. Diagrams of up to 14 variables are compared with truth tables and checked for duplicate nodes, as the tables grow and are reclaimed. Verdicts on small generated routines are compared with trying every input, and those on whole registers with running sample inputs. Small budgets have to give the same verdict or none.
-- How one line is read, and that a valid routine is accepted. Every operation is read with every register and number, generated routines have to read back the same however they're laid out, and bad lines are put among good ones.
+- How one line is read, and that a valid routine is accepted. Every operation is read with every register and number, generated routines have to read back the same however they're laid out, bad lines are put among good ones, and every character is tried in a comment.
 - That the values which the machine works out are those in the table above. The circuits are a second definition of them, and the two are proved to agree.
-- Reading the command line, and the words of the messages.
+- Reading the command line, the choice of the default order, and the words of the messages.
 
 ## The code
 | File in src/ | What it has |
