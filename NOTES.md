@@ -1,20 +1,24 @@
 # Notes
 ## Open questions about the spec
-- **What is an input?** The spec doesn't say. Here it's everything that the machine holds when a routine starts, in every register and flag. So a routine can't rely on a scratch register starting at zero, and an optimization that lets a leftover value reach an output is reported as a difference.
-- **When has the checker run out of nodes?** Here it's when one step doesn't fit in the budget even after the nodes that are no longer needed have been reclaimed. Partial results count too: one operation on diagrams may work out at most 8 for each node that the budget holds, since past that it forgets and repeats them, which can take exponential time. The checker then stops, and doesn't look for an answer in any other way.
-- **Is a budget that the system won't give "running out of nodes"?** Here it isn't. The whole budget is reserved at the start, so under a limit on address space even two tiny routines stop with exit code 102 and no verdict. The alternative is to grow the store as it fills, and say "undecided" when the system refuses.
-- **May a comment hold marks that change the direction of text, such as U+202E?** Here it may, since comments in Arabic or Hebrew use some of them. But they can make a viewer show a line in another order than it's read in. The alternative is to refuse them, as control characters are.
-- **May anything but "equal" exit with 0?** Here `-h` and `--help` do, as is usual, even after two file names. A script that passes on a file called `-h` has to put `--` first. The alternative is to exit with 2.
+None.
 
 ## Rules that must always hold
-1. Two routines are called equal only if every observed output matches for every input.
+An input is *allowed* if it meets every `assume` line of BEFORE.
+
+1. Two routines are called equal only if at least one input is allowed, and every allowed input meets AFTER's assumptions and gives the same value in every observed output of both.
 2. An input that's said to separate two routines really gives the two different results that are shown.
 3. What's left in a scratch register or flag never counts as a difference.
-4. Running out of nodes always gives "undecided", and never "equal" or "different".
-5. The nodes, and the tables that find them, never take more memory than the budget.
+4. Running out of nodes always gives "undecided", and never "equal", "different" or a mistake in the assumptions.
+5. The nodes, and the tables that find them, never take more memory than the budget. The assumptions' nodes are among them.
 6. A routine that could loop, or that has a line that can't be read, is refused and gets no verdict.
+7. An input that's shown, in a difference or an error, is allowed, whatever the places that it leaves out hold.
 
 ## Other rules
+- An input is everything that the machine holds when a routine starts, in every register and flag. So a routine can't rely on a scratch register starting at zero unless BEFORE assumes it, and an optimization that lets a leftover value reach an output is a difference.
+- The checker has run out of nodes when one step doesn't fit in the budget, even after the nodes that are no longer needed have been reclaimed. Partial results count too: one operation on diagrams may work out at most 8 for each node that the budget holds. The checker then stops, and doesn't look for an answer in any other way.
+- The whole budget is reserved at the start. If the system won't give it, even two tiny routines stop with exit code 102 and no verdict.
+- A comment may hold marks that change the direction of text, such as U+202E.
+- `-h` and `--help` exit with 0, even after two file names. A script that passes on a file called `-h` has to put `--` first.
 - A routine has to observe at least one register or flag, since any two would be equal otherwise. It may have several `observe` lines, anywhere and in any order.
 - Instructions, registers and flags are written in lower case. A label has ASCII letters, digits and underscores, doesn't start with a digit, and is case-sensitive. A line has at most one.
 - A number with leading zeros, such as `010`, is decimal. Only a decimal number may have a sign.
@@ -25,3 +29,7 @@
 - Two routines with the same text are undecided too, if their diagrams don't fit.
 - The units of `--memory` are powers of 1,024. The limit of 3G is as many nodes as a 28-bit edge can name.
 - A verdict that can't be written is an error, with exit code 2.
+- In an `assume` line, `assume`, `signed` and `or` are words in lower case, set off by spaces or tabs. `signed` covers only the comparison that it starts.
+- In an assumption, a hexadecimal or binary number is never negative, so `signed r0 == 0xff` is refused. A register may be on both sides of a comparison.
+- BEFORE's assumptions are worked out from the top, then AFTER's, and then the instructions. So a mistake in them is reported even if the instructions wouldn't fit, and a line that doesn't fit gives "undecided" even if a later one has a mistake.
+- If no input at all meets AFTER's assumptions, that's reported as assuming more than BEFORE.
