@@ -1,6 +1,7 @@
 // The machine's instructions as circuits, which work on a diagram for each bit and so on every
 // input at once. They share no arithmetic with machine.stet, so each is a check on the other.
 // The claims are about the answers for the store's probe, which diagram.stet describes.
+import ./assumptions { Comparison, Relation }
 import ./diagram { Diagram, Store, no, ran_out, yes }
 import ./liveness { Places, are_alike }
 import ./machine {
@@ -234,6 +235,71 @@ pub fn State.passes(self, edit store: Store, test_made: Test) -> Diagram {
   }
 }
 
+// Goes up from the low byte, so the highest byte that differs has the last word.
+pub fn State.meets(self, edit store: Store, comparison: Comparison) -> Diagram {
+  proved require store.is_ready(), @is_in(store)
+  claim store.keeps(old store) and fails == ran_out()
+  claim if succeeds {
+    store.has(result) and result.answer == comparison.holds(@probed())
+  }
+
+  var holds = diagram.constant(comparison.relation is :equal | :at_most | :at_least)
+  for at in 0..comparison.left.size {
+    (a, b) = @bytes_to_compare(edit store, comparison, at)
+    holds = relate(edit store, comparison.relation, a, b, holds)
+  }
+
+  holds
+}
+
+// Returns one byte of each side, counting from the low one. Signed numbers have their sign bits
+// inverted, after which they're in the same order as unsigned ones.
+fn State.bytes_to_compare(
+  self,
+  edit store: Store,
+  comparison: Comparison,
+  at: Int,
+) -> (Word, Word) {
+  require 0 <= at < comparison.left.size
+  proved require store.is_ready(), @is_in(store)
+  claim store.keeps(old store) and fails == ran_out()
+  claim if succeeds { has_word(store, result.0) and has_word(store, result.1) }
+
+  from_top = comparison.left.size - 1 - at
+  mask = constant_word(u8.wrap(comparison.mask >> (8 * at)))
+  a = choose_bits(edit store, mask, @word(comparison.left[from_top]), constant_word(0))
+  b = match comparison.right {
+    :value(value) => @word(value[from_top])
+    :number(number) => constant_word(u8.wrap(u32.wrap(number) >> (8 * at)))
+  }
+
+  if comparison.is_signed and from_top == 0 { (invert_sign(a), invert_sign(b)) } else { (a, b) }
+}
+
+// Returns the function that says whether the relation holds where the words differ, and is
+// `if_same` elsewhere.
+fn relate(edit store: Store, relation: Relation, a: Word, b: Word, if_same: Diagram) -> Diagram {
+  proved require store.is_ready(), has_word(store, a), has_word(store, b), store.has(if_same)
+  spec x = byte_of(a)
+  spec y = byte_of(b)
+  claim store.keeps(old store) and fails == ran_out()
+  claim if succeeds {
+    store.has(result)
+      and result.answer == if x == y { if_same.answer } else { relation.holds(x, y) }
+  }
+
+  if_different = match relation {
+    :equal => no
+    :unequal => yes
+    :less | :at_most => subtract(edit store, a, b, no).carry
+    :greater | :at_least => subtract(edit store, b, a, no).carry
+  }
+
+  differing_bits = choose_bits(edit store, a, inverse(b), b)
+  is_same = is_zero(edit store, differing_bits)
+  store.choose(is_same, if_same, if_different)
+}
+
 // Works out just the places that are live after the computation.
 pub fn State.after(self, edit store: Store, computation: Computation, live: Places) -> State {
   proved require store.is_ready(), @is_in(store)
@@ -379,6 +445,15 @@ fn inverse(word: Word) -> Word {
   }
 
   word_of(bit => word[bit].inverse())
+}
+
+fn invert_sign(word: Word) -> Word {
+  claim byte_of(result) == byte_of(word) ^ 0x80
+  claim every store: Store {
+    if has_word(store, word) { has_word(store, result) }
+  }
+
+  word_of(bit => if bit == 7 { word[bit].inverse() } else { word[bit] })
 }
 
 fn swap_halves(word: Word) -> Word {

@@ -1,4 +1,5 @@
-import ./helpers { levels_of, value_in }
+import random
+import ./helpers { levels_of, random_comparison, random_registers, random_start, value_in }
 import ./machine { Machine }
 
 const everything = Places { registers: [true; register_count], flags: [true; flag_count] }
@@ -41,6 +42,32 @@ test "each jump's test matches the machine, for every setting of the flags" {
     var start = Machine {}
     for at in 0..flag_count { start.flags[at] = (setting >> at) & 1 == 1 }
     expect store.evaluate(passes, levels_of(start, :bits)) == start.passes(test_made)
+  }
+}
+
+// Makes the left side's highest bytes the same as the right side's, so that a lower one decides.
+fn tie_high_bytes(edit start: Machine, comparison: Comparison, count: Size) {
+  for at, place in comparison.left[..count] {
+    :register(register) = place else return
+    start.registers[register] = match comparison.right {
+      :value(value) => start.value(value[at])
+      :number(number) => u8.wrap(number >> (8 * (comparison.left.size - 1 - at)))
+    }
+  }
+}
+
+test "a comparison's diagram says where it holds" (seed: u32, order: Order) {
+  var rng = random.new(seed), store = Store(1 << 24)
+  registers = random_registers(edit rng, if order is :bits { 6 } else { 2 })
+  state = State.unknown(edit store, order, everything)
+  for _ in 0..10 {
+    comparison = random_comparison(edit rng, registers)
+    holds = state.meets(edit store, comparison)
+    for _ in 0..100 {
+      var start = random_start(edit rng)
+      tie_high_bytes(edit start, comparison, rng.below(comparison.left.size + 1))
+      expect store.evaluate(holds, levels_of(start, order)) == comparison.holds(start)
+    }
   }
 }
 

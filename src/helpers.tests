@@ -1,4 +1,5 @@
 import random
+import ./assumptions { Comparison, Operand, Relation, Value }
 import ./circuits { State }
 import ./diagram { Store }
 import ./machine {
@@ -148,4 +149,39 @@ pub fn wide_pair(edit rng: random.Rng) -> (Routine, Routine) {
   at = rng.below(size)
   instructions[at] = wide_instruction(edit rng, registers, at, size)
   (before, Routine { ..before, instructions })
+}
+
+fn random_value(edit rng: random.Rng, registers: [Register], size: Size) -> Value {
+  var places = registers.map(register => Place.register(register))
+  rng.shuffle(edit places)
+  places[..size]
+}
+
+fn random_bits(edit rng: random.Rng, size: Size) -> u32 {
+  var bits: u32 = 0
+  for _ in 0..size { bits = (bits << 8) | random_byte(edit rng) }
+  bits
+}
+
+// Returns a comparison of flags or of these registers, of a kind that assembly text can spell.
+pub fn random_comparison(edit rng: random.Rng, registers: [Register]) -> Comparison {
+  relation = pick(edit rng, Relation.all)
+  has_number = rng.below(3) != 0
+  if rng.below(5) == 0 {
+    (first, second) = (pick(edit rng, Flag.all), pick(edit rng, Flag.all))
+    other: Operand = if has_number { :number(rng.below(2)) } else { :value([:flag(second)]) }
+    return Comparison { left: [:flag(first)], relation, right: other }
+  }
+
+  size = 1 + rng.below(min(registers.size, 4))
+  is_signed = rng.below(2) == 0
+  mask = if rng.below(3) == 0 { random_bits(edit rng, size) } else { assumptions.no_mask }
+  offset = if is_signed { 1 << (8 * size - 1) } else { 0 }
+  right: Operand = if has_number {
+    :number(Int(random_bits(edit rng, size)) - offset)
+  } else {
+    :value(random_value(edit rng, registers, size))
+  }
+
+  Comparison { is_signed, left: random_value(edit rng, registers, size), mask, relation, right }
 }
