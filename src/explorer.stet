@@ -1,4 +1,4 @@
-// Runs routines on every input at once.
+// Runs routines on every allowed input at once.
 //
 // Every jump goes forward, so one pass over the instructions is enough. A jump splits the inputs in
 // two, and those that take it wait at its label to be merged with the ones that arrive there later.
@@ -6,13 +6,14 @@
 //
 // The claims follow one starting state, the *probe*, which can be any. Whichever flow has the probe
 // among its inputs would go on to give the outputs that the routine really gives for it.
-part proofs/explorer
+part allowed, proofs/explorer
 
+import ./assumptions { Assumption, Comparison }
 import ./circuits { State }
 import ./diagram { Budget, Diagram, OutOfNodes, Store, no, ran_out, yes }
 import ./liveness { Places, are_alike }
-import ./machine { Computation, Jump, Machine, Routine }
-import ./ordering { Order }
+import ./machine { Computation, Jump, Machine, Place, Routine }
+import ./ordering { Bit, Order }
 
 // The inputs that reach some point in a routine, and what the machine then holds. For any other
 // input, the state means nothing.
@@ -24,6 +25,10 @@ pub type Explorer {
   pub readonly store: Store,
   pub readonly order: Order,
   pub readonly probe: ProofOnly<Machine>,
+  // The inputs that meet the assumptions so far. Routines are run on no others.
+  pub readonly allowed: Diagram = yes,
+  // Partway through an assumption, the inputs that meet one of its comparisons so far.
+  meeting: Diagram = no,
   // The state in which each routine ended, in the order that they were run.
   pub readonly ends: List<State> = [],
   current: Flow = Flow { inputs: no, state: State {} },
@@ -87,12 +92,12 @@ pub fn Explorer.run(edit self, routine: Routine) {
   }
 
   @take_with_room(:arrive_at(routine.instructions.size), routine, live)
-  if @current.inputs != yes { an_input_is_missing() }
-  proof diagram.equal_diagrams_agree(@store, @current.inputs, yes)
+  if @current.inputs != @allowed { an_input_is_missing() }
+  proof diagram.equal_diagrams_agree(@store, @current.inputs, @allowed)
   @ends.push(@current.state)
 }
 
-fn an_input_is_missing() -> never { panic("every input reaches the end of a routine") }
+fn an_input_is_missing() -> never { panic("every allowed input reaches the end of a routine") }
 
 // Takes a step. If the store fills up, reclaims what it can and tries once more, so a step that
 // fails has to leave the flows as they were.
@@ -139,6 +144,8 @@ fn Explorer.reclaim(edit self) {
     end.mark(edit @store)
   }
 
+  @store.mark(@allowed)
+  @store.mark(@meeting)
   @current.mark(edit @store)
   spec marked = @store
   for _, flow in @waiting {
@@ -157,6 +164,8 @@ fn Explorer.reclaim(edit self) {
     end = end.relocate(@store)
   }
 
+  @allowed = @store.relocate(@allowed)
+  @meeting = @store.relocate(@meeting)
   @current = @current.relocate(@store)
   relocate_all(edit @waiting, @store)
   @store.resume()
@@ -203,7 +212,7 @@ fn Explorer.begin(edit self, routine: Routine, live: [Places]) {
   claim if fails { @has_flows_of(old self) }
   claim if succeeds { @is_on_track(routine, 0) }
 
-  @current = Flow { inputs: yes, state: State.unknown(edit @store, @order, live[0]) }
+  @current = Flow { inputs: @allowed, state: State.unknown(edit @store, @order, live[0]) }
   proof liveness.runs_stay_alike(routine, live, 0, @current.state.probed(), @probe)
 }
 

@@ -1,7 +1,8 @@
 import random
 import ./assembly
 import ./helpers {
-  levels_of, random_registers, random_routine, random_start, small_inputs, value_in, wide_routine,
+  levels_of, random_registers, random_routine, random_start, small_assumptions, small_inputs,
+  value_in, wide_routine,
 }
 import ./machine { Machine }
 
@@ -25,6 +26,38 @@ test "the diagrams give a routine's outputs for every input" (
   explorer.run(routine)
   expect_same_outputs(explorer, explorer.ends[0], routine, small_inputs() + [other_input])
   expect explorer.waiting.is_empty()
+}
+
+test "just the inputs that meet the assumptions are allowed, however often nodes are reclaimed" (
+  seed: u32,
+  order: Order,
+) {
+  var rng = random.new(seed), explorer = Explorer(1 << 12, order), expected = small_inputs()
+  for assumption in small_assumptions(edit rng, 30) {
+    remaining = expected.filter(start => assumption.holds(start))
+    match explorer.input_breaking(assumption) {
+      some(input) => expect expected.has(input) and not remaining.has(input)
+      none => expect remaining.size == expected.size
+    }
+
+    expect explorer.narrow_to(assumption) == not remaining.is_empty()
+    if not remaining.is_empty() { expected = remaining }
+    expect explorer.any_allowed_input() is some(input) and expected.has(input)
+  }
+
+  expect expected == small_inputs()
+    .filter(start => explorer.store.evaluate(explorer.allowed, levels_of(start, order)))
+}
+
+test "the diagrams give a routine's outputs for every allowed input" (seed: u32, order: Order) {
+  var rng = random.new(seed), explorer = Explorer(1 << 23, order), inputs = small_inputs()
+  for assumption in small_assumptions(edit rng, 3) {
+    if explorer.narrow_to(assumption) { inputs.retain(start => assumption.holds(start)) }
+  }
+
+  routine = random_routine(edit rng, rng.below(24))
+  explorer.run(routine)
+  expect_same_outputs(explorer, explorer.ends[0], routine, inputs)
 }
 
 // Two registers and four flags have only 2^20 values, so any function of them fits.

@@ -1,5 +1,5 @@
 import random
-import ./assumptions { Comparison, Operand, Relation, Value }
+import ./assumptions { Assumption, Comparison, Operand, Relation, Value }
 import ./circuits { State }
 import ./diagram { Store }
 import ./machine {
@@ -184,4 +184,25 @@ pub fn random_comparison(edit rng: random.Rng, registers: [Register]) -> Compari
   }
 
   Comparison { is_signed, left: random_value(edit rng, registers, size), mask, relation, right }
+}
+
+// It depends only on the bits that `small_inputs` covers.
+fn small_comparison(edit rng: random.Rng) -> Comparison {
+  loop {
+    var comparison = random_comparison(edit rng, [0, 1])
+    if comparison.names(:flag(:z)) or comparison.names(:flag(:n)) { continue }
+    if comparison.right is :value(value) and value.has(:register(1)) { continue }
+    if comparison.left.reversed().find(:register(1)) is some(at) {
+      comparison.mask &= ~(u32(0x7e) << (8 * at)) & u32((1 << (8 * comparison.left.size)) - 1)
+    }
+
+    return comparison
+  }
+}
+
+pub fn small_assumptions(edit rng: random.Rng, count: Size) -> List<Assumption> {
+  List.filled_by(count, at => Assumption {
+    line: at + 1,
+    comparisons: List.filled_by(1 + rng.below(2), _ => small_comparison(edit rng)),
+  })
 }

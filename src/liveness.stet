@@ -1,5 +1,6 @@
 // Finds the places that are live at each point of a routine, which are those whose values may still
 // affect an output. Nothing else needs a diagram, so work on scratch values costs no nodes.
+import ./assumptions { Comparison }
 import ./machine {
   Computation, Flag, Jump, Machine, Place, Routine, Test, flag_count, register_count,
 }
@@ -60,6 +61,16 @@ pub fn live_places(routine: Routine) -> List<Places> {
 pub fn inputs_of(first: Routine, second: Routine) -> List<Place> {
   live = live_places(first)[0].union(live_places(second)[0])
   machine.all_places.filter(place => live.has(place))
+}
+
+pub fn places_in(comparison: Comparison) -> Places {
+  var places = Places {}
+  for place in comparison.left { places.add(place) }
+  if comparison.right is :value(value) {
+    for place in value { places.add(place) }
+  }
+
+  places
 }
 
 // Says whether a computation writes anything that's live after it.
