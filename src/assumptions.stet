@@ -92,3 +92,8 @@ pub fn Assumption.names(self, place: Place) -> Bool {
 pub fn all_hold(assumed: [Assumption], start: Machine) -> Bool {
   assumed.all(assumption => assumption.holds(start))
 }
+
+// Returns the places that the assumptions name, in the usual order.
+pub fn named_by(assumed: [Assumption]) -> List<Place> {
+  machine.all_places.filter(place => assumed.any(assumption => assumption.names(place)))
+}

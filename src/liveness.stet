@@ -57,10 +57,12 @@ pub fn live_places(routine: Routine) -> List<Places> {
   live
 }
 
-// Returns the places whose starting values may affect the outputs of either routine.
+// Returns the places whose starting values may affect the outputs of either routine, or whether the
+// first one allows the input.
 pub fn inputs_of(first: Routine, second: Routine) -> List<Place> {
   live = live_places(first)[0].union(live_places(second)[0])
-  machine.all_places.filter(place => live.has(place))
+  named = assumptions.named_by(first.assumed)
+  machine.all_places.filter(place => live.has(place) or named.has(place))
 }
 
 pub fn places_in(comparison: Comparison) -> Places {

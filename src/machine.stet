@@ -1,5 +1,6 @@
 // The invented eight-bit machine: what it holds, its instructions, and what they do to actual
 // values. This is the definition that the diagrams have to agree with.
+import ./assumptions { Assumption }
 
 pub const register_count = 16
 pub const flag_count = 4
@@ -79,8 +80,13 @@ pub type Instruction = compute(Computation) | jump(Jump)
 
 // A routine ends when it passes its last instruction. Its outputs are the places that are observed
 // then, and all the others are scratch.
-pub data Routine { instructions: List<Instruction>, outputs: List<Place> }
-  where jumps_forward(instructions)
+pub data Routine {
+  instructions: List<Instruction>,
+  outputs: List<Place>,
+  assumed: List<Assumption> = [],
+} where jumps_forward(instructions)
+
+pub fn Routine.allows(self, start: Machine) -> Bool { assumptions.all_hold(@assumed, start) }
 
 pub fn jumps_forward(instructions: [Instruction]) -> Bool {
   every at in 0..instructions.size {

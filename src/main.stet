@@ -4,12 +4,13 @@ import io
 import settings
 import system
 import ./assembly
+import ./assumptions
 import ./diagram { Budget, max_budget, min_budget }
 import ./liveness
 import ./machine { Routine }
 import ./ordering { Order }
 import ./report
-import ./verdict { Verdict }
+import ./verdict { BadAssumption, Verdict }
 
 // Proves that two routines give the same outputs, or finds an input for which they don't. Exits
 // with 0 if they're equal, 1 if they're different, 2 for an error and 3 if it's undecided.
@@ -58,6 +59,19 @@ fn read_routine(file: cli.File) -> Routine {
   }
 }
 
+fn explain(mistake: BadAssumption, options: Options, before: Routine, after: Routine) -> Text {
+  match mistake {
+    :leaves_no_input(at) => {
+      "{options.before}:{before.assumed[at].line}: no input meets the assumptions up to here"
+    }
+    :assumes_more(at, input) => {
+      broken = after.assumed[at]
+      shown = report.input_text(input, assumptions.named_by(before.assumed + [broken]))
+      "{options.after}:{broken.line}: assumes more than {options.before}, which allows {shown}"
+    }
+  }
+}
+
 fn run(options: Options) -> Verdict {
   // What's compared is what the two files hold, in the right order and within the given budget.
   claim before verdict.compare(first, second, budget, _) {
@@ -75,6 +89,7 @@ fn run(options: Options) -> Verdict {
             outcome,
             liveness.inputs_of(first, second),
             first.outputs,
+            not first.assumed.is_empty(),
             budget,
             order,
           ).bytes
@@ -93,8 +108,13 @@ fn run(options: Options) -> Verdict {
   }
 
   order = options.order else ordering.suggest(before, after)
-  outcome = verdict.compare(before, after, budget, order)
-  text = report.describe(outcome, liveness.inputs_of(before, after), before.outputs, budget, order)
+  outcome = verdict.compare(before, after, budget, order) catch mistake {
+    fail Refusal { message: explain(mistake, options, before, after) }
+  }
+
+  inputs = liveness.inputs_of(before, after)
+  has_assumptions = not before.assumed.is_empty()
+  text = report.describe(outcome, inputs, before.outputs, has_assumptions, budget, order)
   io.write_stdout(text) catch e {
     fail Refusal { message: "the verdict couldn't be written: {e.unquoted()}" }
   }

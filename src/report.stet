@@ -11,6 +11,7 @@ pub fn describe(
   outcome: Verdict,
   inputs: [Place],
   outputs: [Place],
+  has_assumptions: Bool,
   budget: Budget,
   order: Order,
 ) -> Text {
@@ -28,7 +29,10 @@ pub fn describe(
   }
 
   match outcome {
-    :equal => "equal\nThe routines agree on {names(outputs)} for every input.\n"
+    :equal => {
+      scope = if has_assumptions { " that the assumptions allow" } else { "" }
+      "equal\nThe routines agree on {names(outputs)} for every input{scope}.\n"
+    }
     :different(difference) => "different\ninput: {input_text(difference.input, inputs)}\n{heading}{rows_text(difference.readings)}"
     :undecided => "undecided\n{advice(budget, order)}"
   }
@@ -70,7 +74,7 @@ spec fn shown_digit(digit: u8) -> u8 {
   if digit < 10 { '0' + digit } else { 'a' + (digit - 10) }
 }
 
-fn input_text(input: Machine, inputs: [Place]) -> Text {
+pub fn input_text(input: Machine, inputs: [Place]) -> Text {
   claim result == shown_input(input, inputs)
 
   if inputs.is_empty() { return "any" }

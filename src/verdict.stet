@@ -1,6 +1,7 @@
 // Decides whether two routines agree.
 part proofs/verdict
 
+import ./assumptions { Assumption }
 import ./circuits { Word, byte_of, has_word }
 import ./diagram { Budget, Store }
 import ./explorer { Explorer }
@@ -13,6 +14,13 @@ pub data Reading { place: Place, before: u8, after: u8 }
 pub data Difference { input: Machine, readings: List<Reading> }
 pub type Verdict = equal | different(Difference) | undecided
 
+// Why two routines get no verdict. Each case has an assumption's position in its routine's list.
+pub type BadAssumption =
+  // No input meets this assumption of the first routine, along with those above it.
+  | leaves_no_input(at: Size)
+  // The first routine allows this input, which breaks this assumption of the second.
+  | assumes_more(at: Size, input: Machine)
+
 // Says that two routines leave the same value in each output, when they start from one state.
 pub spec fn agree_on(before: Routine, after: Routine, start: Machine) -> Bool {
   every place in before.outputs {
@@ -23,28 +31,35 @@ pub spec fn agree_on(before: Routine, after: Routine, start: Machine) -> Bool {
 pub fn compare(before: Routine, after: Routine, budget: Budget, order: Order) -> Verdict {
   require before.outputs == after.outputs
 
-  // Routines are equal only if every output matches, whatever the machine holds at the start.
-  claim if result is :equal {
-    every start: Machine { agree_on(before, after, start) }
+  // Routines are equal only if some input is allowed, and every allowed input meets the second
+  // one's assumptions and gives matching outputs.
+  claim if succeeds and result is :equal {
+    (any start: Machine { before.allows(start) }) and every start: Machine {
+      if before.allows(start) { after.allows(start) and agree_on(before, after, start) }
+    }
   }
 
   // The answer is undecided exactly when the nodes run out.
-  claim (result is :undecided) == (Explorer.run failed _)
+  claim (succeeds and result is :undecided)
+    == (Explorer.run failed _ or Explorer.build_with_room failed _)
 
   // There's only one store, and it has the budget that was asked for.
   claim Store.new.calls.size <= 1
   claim before Store.new(size, _) { size == budget }
 
-  // It's equal only if both routines were run to the end, and their outputs' diagrams are the same.
-  claim if result is :equal {
+  // It's equal only if both routines were run to the end, and no input separates their diagrams.
+  claim if succeeds and result is :equal {
     Explorer.run(routine: before) returned _
       and Explorer.run(routine: after) returned _
       and separating_input(outputs: before.outputs) returned none
   }
 
+  // A difference's input is allowed.
+  claim if succeeds and result is :different(difference) { before.allows(difference.input) }
+
   // A difference shows what the routines really give for its input, in every output and nowhere
   // else, and at least one of those outputs differs.
-  claim if result is :different(difference) {
+  claim if succeeds and result is :different(difference) {
     difference.readings.map(reading => reading.place) == before.outputs
       and every reading in difference.readings {
         reading.before == before.run(difference.input).value(reading.place)
@@ -55,47 +70,62 @@ pub fn compare(before: Routine, after: Routine, budget: Budget, order: Order) ->
 
   // The proof follows an input that separates the routines, if there is one.
   var explorer = Explorer(budget, order, proof_only(worst_input(before, after)))
-  explorer.run(before) catch diagram.OutOfNodes(_) { return :undecided }
-  explorer.run(after) catch diagram.OutOfNodes(_) { return :undecided }
-  input = separating_input(explorer, before.outputs) else {
-    prove every start: Machine { agree_on(before, after, start) } by {
-      worst_input_separates(before, after, start)
-    }
-
-    return :equal
+  separating = {
+    narrow_inputs(edit explorer, before)
+    check_implied(edit explorer, before, after)
+    explorer.run(before)
+    explorer.run(after)
+    separating_input(edit explorer, before.outputs)
+  } catch diagram.OutOfNodes(_) {
+    return :undecided
   }
 
+  input = separating else return :equal
   :different(replay(before, after, input))
 }
 
-// Returns none if each bit of each output has the same diagram after both routines.
-fn separating_input(explorer: Explorer, outputs: [Place]) -> Machine? {
-  proved require explorer.is_idle(), explorer.ends.size == 2
-  claim (result is none) == every place in outputs {
-    every bit in 0..8 {
-      explorer.ends[0].word(place)[bit] == explorer.ends[1].word(place)[bit]
-    }
+// Leaves the explorer with just the inputs that the routine allows, and fails if there are none.
+fn narrow_inputs(edit explorer: Explorer, before: Routine) {
+  for at, assumption in before.assumed {
+    if explorer.narrow_to(assumption) { continue }
+    confirm_possible(explorer, before.assumed[..at])
+    fail BadAssumption.leaves_no_input(at)
   }
 
-  claim if result is none {
+  confirm_possible(explorer, before.assumed)
+}
+
+// Tries an actual input on the assumptions. If there were none, any two routines would be equal.
+fn confirm_possible(explorer: Explorer, assumed: [Assumption]) {
+  if explorer.any_allowed_input() is some(input) and assumptions.all_hold(assumed, input) { return }
+  panic("the diagrams allow an input that the assumptions don't")
+}
+
+// Fails if an allowed input breaks one of the second routine's assumptions.
+fn check_implied(edit explorer: Explorer, before: Routine, after: Routine) {
+  for at, assumption in after.assumed {
+    input = explorer.input_breaking(assumption) else continue
+    if not before.allows(input) or assumption.holds(input) {
+      panic("the diagrams are wrong about an input that breaks an assumption")
+    }
+
+    fail BadAssumption.assumes_more(at, input)
+  }
+}
+
+// Returns none if no allowed input separates the routines in any bit of any output.
+fn separating_input(edit explorer: Explorer, outputs: [Place]) -> Machine? {
+  proved require explorer.is_idle(), explorer.ends.size == 2
+  claim if succeeds and result is none and explorer.allowed.answer {
     every place in outputs {
       explorer.ends[0].probed().value(place) == explorer.ends[1].probed().value(place)
     }
   }
 
   for place in outputs {
-    (a, b) = (explorer.ends[0].word(place), explorer.ends[1].word(place))
     for bit in 0..8 {
-      if a[bit] != b[bit] {
-        return explorer.order.machine_with(explorer.store.separating_levels(a[bit], b[bit]))
-      }
+      if explorer.input_separating(place, bit) is some(input) { return input }
     }
-  }
-
-  prove every place in outputs {
-    explorer.ends[0].probed().value(place) == explorer.ends[1].probed().value(place)
-  } by {
-    equal_words_agree(explorer.store, explorer.ends[0].word(place), explorer.ends[1].word(place))
   }
 
   none
@@ -104,6 +134,8 @@ fn separating_input(explorer: Explorer, outputs: [Place]) -> Machine? {
 // The results come from running the routines and not from the diagrams, so that a mistake in the
 // diagrams can't be reported as a difference.
 fn replay(before: Routine, after: Routine, input: Machine) -> Difference {
+  if not before.allows(input) { panic("the diagrams differ on an input that isn't allowed") }
+
   (before_end, after_end) = (before.run(input), after.run(input))
   readings = before.outputs.map(place => {
     Reading { place, before: before_end.value(place), after: after_end.value(place) }

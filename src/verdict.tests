@@ -1,6 +1,10 @@
 import random
 import ./assembly
-import ./helpers { random_instruction, random_routine, random_start, small_inputs, wide_pair }
+import ./assumptions { Comparison }
+import ./helpers {
+  random_instruction, random_routine, random_start, small_assumptions, small_inputs, wide_pair,
+}
+import ./machine { Computation, Instruction, Jump }
 
 const ample = 1 << 23
 
@@ -64,6 +68,102 @@ test "a small budget gives the same verdict or none, and more memory never loses
     was_decided = verdict is not :undecided
     budget += budget / 4
   }
+}
+
+fn with_r0_masked(routine: Routine, mask: u8) -> Routine {
+  first =
+    Instruction.compute(Computation { operation: :bit_and, target: 0, source: :constant(mask) })
+  rest = routine.instructions.map(instruction => match instruction {
+    :jump(jump) => Instruction.jump(Jump { ..jump, to: jump.to + 1 })
+    else => instruction
+  })
+
+  Routine { ..routine, instructions: [first] + rest }
+}
+
+// The second routine keeps some of the first one's assumptions, and sometimes has others too.
+fn assuming_pair(seed: u32) -> (Routine, Routine) {
+  (before, changed) = random_pair(seed)
+  var rng = random.new(~seed), after = changed
+  var assumed = small_assumptions(edit rng, rng.below(6))
+  if rng.below(2) == 0 {
+    // This change is harmless if r0 has no bits outside the mask, as it's often assumed not to.
+    mask = u8(rng.below(256))
+    after = with_r0_masked(before, mask)
+    is_clear = Comparison {
+      left: [:register(0)],
+      mask: u32(~mask),
+      relation: :at_most,
+      right: :number(rng.below(3)),
+    }
+
+    assumed.push(Assumption { line: assumed.size + 1, comparisons: [is_clear] })
+  }
+
+  var kept = assumed.filter(_ => rng.below(2) == 0)
+  if rng.below(3) == 0 { kept.append(small_assumptions(edit rng, 2)) }
+  (Routine { ..before, assumed }, Routine { ..after, assumed: kept })
+}
+
+type Answer = equal | different | undecided | leaves_no_input(Int) | assumes_more(Int)
+
+fn answer_of(before: Routine, after: Routine, budget: Budget, order: Order) -> Answer {
+  verdict = compare(before, after, budget, order) catch mistake {
+    return match mistake {
+      :leaves_no_input(at) => :leaves_no_input(at)
+      :assumes_more(at, _) => :assumes_more(at)
+    }
+  }
+
+  match verdict {
+    :equal => :equal
+    :different(_) => :different
+    :undecided => :undecided
+  }
+}
+
+// The plain version keeps a list of the inputs that are still allowed.
+fn plain_answer(before: Routine, after: Routine) -> Answer {
+  var inputs = small_inputs()
+  for at, assumption in before.assumed {
+    inputs.retain(input => assumption.holds(input))
+    if inputs.is_empty() { return :leaves_no_input(at) }
+  }
+
+  for at, assumption in after.assumed {
+    if inputs.any(input => not assumption.holds(input)) { return :assumes_more(at) }
+  }
+
+  if inputs.all(input => agree_at(before, after, input)) { :equal } else { :different }
+}
+
+test "with assumptions, the answer is the one from trying every input, or none in a small budget" (
+  seed: u32,
+  order: Order,
+) {
+  (before, after) = assuming_pair(seed)
+  expected = plain_answer(before, after)
+  expect answer_of(before, after, ample, order) == expected
+  var budget = diagram.min_budget
+  while budget < 1 << 17 {
+    answer = answer_of(before, after, budget, order)
+    expect answer == expected or answer is :undecided
+    budget += budget / 4
+  }
+}
+
+test "the pairs with assumptions have plenty of each answer, and some are equal only by them" {
+  pairs = List.filled_by(400, seed => assuming_pair(u32(seed)))
+  answers = pairs.map(((before, after)) => answer_of(before, after, ample, :bits))
+  expect answers.count(answer => answer is :different) >= 50
+  expect answers.count(answer => answer is :leaves_no_input(_)) >= 20
+  expect answers.count(answer => answer is :assumes_more(_)) >= 20
+  var rescued = 0
+  for at, (before, after) in pairs {
+    if answers[at] is :equal and not agree_everywhere(before, after) { rescued += 1 }
+  }
+
+  expect rescued >= 20
 }
 
 fn compare_wide(before: Routine, after: Routine) -> Verdict {
