@@ -1,4 +1,7 @@
 // Reads a routine from its assembly text. README.md describes the language.
+part assume_line
+
+import ./assumptions { Assumption, Comparison, Operand, Relation, Value }
 import ./machine {
   Computation, Instruction, Jump, Machine, Operation, Place, Register, Routine, Source, Test,
 }
@@ -12,7 +15,13 @@ type BadLine { message: Text }
 // Without a label, a jump goes to the end.
 type OpenJump { test: Test, when: Bool, label: Text? }
 
-type Statement = blank | observe(List<Place>) | compute(Computation) | jump(OpenJump)
+type Statement =
+  | blank
+  | observe(List<Place>)
+  | assume(List<Comparison>)
+  | compute(Computation)
+  | jump(OpenJump)
+
 type Line { label: Text?, statement: Statement }
 
 fn Line.is_instruction(self) -> Bool { @statement is :compute(_) | :jump(_) }
@@ -25,11 +34,12 @@ pub fn parse(text: Str) -> Routine {
   assemble(read_lines(text))
 }
 
-// Says that a routine has the lines' instructions, in order and with no others, and observes just
-// the places that they list.
+// Says that a routine has the lines' instructions and assumptions, in order and with no others, and
+// observes just the places that they list.
 spec fn spells(lines: [Line], routine: Routine) -> Bool {
   routine.instructions.size == position(lines, lines.size)
     and (every at in 0..lines.size { is_assembled(lines, at, routine.instructions) })
+    and assumes(lines, routine.assumed)
     and every place: Place { routine.outputs.has(place) == observes(lines, place) }
 }
 
@@ -45,7 +55,7 @@ spec fn is_assembled(lines: [Line], at: Int, instructions: [Instruction]) -> Boo
 
   instruction = instructions.get(position(lines, at))
   match lines[at].statement {
-    :blank | :observe(_) => true
+    :blank | :observe(_) | :assume(_) => true
     :compute(computation) => instruction is some(:compute(made)) and made == computation
     :jump(open) => instruction is some(:jump(jump)) and is_resolved(lines, at, open, jump)
   }
@@ -68,6 +78,27 @@ spec fn is_resolved(lines: [Line], at: Int, open: OpenJump, jump: Jump) -> Bool 
 
 spec fn observes(lines: [Line], place: Place) -> Bool {
   any line in lines { line.statement is :observe(places) and places.has(place) }
+}
+
+// Says that there's one assumption for each `assume` line, with that line's number.
+spec fn assumes(lines: [Line], assumed: [Assumption]) -> Bool {
+  assumed.size == assumed_above(lines, lines.size)
+    and every at in 0..lines.size { is_assumed(lines, at, assumed) }
+}
+
+spec fn assumed_above(lines: [Line], at: Int) -> Int {
+  require 0 <= at <= lines.size
+
+  lines[..at].count(line => line.statement is :assume(_))
+}
+
+spec fn is_assumed(lines: [Line], at: Int, assumed: [Assumption]) -> Bool {
+  require 0 <= at < lines.size
+
+  :assume(comparisons) = lines[at].statement else return true
+  assumed.get(assumed_above(lines, at)) is some(assumption)
+    and assumption.line == at + 1
+    and assumption.comparisons == comparisons
 }
 
 fn read_lines(text: Str) -> List<Line> {
@@ -132,8 +163,19 @@ fn could_break_line(character: Char) -> Bool {
     and character is '\u{0}'..='\u{1f}' | '\u{7f}'..='\u{9f}' | '\u{2028}' | '\u{2029}'
 }
 
+// Drops any comment, and cuts what's left at its label's colon, if it has one. A colon in an
+// assumption joins registers instead, but `assume:` is a label.
+fn cut_at_label(line: Str) -> (Str, Str?) {
+  code = line.cut(';').0
+  (first, rest) = code.cut(':')
+  is_in_assumption = rest is not none
+    and first.trim().strip_prefix("assume") is some(after)
+    and after.find_in(blank) == 0
+  if is_in_assumption { (code, none) } else { (first, rest) }
+}
+
 fn label_in(line: Str) -> Text? {
-  (first, some(_)) = line.cut(';').0.cut(':') else return none
+  (first, some(_)) = cut_at_label(line) else return none
   label = first.trim()
   is_name = label.get(0) is some(initial)
     and not initial.is_digit()
@@ -144,7 +186,7 @@ fn label_in(line: Str) -> Text? {
 
 // Returns what comes after any label and before any comment.
 fn code_in(line: Str) -> Str {
-  (first, rest) = line.cut(';').0.cut(':')
+  (first, rest) = cut_at_label(line)
   (rest else first).trim()
 }
 
@@ -169,6 +211,8 @@ fn statement_in(line: Str) -> Statement {
     }
 
     :observe(operands.map(operand => parse_place(operand)))
+  } else if mnemonic == "assume" {
+    :assume(parse_comparisons(listed))
   } else if mnemonic == "ret" {
     if not operands.is_empty() { fail BadLine { message: "`ret` takes no operands" } }
     :jump(OpenJump { test: :always, when: true, label: none })
@@ -190,7 +234,7 @@ fn assemble(lines: [Line]) -> Routine {
     invariant every done in 0..at { is_assembled(lines, done, instructions) }
 
     match line.statement {
-      :blank | :observe(_) => {}
+      :blank | :observe(_) | :assume(_) => {}
       :compute(computation) => instructions.push(:compute(computation))
       :jump(open) => {
         jump = resolve(open, at, labels, size)
@@ -205,7 +249,7 @@ fn assemble(lines: [Line]) -> Routine {
     fail SyntaxError { line: none, message: "no outputs: add a line such as `observe r0`" }
   }
 
-  Routine { instructions, outputs }
+  Routine { instructions, outputs, assumed: assumptions_in(lines) }
 }
 
 // Where a label is, among the lines and among the instructions.
@@ -251,6 +295,22 @@ fn observed_places(lines: [Line]) -> List<Place> {
   machine.all_places.filter(
     place => lines.any(line => line.statement is :observe(places) and places.has(place))
   )
+}
+
+fn assumptions_in(lines: [Line]) -> List<Assumption> {
+  claim assumes(lines, result)
+
+  var assumed = List<Assumption>()
+  for at, line in lines {
+    invariant assumed.size == assumed_above(lines, at)
+    invariant every done in 0..at { is_assumed(lines, done, assumed) }
+
+    if line.statement is :assume(comparisons) {
+      assumed.push(Assumption { line: at + 1, comparisons })
+    }
+  }
+
+  assumed
 }
 
 table condition_of(mnemonic: Str) -> (Test, Bool)? {

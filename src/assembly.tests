@@ -1,7 +1,7 @@
 import random
 import unicode
-import ./helpers { pick, random_registers, wide_routine }
-import ./writer { file_of, lines_of, mnemonic_of, spellings_of, takes_one_operand }
+import ./helpers { pick, random_comparison, random_registers, wide_routine }
+import ./writer { assumption_text, file_of, lines_of, mnemonic_of, spellings_of, takes_one_operand }
 
 fn compute(operation: Operation, target: Register, source: Source) -> Instruction {
   :compute(Computation { operation, target, source })
@@ -249,4 +249,115 @@ test "a bad operand is refused" {
 test "the ends of the range of numbers are accepted" {
   expect parse("observe r0\nmov r0, -128\nmov r0, 255").instructions
     == [compute(:mov, 0, :constant(128)), compute(:mov, 0, :constant(255))]
+}
+
+test "assumptions read back the same, however they're written and wherever they stand" (seed: u32) {
+  var rng = random.new(seed), routine = any_routine(edit rng), lines = List<Text>()
+  registers = random_registers(edit rng, machine.register_count)
+  for at, line in lines_of(edit rng, routine) + [""] {
+    if rng.below(4) == 0 {
+      comparisons = List.filled_by(1 + rng.below(3), _ => random_comparison(edit rng, registers))
+      label = pick<Text>(edit rng, ["", "given_{at}:"])
+      comment = pick<Str>(edit rng, ["", "; or r1:r0 == 0"])
+      lines.push("{label}{assumption_text(edit rng, comparisons)}{comment}")
+      routine.assumed.push(Assumption { line: lines.size, comparisons })
+    }
+
+    lines.push(line)
+  }
+
+  expect parse(file_of(edit rng, lines)) == routine
+}
+
+test "`assume` is a label just before a colon" {
+  routine = parse("observe r0\njz assume\nassume{each("", " ", "\t")}:assume r1:r0 == 5")
+  expect routine.instructions.size == 1 and routine.assumed.size == 1
+  expect problem_with("assume: r0 == 5") == "2: there's no instruction `r0`"
+  expect problem_with("assumes r1:r0 == 5") == "2: `assumes r1` can't be a label"
+}
+
+test "a number in an assumption has to be in its value's range" {
+  (value, lowest, highest) = each(
+    ("c", 0, 1),
+    ("r0", 0, 255),
+    ("r0 & 1", 0, 255),
+    ("signed r0", -128, 127),
+    ("r1:r0", 0, 65_535),
+    ("signed r1:r0", -32_768, 32_767),
+    ("r2:r1:r0", 0, 16_777_215),
+    ("signed r2:r1:r0", -8_388_608, 8_388_607),
+    ("r3:r2:r1:r0", 0, 4_294_967_295),
+    ("signed r3:r2:r1:r0", -2_147_483_648, 2_147_483_647),
+  )
+
+  expect problem_with("assume {value} >= {lowest} or {value} <= {highest}") == "no problem"
+  for number in ["{lowest - 1}", "{highest + 1}", "0x{(highest + 1).hex(1)}", "9".repeat(20)] {
+    expect problem_with("assume {value} != {number}")
+      == "2: `{number}` isn't a value of the same width, or a number from {lowest} to {highest}"
+  }
+}
+
+test "a mask is unsigned, and has to fit its value" {
+  (value, highest) =
+    each(("r0", 255), ("signed r0", 255), ("r1:r0", 65_535), ("signed r3:r2:r1:r0", 4_294_967_295))
+  expect problem_with("assume {value} & 0 == 0 or {value} & {highest} == 0") == "no problem"
+  mask = each(-1, highest + 1)
+  expect problem_with("assume {value} & {mask} == 0")
+    == "2: `{mask}` isn't a mask from 0 to {highest}"
+}
+
+const bad_assumptions: List<Text> = [
+  "",
+  "r0",
+  "r0 ==",
+  "== 1",
+  "1 == r0",
+  "1 == 1",
+  "r0 = 1",
+  "r0 === 1",
+  "r0 => 1",
+  "r0 < = 1",
+  "r0 <> 1",
+  "r0 < r1 < r2",
+  "r0 == 1 2",
+  "r0 == - 1",
+  "(r0 == 1)",
+  "R0 == 1",
+  "r16 == 1",
+  "r0 == 1, r1 == 1",
+  "r0 == 1 and r1 == 1",
+  "r0 == 1 OR r1 == 1",
+  "r0 == 1or r1 == 1",
+  "or r0 == 1",
+  "r0 == 1 or",
+  "r0 == 1 or or r1 == 1",
+  "signed r0 < 0 or r1 > -1",
+  "signed",
+  "signedr0 == 1",
+  "signed signed r0 == 1",
+  "r0 < signed r1",
+  "signed c == 0",
+  "c & 1 == 0",
+  "r0 & == 0",
+  "r0 && 1 == 0",
+  "r0 & 1 & 1 == 0",
+  "r0 & r1 == 0",
+  "r0 == r1 & 1",
+  "c == r0",
+  "r0 == c",
+  "r0 == r2:r1",
+  "r1:r0 == r2",
+  "r0:r0 == 1",
+  "r1:r0 == r2:r2",
+  "r0:r1:r0 == 1",
+  "r4:r3:r2:r1:r0 == 1",
+  "r1 :r0 == 1",
+  "r1: r0 == 1",
+  "r1: == 1",
+  "c:z == 1",
+  "r0:c == 1",
+]
+
+test "a bad assumption is refused" {
+  expect parse("observe r0\nassume {each(bad_assumptions)}") fails SyntaxError { line: 2, .. }
 }

@@ -1,6 +1,7 @@
 // Writes routines as assembly text, for the reader's tests. The spellings come from README.md, and
 // nothing is shared with the reader.
 import random
+import ./assumptions { Comparison, Relation }
 import ./helpers { pick }
 import ./machine { Computation, Flag, Operation, Place, Routine, Test }
 
@@ -89,9 +90,50 @@ fn computation_text(edit rng: random.Rng, computation: Computation) -> Text {
   statement(edit rng, mnemonic_of(computation.operation), operands)
 }
 
+table symbol_of(relation: Relation) -> Str {
+  :equal    => "=="
+  :unequal  => "!="
+  :less     => "<"
+  :at_most  => "<="
+  :greater  => ">"
+  :at_least => ">="
+}
+
+fn gap(edit rng: random.Rng) -> Str { pick<Str>(edit rng, [" ", "\t", "  \t "]) }
+
+fn number_text(edit rng: random.Rng, number: Int) -> Text {
+  if number < 0 { return "{number}" }
+  pick<Text>(edit rng, ["{number}", "0{number}", "0x{number.hex(1)}", "0b{number.to_radix(2, 1)}"])
+}
+
+fn value_text(places: [Place]) -> Text { places.map(place => name_of(place)).join(":") }
+
+fn comparison_text(edit rng: random.Rng, comparison: Comparison) -> Text {
+  var text = if comparison.is_signed { "signed{gap(edit rng)}" } else { "" }
+  text.add(value_text(comparison.left))
+  if comparison.mask != assumptions.no_mask {
+    text.add("{space(edit rng)}&{space(edit rng)}{number_text(edit rng, comparison.mask)}")
+  }
+
+  right = match comparison.right {
+    :value(value) => value_text(value)
+    :number(number) => number_text(edit rng, number)
+  }
+
+  "{text}{space(edit rng)}{symbol_of(comparison.relation)}{space(edit rng)}{right}"
+}
+
+pub fn assumption_text(edit rng: random.Rng, comparisons: [Comparison]) -> Text {
+  spaced = comparisons.map(
+    comparison => "{gap(edit rng)}{comparison_text(edit rng, comparison)}{gap(edit rng)}"
+  )
+
+  "{space(edit rng)}assume{spaced.join("or").trim_end()}"
+}
+
 // Some labels differ only in case, or look like a register or an instruction.
 fn label_at(position: Int) -> Text {
-  awkward: List<Text> = ["a", "A", "r1", "ret", "_", "observe", "z", "a1"]
+  awkward: List<Text> = ["a", "A", "r1", "ret", "_", "observe", "z", "a1", "assume", "assumed"]
   awkward.get(position) else "label_{position}"
 }
 
