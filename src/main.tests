@@ -1,9 +1,9 @@
 // These tests run the real main on a simulated machine.
 import random
 import server/scenarios { CommandResult, run_command, start_command, write_file }
-import ./helpers { random_start, wide_pair }
+import ./helpers { random_comparison, random_registers, random_start, wide_pair }
 import ./machine { Machine, Place }
-import ./writer { file_of, lines_of, name_of }
+import ./writer { assumption_text, file_of, lines_of, name_of }
 
 const files: List<(Str, [u8])> = [
   ("times_5", "observe r0, z\nmul r0, 5\n"),
@@ -160,4 +160,187 @@ test "a verdict that can't be written exits with 2" with scenarios {
     process.close_output()
     expect process.wait_for_exit(1m) == 2
   })
+}
+
+fn run_pair(before: Str, after: Str, options: Str = "-m 1M") -> CommandResult {
+  write_file("before.s", before)
+  write_file("after.s", after)
+  run_command("before.s after.s {options}")
+}
+
+fn equal_where_allowed(outputs: Str) -> CommandResult {
+  CommandResult {
+    stdout: "equal\nThe routines agree on {outputs} for every input that the assumptions allow.\n",
+  }
+}
+
+// Both divide by ten, but the quick one is wrong from 179 on.
+const tenth = "mulh r0, 205\nshr r0\nshr r0\nshr r0\n"
+const quick_tenth = "mulh r0, 103\nshr r0\nshr r0\n"
+
+test "only allowed inputs are compared" with scenarios {
+  with_tool(() => {
+    expect run_pair(
+      "observe r0\nassume r0 <= 100 ; a percentage\n{tenth}",
+      "observe r0\n{quick_tenth}",
+    ) == equal_where_allowed("r0")
+  })
+}
+
+test "a difference's input lists what BEFORE's assumptions name, and not AFTER's" with scenarios {
+  before = "observe r0\nassume c != 0\nassume r7==5\n{tenth}ret\nassume r0 < 180\n"
+  stdout = """
+    different
+    input: r0=0xb3 r7=0x05 c=1
+    output  before  after
+    r0      0x11    0x12   <- differs
+
+    """
+  with_tool(
+    () => for extra in ["", "assume r9 == 1 or c == 1"] {
+      expect run_pair(before, "observe r0\n{quick_tenth}{extra}")
+        == CommandResult { exit_code: 1, stdout }
+    }
+  )
+}
+
+test "AFTER may assume less, in other words" with scenarios {
+  before = """
+    observe r0, r1
+    start: assume signed r1:r0 >= -1000
+    assume signed r1:r0 <= 1000
+    cmp r1, 4
+    jlt assume
+    mov r1, 4
+    mov r0, 0
+    assume: cmp r1, -4
+    jge done
+    mov r1, -4
+    mov r0, 0
+    done:
+    """
+  with_tool(() => {
+    expect run_pair(before, "observe r0, r1\nassume r1 <= 3 or r1 & 0xfc == 0xfc\n")
+      == equal_where_allowed("r0, r1")
+  })
+}
+
+test "the verdict mentions assumptions just if BEFORE has one, even one that's always met"
+    with scenarios {
+  with_tool(() => {
+    expect run_pair("observe r0\nassume r1 >= 0", "observe r0") == equal_where_allowed("r0")
+    expect run_pair("observe r0\nassume:", "observe r0\nassume r1 >= 0")
+      == CommandResult { stdout: "equal\nThe routines agree on r0 for every input.\n" }
+  })
+}
+
+test "the first line that leaves no input is refused, after the older errors" with scenarios {
+  routine = """
+    observe r0
+    assume r0 < r1
+    assume r1 <= 4
+    assume r0 & 0x03 == 0
+    assume r0 != 0
+    assume c == 0
+    add r0, r1
+    """
+  with_tool(() => {
+    for after in [routine, "observe r0\nassume r9 == 1\nmulh r0, r1"] {
+      expect run_pair(routine, after, "-m 64K")
+        == refused("before.s:5: no input meets the assumptions up to here")
+    }
+
+    expect run_pair(routine, "nop") == refused("after.s:1: there's no instruction `nop`")
+    expect run_pair(routine, "observe r1")
+      == refused("before.s observes r0, but after.s observes r1")
+  })
+}
+
+test "the first line of AFTER that an allowed input breaks is refused" with scenarios {
+  with_tool(() => {
+    expect run_pair(
+      "observe r0\nassume r0 <= 100\n{tenth}",
+      "observe r0\nassume signed r0 >= 0\nassume r0 < 100\n{quick_tenth}",
+    ) == refused("after.s:3: assumes more than before.s, which allows r0=0x64")
+
+    // The product doesn't fit, and neither it nor AFTER's other lines add to the input.
+    expect run_pair(
+      "observe r0\nassume v == 1\nassume r5 == 7\nmulh r0, r1",
+      "observe r0\nassume r2 >= 0\nassume z == 0 or r9 != r5\nassume r3 == 1",
+      "-m 64K",
+    ) == refused("after.s:3: assumes more than before.s, which allows r5=0x07 r9=0x07 z=1 v=1")
+    expect run_pair("observe r0", "observe r0\nassume r1 < 0")
+      == refused("after.s:2: assumes more than before.s, which allows r1=0x00")
+  })
+}
+
+test "an assumption that can't be read is refused" with scenarios {
+  with_tool(() => {
+    expect run_pair("observe r0\nassume r0 >= -100\n", "observe r0\n")
+      == refused("before.s:2: `-100` isn't a value of the same width, or a number from 0 to 255")
+  })
+}
+
+test "an instruction that no allowed input reaches takes no nodes" with scenarios {
+  guarded = "cmp r2, 2\njlo plain\nmulh r0, r1\nret\nplain: xor r0, r2\n"
+  (before, after) = each((guarded, "xor r0, r2\n"), ("xor r0, r2\n", guarded))
+  with_tool(() => {
+    expect run_pair(
+      "observe r0\nassume r2 == 0 or r2 == 1\n{before}",
+      "observe r0\n{after}",
+      "--memory 64K",
+    ) == equal_where_allowed("r0")
+  })
+}
+
+test "an assumption that doesn't fit is undecided, in either routine" with scenarios {
+  wide = "observe r3\nassume r3:r2:r1:r0 < r7:r6:r5:r4\ncmp r3, r7\njls done\nmov r3, r7\ndone:\n"
+  undecided = CommandResult {
+    exit_code: 3,
+    stdout: "undecided\nThe diagrams don't fit in 1M. Try --order bits, or a larger --memory.\n",
+  }
+
+  with_tool(() => {
+    expect run_pair(wide, "observe r3\n", "--memory 1M --order registers") == undecided
+    expect run_pair("observe r3\n", wide, "--memory 1M --order registers") == undecided
+    expect run_pair(wide, "observe r3\n", "--memory 1M --order bits") == equal_where_allowed("r3")
+  })
+}
+
+fn with_assumptions(edit rng: random.Rng, routine: Routine, count: Size) -> Text {
+  var lines = lines_of(edit rng, routine)
+  for _ in 0..count {
+    registers = random_registers(edit rng, 4)
+    comparisons = List.filled_by(1 + rng.below(2), _ => random_comparison(edit rng, registers))
+    lines.insert(rng.below(lines.size + 1), assumption_text(edit rng, comparisons))
+  }
+
+  file_of(edit rng, lines)
+}
+
+test "a printed input is allowed and does what's said, whatever the other places hold" (seed: u32)
+    with scenarios {
+  var rng = random.new(seed)
+  with_tool(
+    () => for _ in 0..4 {
+      pair = wide_pair(edit rng)
+      count = rng.below(2)
+      texts = (with_assumptions(edit rng, pair.0, 2), with_assumptions(edit rng, pair.1, count))
+      (before, after) = (assembly.parse(texts.0), assembly.parse(texts.1))
+      ran = run_pair(texts.0, texts.1)
+      var start = random_start(edit rng)
+      if ran.exit_code == 1 {
+        printed = ran.stdout.lines()
+        set_inputs(edit start, printed[1])
+        expect before.allows(start)
+        (first, second) = (before.run(start), after.run(start))
+        for at, place in before.outputs {
+          expect_row(printed[3 + at], place, first.value(place), second.value(place))
+        }
+      } else if ran.stderr.cut_text("which allows ").1 is some(settings) {
+        set_inputs(edit start, "input: {settings}")
+        expect before.allows(start) and not after.allows(start)
+      }
+    }
+  )
 }
