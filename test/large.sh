@@ -46,3 +46,19 @@ printf 'observe r0\nmulh r0, r1\nmulh r2, r3\nmulh r0, r2\n' > products.s
 printf 'observe r0\nmulh r1, r0\nmulh r3, r2\nmulh r3, r1\nmov r0, r3\n' > swapped.s
 expect_verdict equal products.s swapped.s
 expect_verdict undecided products.s swapped.s --memory 16M
+
+# 100,000 assumptions, and one line of 100,000 comparisons, in a budget that's reclaimed many times.
+awk 'BEGIN {
+  print "observe r0"
+  for (i = 0; i < 100000; i++) print "assume r2:r1:r0 != " 2 * i + 1
+  print "and r0, 0xfe"
+}' > not_odd.s
+awk 'BEGIN {
+  printf "observe r0\nassume r2:r1:r0 == 0"
+  for (i = 1; i < 100000; i++) printf " or r2:r1:r0 == %d", 2 * i
+}' > even.s
+expect_verdict equal even.s not_odd.s --memory 256K
+printf 'observe r0\n' > empty.s
+expect_verdict different not_odd.s empty.s --memory 256K
+echo 'assume r2:r1:r0 <= 200000' >> not_odd.s
+expect_verdict equal not_odd.s empty.s --memory 256K

@@ -35,3 +35,9 @@ expect_exit 0 "$PROGRAM" torque.s torque_shifts.s --order bits
 
 expect_exit 3 "$PROGRAM" torque.s torque_shifts.s --memory 64K
 expect_text out undecided
+
+expect_exit 0 "$PROGRAM" tenth.s tenth_fast.s
+expect_text out 'The routines agree on r0 for every input that the assumptions allow.'
+
+expect_exit 2 "$PROGRAM" tenth.s tenth_greedy.s
+expect_text err 'agree: tenth_greedy.s:3: assumes more than tenth.s, which allows r0=0x45'
