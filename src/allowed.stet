@@ -11,35 +11,90 @@ type Formula =
 // Stops allowing the inputs that break an assumption. If that would leave none, it returns false
 // and goes on allowing them.
 pub fn Explorer.narrow_to(edit self, assumption: Assumption) -> Bool {
+  proved require @is_idle()
+  spec remains = old @allowed.answer and assumption.holds(old @probe)
+  claim fails == (Explorer.build_with_room failed _)
+  claim if succeeds {
+    @is_idle() and @probe == old @probe and @ends.size == old @ends.size
+  }
+
+  claim if succeeds {
+    if result { @allowed.answer == remains } else { not remains }
+  }
+
   remaining = @allowed_and(assumption)
+  proof diagram.equal_diagrams_agree(@store, remaining, no)
   if remaining == no { return false }
   @allowed = remaining
   true
 }
 
-pub fn Explorer.any_allowed_input(self) -> Machine? { @input_between(@allowed, no) }
+pub fn Explorer.any_allowed_input(self) -> Machine? {
+  proved require @is_idle()
+
+  @input_between(@allowed, no)
+}
 
 // Returns an allowed input that breaks an assumption, if there is one.
 pub fn Explorer.input_breaking(edit self, assumption: Assumption) -> Machine? {
+  proved require @is_idle()
+  claim fails == (Explorer.build_with_room failed _)
+  claim if succeeds { @is_idle() and @keeps_ends(old self) }
+  claim if succeeds and result is none and @allowed.answer { assumption.holds(@probe) }
+
   remaining = @allowed_and(assumption)
   @input_between(@allowed, remaining)
 }
 
-// Returns an allowed input for which two routines leave different values in a bit, if there is one.
-pub fn Explorer.input_separating(edit self, place: Place, bit: Bit) -> Machine? {
-  first = @build_with_room(:first_where_allowed(place, bit))
-  @input_between(first, @ends[1].word(place)[bit])
+// Returns an allowed input for which two routines leave different values in a place, if any does.
+pub fn Explorer.input_separating(edit self, place: Place) -> Machine? {
+  proved require @is_idle(), @ends.size == 2
+  spec a = (old @ends)[0].probed().value(place)
+  spec b = (old @ends)[1].probed().value(place)
+  claim fails == (Explorer.build_with_room failed _)
+  claim if succeeds { @is_idle() and @keeps_ends(old self) }
+  claim if succeeds and result is none and @allowed.answer { a == b }
+
+  for bit in 0..8 {
+    invariant @is_idle() and @keeps_ends(old self)
+    invariant if @allowed.answer {
+      every done in 0..bit { is_set(a, done) == is_set(b, done) }
+    }
+
+    first = @build_with_room(:first_where_allowed(place, bit))
+    if @input_between(first, @ends[1].word(place)[bit]) is some(input) { return input }
+  }
+
+  proof same_bits_are_equal(a, b)
+  none
 }
 
 // Returns an input for which two diagrams have different answers.
 fn Explorer.input_between(self, a: Diagram, b: Diagram) -> Machine? {
+  proved require @store.is_ready(), @store.has(a), @store.has(b)
+  claim (result is none) == (a == b)
+  claim if result is none { a.answer == b.answer }
+
+  proof diagram.equal_diagrams_agree(@store, a, b)
   if a == b { return none }
   @order.machine_with(@store.separating_levels(a, b))
 }
 
 // Each comparison is a step of its own, so that nodes can be reclaimed partway through a long line.
 fn Explorer.allowed_and(edit self, assumption: Assumption) -> Diagram {
-  for comparison in assumption.comparisons {
+  proved require @is_idle()
+  claim terminates
+  claim never panics except ["deep recursion"]
+  claim fails == (Explorer.build_with_room failed _)
+  claim if succeeds { @is_idle() and @keeps_ends(old self) and @store.has(result) }
+  claim if succeeds {
+    result.answer == (@allowed.answer and assumption.holds(@probe))
+  }
+
+  for at, comparison in assumption.comparisons {
+    invariant @keeps_results(old self) and @waiting.is_empty()
+    invariant @meeting.answer == assumption.comparisons[..at].any(done => done.holds(old @probe))
+
     if @store.is_worth_reclaiming() { @reclaim() }
     @meeting = @build_with_room(:meeting_or(comparison))
   }
@@ -51,6 +106,18 @@ fn Explorer.allowed_and(edit self, assumption: Assumption) -> Diagram {
 
 // If the store fills up, reclaims what it can and tries once more.
 fn Explorer.build_with_room(edit self, formula: Formula) -> Diagram {
+  proved require @can_build(formula)
+  claim @keeps_ends(old self) and @waiting.is_empty()
+  claim if succeeds {
+    @store.has(result) and result.answer == (old self).answer_to(formula)
+  }
+
+  claim succeeds == (Explorer.build returned _)
+  claim if fails { Explorer.build.calls.size == 2 }
+  claim before Explorer.build {
+    after Explorer.build failed _ { Explorer.reclaim called }
+  }
+
   @build(formula) catch _ {
     @reclaim()
     @build(formula)
@@ -58,9 +125,18 @@ fn Explorer.build_with_room(edit self, formula: Formula) -> Diagram {
 }
 
 fn Explorer.build(edit self, formula: Formula) -> Diagram {
+  proved require @can_build(formula)
+  claim terminates
+  claim never panics except ["deep recursion"]
+  claim @keeps_ends(old self) and @waiting.is_empty() and fails == ran_out()
+  claim if succeeds {
+    @store.has(result) and result.answer == (old self).answer_to(formula)
+  }
+
   match formula {
     :meeting_or(comparison) => {
       start = State.unknown(edit @store, @order, liveness.places_in(comparison))
+      proof assumptions.comparison_stays_alike(comparison, start.probed(), @probe)
       holds = start.meets(edit @store, comparison)
       @store.either(@meeting, holds)
     }

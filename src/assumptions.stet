@@ -1,5 +1,7 @@
 // What an `assume` line says about actual values. This is the definition that the diagrams have to
 // agree with.
+part proofs/assumptions
+
 import ./machine { Machine, Place }
 
 // A flag, or one to four registers that hold one number, high byte first.
@@ -56,8 +58,19 @@ pub fn lowest(value: Value, is_signed: Bool) -> Int {
 pub fn highest(value: Value, is_signed: Bool) -> Int { lowest(value, is_signed) + span(value) - 1 }
 
 fn bits_of(value: Value, start: Machine) -> u32 {
+  claim result < span(value)
+  claim every at in 0..value.size {
+    byte_at(result, at) == start.value(value[value.size - 1 - at])
+  }
+
   var bits: u32 = 0
-  for place in value { bits = (bits << 8) | start.value(place) }
+  for count, place in value {
+    invariant bits < 1 << (8 * count)
+    invariant every at in 0..count { byte_at(bits, at) == start.value(value[count - 1 - at]) }
+
+    bits = (bits << 8) | start.value(place)
+  }
+
   bits
 }
 
@@ -96,4 +109,19 @@ pub fn all_hold(assumed: [Assumption], start: Machine) -> Bool {
 // Returns the places that the assumptions name, in the usual order.
 pub fn named_by(assumed: [Assumption]) -> List<Place> {
   machine.all_places.filter(place => assumed.any(assumption => assumption.names(place)))
+}
+
+// An input still meets or breaks each assumption, whatever the places that none of them names hold.
+pub proof fn only_named_places_matter(assumed: [Assumption], a: Machine, b: Machine) {
+  require every place in named_by(assumed) { a.value(place) == b.value(place) }
+  claim every assumption in assumed { assumption.holds(a) == assumption.holds(b) }
+
+  machine.every_place_is_listed()
+  prove every assumption in assumed { assumption.holds(a) == assumption.holds(b) } by {
+    prove every comparison in assumption.comparisons {
+      comparison.holds(a) == comparison.holds(b)
+    } by {
+      comparison_stays_alike(comparison, a, b)
+    }
+  }
 }

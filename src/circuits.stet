@@ -1,7 +1,7 @@
 // The machine's instructions as circuits, which work on a diagram for each bit and so on every
 // input at once. They share no arithmetic with machine.stet, so each is a check on the other.
 // The claims are about the answers for the store's probe, which diagram.stet describes.
-import ./assumptions { Comparison, Relation }
+import ./assumptions { Comparison, Relation, byte_at, low_bytes }
 import ./diagram { Diagram, Store, no, ran_out, yes }
 import ./liveness { Places, are_alike }
 import ./machine {
@@ -34,7 +34,7 @@ spec fn weight(word: Word, bit: ordering.Bit) -> u8 {
   if word[bit].answer { u8(1) << bit } else { 0 }
 }
 
-spec fn is_set(byte: u8, bit: ordering.Bit) -> Bool { (byte >> bit) & 1 == 1 }
+pub spec fn is_set(byte: u8, bit: ordering.Bit) -> Bool { (byte >> bit) & 1 == 1 }
 
 pub spec fn has_word(store: Store, word: Word) -> Bool {
   every bit in 0..8 { store.has(word[bit]) }
@@ -244,11 +244,18 @@ pub fn State.meets(self, edit store: Store, comparison: Comparison) -> Diagram {
   }
 
   var holds = diagram.constant(comparison.relation is :equal | :at_most | :at_least)
+  spec left = comparison.left_key(@probed())
+  spec right = comparison.right_key(@probed())
   for at in 0..comparison.left.size {
+    invariant store.keeps(old store) and store.has(holds)
+    invariant holds.answer == comparison.relation.holds(low_bytes(left, at), low_bytes(right, at))
+
     (a, b) = @bytes_to_compare(edit store, comparison, at)
     holds = relate(edit store, comparison.relation, a, b, holds)
+    proof assumptions.higher_byte_decides(comparison.relation, left, right, at)
   }
 
+  proof assumptions.keys_keep_order(comparison, @probed())
   holds
 }
 
@@ -264,7 +271,15 @@ fn State.bytes_to_compare(
   proved require store.is_ready(), @is_in(store)
   claim store.keeps(old store) and fails == ran_out()
   claim if succeeds { has_word(store, result.0) and has_word(store, result.1) }
+  claim if succeeds {
+    byte_of(result.0) == byte_at(comparison.left_key(@probed()), at)
+  }
 
+  claim if succeeds {
+    byte_of(result.1) == byte_at(comparison.right_key(@probed()), at)
+  }
+
+  proof assumptions.bytes_of_keys(comparison, @probed(), at)
   from_top = comparison.left.size - 1 - at
   mask = constant_word(u8.wrap(comparison.mask >> (8 * at)))
   a = choose_bits(edit store, mask, @word(comparison.left[from_top]), constant_word(0))

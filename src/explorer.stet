@@ -9,7 +9,7 @@
 part allowed, proofs/explorer
 
 import ./assumptions { Assumption, Comparison }
-import ./circuits { State }
+import ./circuits { State, is_set }
 import ./diagram { Budget, Diagram, OutOfNodes, Store, no, ran_out, yes }
 import ./liveness { Places, are_alike }
 import ./machine { Computation, Jump, Machine, Place, Routine }
@@ -36,8 +36,10 @@ pub type Explorer {
   waiting: Map<Size, Flow> = Map(),
 }
 
-// Says that the explorer is between routines.
-pub spec fn Explorer.is_idle(self) -> Bool { @is_ready() and @waiting.is_empty() }
+// Says that the explorer is between routines, and between assumptions.
+pub spec fn Explorer.is_idle(self) -> Bool {
+  @is_ready() and @waiting.is_empty() and not @meeting.answer
+}
 
 // For a caller that proves nothing, such as a test.
 fn any_probe() -> ProofOnly<Machine> { proof_only(Machine {}) }
@@ -47,7 +49,7 @@ pub fn Explorer.new(
   order: Order,
   probe: ProofOnly<Machine> = any_probe(),
 ) -> Explorer {
-  claim result.is_idle() and result.ends.is_empty()
+  claim result.is_idle() and result.ends.is_empty() and result.allowed.answer
   claim result.probe == probe and result.store.budget == budget
 
   Explorer { store: Store(budget, proof_only(order.setting_of(probe))), order, probe }
@@ -67,11 +69,12 @@ pub fn Explorer.run(edit self, routine: Routine) {
     @is_idle() and @probe == old @probe and @ends.size == earlier.size + 1
   }
 
+  claim if succeeds { @allowed.answer == old @allowed.answer }
   claim if succeeds {
     every at in 0..earlier.size { @ends[at].probed() == earlier[at].probed() }
   }
 
-  claim if succeeds {
+  claim if succeeds and @allowed.answer {
     every place in routine.outputs {
       @ends[earlier.size].probed().value(place) == routine.run(@probe).value(place)
     }

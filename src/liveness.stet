@@ -66,6 +66,10 @@ pub fn inputs_of(first: Routine, second: Routine) -> List<Place> {
 }
 
 pub fn places_in(comparison: Comparison) -> Places {
+  claim every place: Place {
+    if comparison.names(place) { result.has(place) }
+  }
+
   var places = Places {}
   for place in comparison.left { places.add(place) }
   if comparison.right is :value(value) {
@@ -126,6 +130,14 @@ pub proof fn only_inputs_matter(first: Routine, second: Routine, a: Machine, b: 
 
   runs_stay_alike(first, live_places(first), 0, a, b)
   runs_stay_alike(second, live_places(second), 0, a, b)
+}
+
+// If one of two such states is allowed, so is the other.
+pub proof fn only_inputs_are_assumed(first: Routine, second: Routine, a: Machine, b: Machine) {
+  require every place in inputs_of(first, second) { a.value(place) == b.value(place) }
+  claim first.allows(a) == first.allows(b)
+
+  assumptions.only_named_places_matter(first.assumed, a, b)
 }
 
 pub spec fn describes(live: [Places], routine: Routine) -> Bool {

@@ -28,6 +28,34 @@ pub spec fn agree_on(before: Routine, after: Routine, start: Machine) -> Bool {
   }
 }
 
+// Says that an input isn't allowed, or else that the second routine can stand in for the first.
+spec fn is_fine(before: Routine, after: Routine, start: Machine) -> Bool {
+  not before.allows(start) or (after.allows(start) and agree_on(before, after, start))
+}
+
+spec fn meets_first(count: Int, assumed: [Assumption], start: Machine) -> Bool {
+  require count <= assumed.size
+
+  every at in 0..count { assumed[at].holds(start) }
+}
+
+// Says that some input meets the assumptions above this one, and none meets this one as well.
+spec fn is_first_to_leave_none(assumed: [Assumption], at: Size) -> Bool {
+  at < assumed.size
+    and (any start: Machine { meets_first(at, assumed, start) })
+    and every start: Machine { not meets_first(at + 1, assumed, start) }
+}
+
+// Says that this allowed input breaks this assumption, and that none breaks an earlier one.
+spec fn is_first_broken(before: Routine, after: Routine, at: Size, input: Machine) -> Bool {
+  at < after.assumed.size
+    and before.allows(input)
+    and not after.assumed[at].holds(input)
+    and every start: Machine {
+      if before.allows(start) { meets_first(at, after.assumed, start) }
+    }
+}
+
 pub fn compare(before: Routine, after: Routine, budget: Budget, order: Order) -> Verdict {
   require before.outputs == after.outputs
 
@@ -38,6 +66,10 @@ pub fn compare(before: Routine, after: Routine, budget: Budget, order: Order) ->
       if before.allows(start) { after.allows(start) and agree_on(before, after, start) }
     }
   }
+
+  // A mistake in the assumptions is a real one, and is reported at the first line that has it.
+  claim if fails :leaves_no_input(at) { is_first_to_leave_none(before.assumed, at) }
+  claim if fails :assumes_more(at, input) { is_first_broken(before, after, at, input) }
 
   // The answer is undecided exactly when the nodes run out.
   claim (succeeds and result is :undecided)
@@ -68,10 +100,10 @@ pub fn compare(before: Routine, after: Routine, budget: Budget, order: Order) ->
       and any reading in difference.readings { reading.before != reading.after }
   }
 
-  // The proof follows an input that separates the routines, if there is one.
+  // The proof follows the input that would show a wrong answer to be wrong, if any would.
   var explorer = Explorer(budget, order, proof_only(worst_input(before, after)))
   separating = {
-    narrow_inputs(edit explorer, before)
+    narrow_inputs(edit explorer, before, proof_only(after))
     check_implied(edit explorer, before, after)
     explorer.run(before)
     explorer.run(after)
@@ -80,15 +112,39 @@ pub fn compare(before: Routine, after: Routine, budget: Budget, order: Order) ->
     return :undecided
   }
 
+  proof worst_input_separates(before, after)
   input = separating else return :equal
   :different(replay(before, after, input))
 }
 
 // Leaves the explorer with just the inputs that the routine allows, and fails if there are none.
-fn narrow_inputs(edit explorer: Explorer, before: Routine) {
+fn narrow_inputs(edit explorer: Explorer, before: Routine, after: ProofOnly<Routine>) {
+  proved require explorer.is_idle(),
+    explorer.allowed.answer,
+    explorer.probe == worst_input(before, after)
+  claim (fails diagram.OutOfNodes) == (Explorer.build_with_room failed _)
+  claim if fails BadAssumption.leaves_no_input(at) { is_first_to_leave_none(before.assumed, at) }
+  claim never fails BadAssumption.assumes_more(_, _)
+  claim if succeeds {
+    explorer.is_idle()
+      and explorer.probe == old explorer.probe
+      and explorer.ends.size == old explorer.ends.size
+  }
+
+  claim if succeeds { explorer.allowed.answer == before.allows(explorer.probe) }
+  claim if succeeds {
+    any start: Machine { before.allows(start) }
+  }
+
   for at, assumption in before.assumed {
+    invariant explorer.is_idle()
+      and explorer.probe == old explorer.probe
+      and explorer.ends.size == old explorer.ends.size
+    invariant explorer.allowed.answer == meets_first(at, before.assumed, explorer.probe)
+
     if explorer.narrow_to(assumption) { continue }
     confirm_possible(explorer, before.assumed[..at])
+    proof worst_input_meets_most(before, after, at + 1)
     fail BadAssumption.leaves_no_input(at)
   }
 
@@ -97,18 +153,33 @@ fn narrow_inputs(edit explorer: Explorer, before: Routine) {
 
 // Tries an actual input on the assumptions. If there were none, any two routines would be equal.
 fn confirm_possible(explorer: Explorer, assumed: [Assumption]) {
+  proved require explorer.is_idle()
+  claim any start: Machine { assumptions.all_hold(assumed, start) }
+
   if explorer.any_allowed_input() is some(input) and assumptions.all_hold(assumed, input) { return }
   panic("the diagrams allow an input that the assumptions don't")
 }
 
 // Fails if an allowed input breaks one of the second routine's assumptions.
 fn check_implied(edit explorer: Explorer, before: Routine, after: Routine) {
+  proved require explorer.is_idle(), explorer.probe == worst_input(before, after)
+  proved require explorer.allowed.answer == before.allows(explorer.probe)
+  claim (fails diagram.OutOfNodes) == (Explorer.build_with_room failed _)
+  claim if fails BadAssumption.assumes_more(at, input) { is_first_broken(before, after, at, input) }
+  claim never fails BadAssumption.leaves_no_input(_)
+  claim if succeeds { explorer.is_idle() and explorer.keeps_ends(old explorer) }
+  claim if succeeds and explorer.allowed.answer { after.allows(explorer.probe) }
+
   for at, assumption in after.assumed {
+    invariant explorer.is_idle() and explorer.keeps_ends(old explorer)
+    invariant if explorer.allowed.answer { meets_first(at, after.assumed, explorer.probe) }
+
     input = explorer.input_breaking(assumption) else continue
     if not before.allows(input) or assumption.holds(input) {
       panic("the diagrams are wrong about an input that breaks an assumption")
     }
 
+    proof worst_input_breaks_first(before, after, at)
     fail BadAssumption.assumes_more(at, input)
   }
 }
@@ -116,16 +187,23 @@ fn check_implied(edit explorer: Explorer, before: Routine, after: Routine) {
 // Returns none if no allowed input separates the routines in any bit of any output.
 fn separating_input(edit explorer: Explorer, outputs: [Place]) -> Machine? {
   proved require explorer.is_idle(), explorer.ends.size == 2
+  claim fails == (Explorer.build_with_room failed _)
+  claim if succeeds { explorer.keeps_ends(old explorer) }
   claim if succeeds and result is none and explorer.allowed.answer {
     every place in outputs {
       explorer.ends[0].probed().value(place) == explorer.ends[1].probed().value(place)
     }
   }
 
-  for place in outputs {
-    for bit in 0..8 {
-      if explorer.input_separating(place, bit) is some(input) { return input }
+  spec first = explorer.ends[0].probed()
+  spec second = explorer.ends[1].probed()
+  for at, place in outputs {
+    invariant explorer.is_idle() and explorer.keeps_ends(old explorer)
+    invariant if explorer.allowed.answer {
+      every done in outputs[..at] { first.value(done) == second.value(done) }
     }
+
+    if explorer.input_separating(place) is some(input) { return input }
   }
 
   none

@@ -20,14 +20,21 @@ spec fn Flow.probed(self) -> Machine? {
 spec fn Explorer.is_ready(self) -> Bool {
   @store.is_ready()
     and @order.encodes(@store.probe, @probe)
+    and @store.has(@allowed)
+    and @store.has(@meeting)
     and @current.is_in(@store)
     and (every end in @ends { end.is_in(@store) })
     and every _, flow in @waiting { flow.is_in(@store) }
 }
 
-spec fn Explorer.keeps_ends(self, earlier: Explorer) -> Bool {
+pub spec fn Explorer.keeps_ends(self, earlier: Explorer) -> Bool {
+  @keeps_results(earlier) and @meeting.answer == earlier.meeting.answer
+}
+
+spec fn Explorer.keeps_results(self, earlier: Explorer) -> Bool {
   @is_ready()
     and @probe == earlier.probe
+    and @allowed.answer == earlier.allowed.answer
     and @ends.size == earlier.ends.size
     and every at in 0..@ends.size { @ends[at].probed() == earlier.ends[at].probed() }
 }
@@ -57,7 +64,7 @@ spec fn Explorer.is_on_track(self, routine: Routine, at: Int) -> Bool {
 
 spec fn Explorer.can_take(self, step: Step, routine: Routine) -> Bool {
   match step {
-    :begin => @waiting.is_empty()
+    :begin => @is_idle()
     :arrive_at(at) => @is_on_track(routine, at)
     :execute(at) => at < routine.instructions.size and @has_arrived(routine, at)
   }
@@ -73,4 +80,27 @@ spec fn Explorer.has_taken(self, step: Step, routine: Routine) -> Bool {
 
 spec fn Explorer.has_arrived(self, routine: Routine, at: Int) -> Bool {
   @is_on_track(routine, at) and not @waiting.has(at)
+}
+
+spec fn Explorer.can_build(self, formula: Formula) -> Bool {
+  @is_ready()
+    and @waiting.is_empty()
+    and (formula is not :first_where_allowed(_, _) or @ends.size == 2)
+}
+
+// What a formula's diagram has to give for the probe.
+spec fn Explorer.answer_to(self, formula: Formula) -> Bool {
+  require @can_build(formula)
+
+  match formula {
+    :meeting_or(comparison) => @meeting.answer or comparison.holds(@probe)
+    :meeting_and_allowed => @meeting.answer and @allowed.answer
+    :first_where_allowed(place, bit) => {
+      is_set(@ends[if @allowed.answer { 0 } else { 1 }].probed().value(place), bit)
+    }
+  }
+}
+
+proof fn same_bits_are_equal(a: u8, b: u8) {
+  claim if every bit in 0..8 { is_set(a, bit) == is_set(b, bit) } { a == b }
 }

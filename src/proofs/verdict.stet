@@ -3,27 +3,45 @@ part of verdict
 
 const place_count = register_count + flag_count
 
-// An input that separates the routines, if any does.
+// How many assumptions an input meets, before the first that it breaks.
+spec fn met_count(assumed: [Assumption], start: Machine) -> Int {
+  opaque
+
+  claim 0 <= result <= assumed.size
+  claim every count in 0..=assumed.size { meets_first(count, assumed, start) == (count <= result) }
+
+  assumed.find_where(assumption => not assumption.holds(start)) else assumed.size
+}
+
+// Each answer says that no input ranks above some number. From the lowest, the ranks are for inputs
+// that get further and further through the first routine's assumptions, those that agree, those
+// that don't, and those that break earlier and earlier assumptions of the second routine.
+spec fn rank(before: Routine, after: Routine, start: Machine) -> Int {
+  opaque
+
+  met = met_count(before.assumed, start)
+  if met < before.assumed.size { return met }
+  unmet = after.assumed.size - met_count(after.assumed, start)
+  if unmet == 0 and agree_on(before, after, start) { met } else { met + 1 + unmet }
+}
+
+// An input of the highest rank.
 spec fn worst_input(before: Routine, after: Routine) -> Machine {
   opaque
 
-  search(before, after, Machine {}, 0, 0) else Machine {}
+  search(before, after, Machine {}, 0, 0)
 }
 
-// Tries each value from `value` up in the place at `at`, and every value in the later places, until
-// the routines disagree.
-spec fn search(before: Routine, after: Routine, start: Machine, at: Int, value: Int) -> Machine? {
-  require 0 <= at <= place_count, 0 <= value <= 256
+// Tries each value from `value` up in the place at `at`, and every value in the later places.
+spec fn search(before: Routine, after: Routine, start: Machine, at: Int, value: Int) -> Machine {
+  require 0 <= at <= place_count, 0 <= value <= 255
   decreases (place_count - at, 256 - value)
-  claim if result is some(found) { not agree_on(before, after, found) }
 
-  if at == place_count {
-    return if agree_on(before, after, start) { none } else { start }
-  }
-
-  if value == 256 { return none }
-  search(before, after, with_value(start, at, u8(value)), at + 1, 0)
-    else search(before, after, start, at, value + 1)
+  if at == place_count { return start }
+  first = search(before, after, with_value(start, at, u8(value)), at + 1, 0)
+  if value == 255 { return first }
+  other = search(before, after, start, at, value + 1)
+  if rank(before, after, first) >= rank(before, after, other) { first } else { other }
 }
 
 spec fn with_value(start: Machine, at: Int, value: u8) -> Machine {
@@ -54,13 +72,13 @@ proof fn search_finds(
   value: Int,
 ) {
   require 0 <= value <= if 0 <= at < place_count { value_at(target, at) } else { 0 }
-  require 0 <= at <= place_count, not agree_on(before, after, target)
+  require 0 <= at <= place_count
   require every r in 0..register_count { r >= at or start.registers[r] == target.registers[r] }
   require every f in 0..flag_count {
     register_count + f >= at or start.flags[f] == target.flags[f]
   }
 
-  claim search(before, after, start, at, value) is not none
+  claim rank(before, after, search(before, after, start, at, value)) >= rank(before, after, target)
   decreases (place_count - at, 256 - value)
 
   if at == place_count { return }
@@ -72,16 +90,39 @@ proof fn search_finds(
   }
 }
 
-proof fn worst_input_separates(before: Routine, after: Routine, start: Machine) {
-  require agree_on(before, after, worst_input(before, after))
-  claim agree_on(before, after, start)
+proof fn worst_input_separates(before: Routine, after: Routine) {
+  claim if is_fine(before, after, worst_input(before, after)) {
+    every start: Machine { is_fine(before, after, start) }
+  }
 
-  if not agree_on(before, after, start) { search_finds(before, after, start, Machine {}, 0, 0) }
+  none_ranks_higher(before, after)
 }
 
-proof fn equal_words_agree(store: Store, a: Word, b: Word) {
-  require has_word(store, a), has_word(store, b), every bit in 0..8 { a[bit] == b[bit] }
-  claim byte_of(a) == byte_of(b)
+proof fn worst_input_meets_most(before: Routine, after: Routine, count: Size) {
+  require count <= before.assumed.size
+  require not meets_first(count, before.assumed, worst_input(before, after))
+  claim every start: Machine { not meets_first(count, before.assumed, start) }
 
-  prove every bit in 0..8 { a[bit].answer == b[bit].answer }
+  none_ranks_higher(before, after)
+}
+
+proof fn worst_input_breaks_first(before: Routine, after: Routine, count: Size) {
+  require count <= after.assumed.size
+  require if before.allows(worst_input(before, after)) {
+    meets_first(count, after.assumed, worst_input(before, after))
+  }
+
+  claim every start: Machine {
+    if before.allows(start) { meets_first(count, after.assumed, start) }
+  }
+
+  none_ranks_higher(before, after)
+}
+
+proof fn none_ranks_higher(before: Routine, after: Routine) {
+  claim every start: Machine {
+    rank(before, after, start) <= rank(before, after, worst_input(before, after))
+  } by {
+    search_finds(before, after, start, Machine {}, 0, 0)
+  }
 }
