@@ -23,7 +23,6 @@ pub fn Explorer.narrow_to(edit self, assumption: Assumption) -> Bool {
   }
 
   remaining = @allowed_and(assumption)
-  proof diagram.equal_diagrams_agree(@store, remaining, no)
   if remaining == no { return false }
   @allowed = remaining
   true
@@ -75,7 +74,6 @@ fn Explorer.input_between(self, a: Diagram, b: Diagram) -> Machine? {
   claim (result is none) == (a == b)
   claim if result is none { a.answer == b.answer }
 
-  proof diagram.equal_diagrams_agree(@store, a, b)
   if a == b { return none }
   @order.machine_with(@store.separating_levels(a, b))
 }

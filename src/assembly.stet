@@ -302,9 +302,6 @@ fn assumptions_in(lines: [Line]) -> List<Assumption> {
 
   var assumed = List<Assumption>()
   for at, line in lines {
-    invariant assumed.size == assumed_above(lines, at)
-    invariant every done in 0..at { is_assumed(lines, done, assumed) }
-
     if line.statement is :assume(comparisons) {
       assumed.push(Assumption { line: at + 1, comparisons })
     }

@@ -66,7 +66,6 @@ fn bits_of(value: Value, start: Machine) -> u32 {
   var bits: u32 = 0
   for count, place in value {
     invariant bits < 1 << (8 * count)
-    invariant every at in 0..count { byte_at(bits, at) == start.value(value[count - 1 - at]) }
 
     bits = (bits << 8) | start.value(place)
   }

@@ -2,7 +2,6 @@
 part proofs/verdict
 
 import ./assumptions { Assumption }
-import ./circuits { Word, byte_of, has_word }
 import ./diagram { Budget, Store }
 import ./explorer { Explorer }
 import ./machine { Machine, Place, Routine, flag_count, register_count }
@@ -137,9 +136,6 @@ fn narrow_inputs(edit explorer: Explorer, before: Routine, after: ProofOnly<Rout
   }
 
   for at, assumption in before.assumed {
-    invariant explorer.is_idle()
-      and explorer.probe == old explorer.probe
-      and explorer.ends.size == old explorer.ends.size
     invariant explorer.allowed.answer == meets_first(at, before.assumed, explorer.probe)
 
     if explorer.narrow_to(assumption) { continue }
@@ -172,7 +168,6 @@ fn check_implied(edit explorer: Explorer, before: Routine, after: Routine) {
 
   for at, assumption in after.assumed {
     invariant explorer.is_idle() and explorer.keeps_ends(old explorer)
-    invariant if explorer.allowed.answer { meets_first(at, after.assumed, explorer.probe) }
 
     input = explorer.input_breaking(assumption) else continue
     if not before.allows(input) or assumption.holds(input) {

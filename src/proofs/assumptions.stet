@@ -17,13 +17,11 @@ pub spec fn low_bytes(bits: u32, count: Int) -> u32 {
 pub proof fn higher_byte_decides(relation: Relation, a: u32, b: u32, at: Int) {
   require 0 <= at < 4
   claim relation.holds(low_bytes(a, at + 1), low_bytes(b, at + 1))
-      == if byte_at(a, at) == byte_at(b, at) {
-        relation.holds(low_bytes(a, at), low_bytes(b, at))
-      } else {
-        relation.holds(byte_at(a, at), byte_at(b, at))
-      } by {
-    cases at
-  }
+    == if byte_at(a, at) == byte_at(b, at) {
+      relation.holds(low_bytes(a, at), low_bytes(b, at))
+    } else {
+      relation.holds(byte_at(a, at), byte_at(b, at))
+    }
 }
 
 // An unsigned number that's in the same order as the one that the comparison reads from these bits.
@@ -51,9 +49,7 @@ pub proof fn keys_keep_order(comparison: Comparison, start: Machine) {
   claim comparison.holds(start) == comparison.relation.holds(
     low_bytes(comparison.left_key(start), size),
     low_bytes(comparison.right_key(start), size),
-  ) by {
-    cases size
-  }
+  )
 }
 
 pub proof fn bytes_of_keys(comparison: Comparison, start: Machine, at: Int) {
