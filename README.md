@@ -65,44 +65,86 @@ A jump names a label that's further down.
 | `jlo` `jls` `jhi` `jhs` | After `cmp d, s`, d is <, ≤, > or ≥ s, as unsigned numbers |
 | `jlt` `jle` `jgt` `jge` | The same, as signed numbers |
 
+## Assumptions
+Many optimizations are right only for the inputs that callers give. An `assume` line says what they guarantee. These two routines divide by ten, and the quicker one is wrong from 179 on:
+
+    ; tenth.s                   ; tenth_fast.s
+    observe r0                  observe r0
+    assume r0 <= 100            assume r0 < 179
+            mulh r0, 205                mulh r0, 103
+            shr r0                      shr r0
+            shr r0                      shr r0
+            shr r0
+
+    $ tmp/agree examples/tenth.s examples/tenth_fast.s
+    equal
+    The routines agree on r0 for every input that the assumptions allow.
+
+An input is *allowed* if it meets every `assume` line of the first routine, BEFORE. Only allowed inputs are compared, and an input that's shown also lists all that BEFORE's assumptions name. The second routine, AFTER, may assume the same, or less, or nothing. It's an error for it to assume more:
+
+    $ tmp/agree examples/tenth.s examples/tenth_greedy.s
+    agree: examples/tenth_greedy.s:3: assumes more than examples/tenth.s, which allows r0=0x45
+
+It's also an error if no input is allowed, and the message names the first line that leaves none.
+
+A line has one comparison, or several joined by `or`. It speaks of the values at the start, wherever it stands.
+
+    assume signed r3:r2 >= -1000
+    assume r4 & 0x03 == 0
+    assume c == 0 or r5 < r6
+
+- A comparison is a value, one of `==` `!=` `<` `<=` `>` `>=`, and then a number or another value of the same width.
+- A value is a flag, a register, or two to four different registers joined by colons without spaces, high byte first.
+- The left value may be followed by `& MASK`, an unsigned number that fits its width.
+- A comparison is unsigned, unless it starts with `signed`, which reads its values as two's complement, after any mask. A flag takes neither `signed` nor a mask.
+- A number has to be in the value's range: 0 or 1 for a flag, 0 to 255 for a register, -128 to 127 if it's signed, and likewise for wider values.
+
+The assumptions' diagrams share the budget, and instructions that no allowed input reaches take none of it. Assumptions don't affect the default order. Comparing two wide values needs `--order bits`, while separate limits on a dozen registers are much cheaper with `--order registers`.
+
 ## How far to trust it
 **Proved**
-- Two routines are called equal only if they leave the same value in every output, whatever the registers and flags hold at the start. This is about running them on the machine, so it covers the diagrams, the circuits, the merging of branches and the reclaiming of nodes, in either order and any budget.
+- Two routines are called equal only if every allowed input meets AFTER's assumptions, and has them leave the same value in every output. This is about running them on the machine, so it covers the diagrams, the circuits, the merging of branches and the reclaiming of nodes, in either order and any budget.
 - A difference has the values that the two routines really give for its input, for every output and for no scratch register. The registers and flags that its input leaves out can't change those values.
-- The answer is undecided exactly when a step finds the store full, and does so again after reclaiming. Full means that no node is left, or that one operation had more than 8 partial results for each node of the budget. That reclaiming frees all that it could is only tested.
-- Building a routine's diagrams always ends. It can't crash either, unless the stack runs out or the last check below fails.
+- If a line is said to leave no input, none meets it and those above it. If a line of AFTER is said to assume more, no allowed input breaks an earlier one. Only the registers and flags that an assumption names affect whether it's met, and a difference lists all that BEFORE's name.
+- The answer is undecided exactly when a step finds the store full, and does so again after reclaiming. That includes the steps for assumptions, so running out is never reported as a mistake in them. Full means that no node is left, or that one operation had more than 8 partial results for each node of the budget. That reclaiming frees all that it could is only tested.
+- Building the diagrams of a routine or an assumption always ends. It can't crash either, unless the stack runs out or the last check below fails.
 - What's compared is what was read from the two files. What's printed is that verdict, with a difference's own input and results, and the exit code is that verdict's. A command line or a file that's refused never gets a verdict's code.
-- If a routine is accepted, every line of it was read, and it has those lines' instructions in order and no others. Each jump goes to its own label, which is further down and is defined once, and the outputs are just those that the lines observe. Splitting one line into a label, an instruction and its operands is only tested.
+- If a routine is accepted, every line of it was read, and it has those lines' instructions and assumptions in order and no others. Each assumption has its own line's number. Each jump goes to its own label, which is further down and is defined once, and the outputs are just those that the lines observe. Splitting one line into a label, an instruction and its operands, or into comparisons, is only tested.
 - There's one store, which can't be copied. Its nodes and tables never add up to more than the budget, and combining or reclaiming diagrams allocates nothing else. The size in bytes of each entry is only tested, and the system rounds each of the three tables up to whole pages.
 - A routine whose jumps all go forward ends, on every input. An operation writes just the register and flags that its row above lists, and each jump's name stands for the condition that its row gives.
 
-The proofs take src/machine.stet as the definition of the machine, and rely on Stet's compiler and standard library.
+The proofs take src/machine.stet as the definition of the machine and src/assumptions.stet as that of a comparison, and rely on Stet's compiler and standard library.
 
 **Checked on every call**
 
 If one of these fails, the program stops with exit code 101 and gives no verdict.
 - A routine's jumps all go forward.
-- Before a difference is shown, both routines are run on its input, and have to disagree.
-- Every input reaches the end of each routine's diagrams.
+- Before a difference is shown, its input has to meet BEFORE's assumptions. Both routines are run on it, and have to disagree.
+- Before AFTER is said to assume more, the input that's shown has to meet BEFORE's assumptions and break the line that's named.
+- Before routines are compared, an actual input has to meet BEFORE's assumptions. Before a line is said to leave no input, one has to meet the lines above it.
+- Every allowed input reaches the end of each routine's diagrams.
 
 **Only tested**
-- That a function has just one diagram, and that the search for a separating input finds one. A mistake there could cause a crash, a hang or a needless undecided, but not a wrong verdict. Diagrams of up to 14 variables are compared with truth tables and checked for duplicate nodes, as the tables grow and are reclaimed. Verdicts on small generated routines are compared with trying every input, and those on whole registers with running sample inputs. Small budgets have to give the same verdict or none.
-- How one line is read, and that a valid routine is accepted. Every operation is read with every register and number, generated routines have to read back the same however they're laid out, bad lines are put among good ones, and every character is tried in a comment.
-- That the values which the machine works out are those in the table above. The circuits are a second definition of them, and the two are proved to agree.
-- Reading the command line, the choice of the default order, and the words of the messages.
+- That a function has just one diagram, and that the search for a separating input finds one. A mistake there could cause a crash, a hang or a needless undecided, but not a wrong verdict. Diagrams of up to 14 variables are compared with truth tables and checked for duplicate nodes, as the tables grow and are reclaimed. Verdicts and errors on small generated routines, with and without assumptions, are compared with trying every input, and those on whole registers with running sample inputs. Small budgets have to give the same verdict or none.
+- How one line is read, and that a valid routine is accepted. Every operation is read with every register and number, generated routines and assumptions have to read back the same however they're laid out, bad lines are put among good ones, and every character is tried in a comment.
+- That the values which the machine works out are those in the table above, and that a comparison means what's said above. The circuits are a second definition of both, and the two are proved to agree.
+- That instructions which no allowed input reaches take no nodes.
+- Reading the command line, the choice of the default order, and the words of the messages. For a mistake in the assumptions, that includes printing the file, the line's number and the right registers and flags.
 
 ## The code
 | File in src/ | What it has |
 |-|-|
 | machine.stet | The instructions, and what they do to actual values |
-| assembly.stet | The reader for routines |
+| assumptions.stet | What an assumption says about actual values |
+| assembly.stet, assume_line.stet | The reader for routines |
 | diagram.stet | The diagrams, their hash tables and the reclaiming of nodes |
-| circuits.stet | Each instruction, as a circuit of diagrams |
+| circuits.stet | Each instruction and comparison, as a circuit of diagrams |
 | liveness.stet | Which values can still reach an output |
 | ordering.stet | The order in which diagrams test the input's bits |
 | explorer.stet | The pass over a routine that splits and merges its branches |
+| allowed.stet | The inputs that the assumptions allow, and the search for examples among them |
 | verdict.stet | The comparison, and the replay of a separating input |
 | report.stet, main.stet | The output and the command line |
 | proofs/ | The invariants and lemmas that the claims rest on |
 
-The proof of "equal" follows one starting state, the *probe*, through the whole run. Each diagram carries its answer for the probe, which only claims can read and which costs nothing at run time. The probe is a separating input if there is one, so routines that agree on it agree everywhere.
+The proof of "equal" follows one starting state, the *probe*, through the whole run. Each diagram carries its answer for the probe, which only claims can read and which costs nothing at run time. The probe is an input that would show the answer to be wrong, if there is one, so an answer that's right for it is right everywhere.
