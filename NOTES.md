@@ -1,6 +1,9 @@
 # Notes
 ## Open questions about the spec
-None.
+The ticket for `--try` doesn't mention assumptions or the budget.
+- Should the user be told when the given input breaks BEFORE's assumptions? Rule 7 forbids showing it, so it counts as not separating the routines, and the answer is silently the one without the option. That may be "equal".
+- Should a given input that separates the routines be shown even if their instructions wouldn't fit in the budget? It is, since their diagrams are then never built, and so no nodes run out.
+- Should it be shown even if AFTER assumes more, or the assumptions don't fit? It isn't: the first stays an error, and the second stays "undecided", by rule 4.
 
 ## Rules that must always hold
 An input is *allowed* if it meets every `assume` line of BEFORE.
@@ -12,6 +15,8 @@ An input is *allowed* if it meets every `assume` line of BEFORE.
 5. The nodes, and the tables that find them, never take more memory than the budget. The assumptions' nodes are among them.
 6. A routine that could loop, or that has a line that can't be read, is refused and gets no verdict.
 7. An input that's shown, in a difference or an error, is allowed, whatever the places that it leaves out hold.
+8. A difference for the input that `--try` gives shows the values that were given, and the results that the two routines really give for them.
+9. `--try` changes an answer only if its input is allowed and separates the routines.
 
 ## Other rules
 - An input is everything that the machine holds when a routine starts, in every register and flag. So a routine can't rely on a scratch register starting at zero unless BEFORE assumes it, and an optimization that lets a leftover value reach an output is a difference.
@@ -33,3 +38,5 @@ An input is *allowed* if it meets every `assume` line of BEFORE.
 - In an assumption, a hexadecimal or binary number is never negative, so `signed r0 == 0xff` is refused. A register may be on both sides of a comparison.
 - BEFORE's assumptions are worked out from the top, then AFTER's, and then the instructions. So a mistake in them is reported even if the instructions wouldn't fit, and a line that doesn't fit gives "undecided" even if a later one has a mistake.
 - If no input at all meets AFTER's assumptions, that's reported as assuming more than BEFORE.
+- The numbers in `--try` are spelled as in instructions, so `c=0x1` sets a flag too. Any ASCII white space separates settings, and a value with nothing else is empty. `any`, which a difference prints if no place can matter, isn't a setting.
+- If an option is given twice, only its last value is read. So two uses of `--try` don't add up.
