@@ -398,7 +398,7 @@ fn parse_source(word: Str) -> Source {
   fail BadLine { message: "`{word}` isn't a register from r0 to r15, or a number from -128 to 255" }
 }
 
-fn number_of(word: Str) -> Int? {
+pub fn number_of(word: Str) -> Int? {
   if word.strip_prefix("0x") is some(digits) { return digits.parse_digits(16) }
   if word.strip_prefix("0b") is some(digits) { return digits.parse_digits(2) }
   word.to_int()
