@@ -74,7 +74,7 @@ fn explain(mistake: BadAssumption, options: Options, before: Routine, after: Rou
 
 fn run(options: Options) -> Verdict {
   // What's compared is what the two files hold, in the right order and within the given budget.
-  claim before verdict.compare(first, second, budget, _) {
+  claim before verdict.compare(first, second, budget, _, _) {
     (any read_routine(file) returned routine { file == options.before and routine == first })
       and (any read_routine(file) returned routine { file == options.after and routine == second })
       and budget == parse_budget(options.memory)
@@ -82,7 +82,7 @@ fn run(options: Options) -> Verdict {
 
   // What's printed is that comparison's verdict, with the inputs that can matter, and nothing else.
   claim if succeeds {
-    any verdict.compare(first, second, budget, order) returned outcome {
+    any verdict.compare(first, second, budget, order, _) returned outcome {
       outcome == result
         and io.printed()
           == report.describe(

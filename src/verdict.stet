@@ -55,7 +55,14 @@ spec fn is_first_broken(before: Routine, after: Routine, at: Size, input: Machin
     }
 }
 
-pub fn compare(before: Routine, after: Routine, budget: Budget, order: Order) -> Verdict {
+// If the `given` input separates the routines, the difference is for that one.
+pub fn compare(
+  before: Routine,
+  after: Routine,
+  budget: Budget,
+  order: Order,
+  given: Machine? = none,
+) -> Verdict {
   require before.outputs == after.outputs
 
   // Routines are equal only if some input is allowed, and every allowed input meets the second
@@ -104,6 +111,12 @@ pub fn compare(before: Routine, after: Routine, budget: Budget, order: Order) ->
   separating = {
     narrow_inputs(edit explorer, before, proof_only(after))
     check_implied(edit explorer, before, after)
+
+    // Here it can't hide a mistake in the assumptions, and the instructions don't have to fit.
+    if given is some(input) and separates(before, after, input) {
+      return :different(replay(before, after, input))
+    }
+
     explorer.run(before)
     explorer.run(after)
     separating_input(edit explorer, before.outputs)
@@ -202,6 +215,14 @@ fn separating_input(edit explorer: Explorer, outputs: [Place]) -> Machine? {
   }
 
   none
+}
+
+// An input that isn't allowed separates nothing, whatever the routines give for it.
+fn separates(before: Routine, after: Routine, input: Machine) -> Bool {
+  if not before.allows(input) { return false }
+
+  (before_end, after_end) = (before.run(input), after.run(input))
+  before.outputs.any(place => before_end.value(place) != after_end.value(place))
 }
 
 // The results come from running the routines and not from the diagrams, so that a mistake in the

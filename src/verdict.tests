@@ -166,6 +166,59 @@ test "the pairs with assumptions have plenty of each answer, and some are equal 
   expect rescued >= 20
 }
 
+type Ending = verdict(Verdict) | mistake(BadAssumption)
+
+fn ending_of(pair: (Routine, Routine), budget: Budget, order: Order, given: Machine?) -> Ending {
+  verdict = compare(pair.0, pair.1, budget, order, given) catch mistake { return :mistake(mistake) }
+  :verdict(verdict)
+}
+
+test "a given input is shown if it's allowed and separates, and otherwise changes nothing" (
+  seed: u32,
+  order: Order,
+) {
+  pair = assuming_pair(seed)
+  (before, after) = pair
+  var rng = random.new(seed)
+  usual = ending_of(pair, ample, order, none)
+  for _ in 0..8 {
+    input = random_start(edit rng)
+    ending = ending_of(pair, ample, order, input)
+    if not before.allows(input) or agree_at(before, after, input) or usual is :mistake(_) {
+      expect ending == usual
+      small = diagram.min_budget << rng.below(6)
+      expect ending_of(pair, small, order, input) == ending_of(pair, small, order, none)
+    } else {
+      readings = before.outputs.map(place => Reading {
+        place,
+        before: before.run(input).value(place),
+        after: after.run(input).value(place),
+      })
+
+      expect ending == :verdict(:different(Difference { input, readings }))
+    }
+  }
+}
+
+test "given inputs with different results are often allowed, often not, and often meet a mistake" {
+  var shown = 0, not_allowed = 0, mistaken = 0
+  for seed in 0..1000 {
+    (before, after) = assuming_pair(u32(seed))
+    var rng = random.new(u32(seed))
+    input = random_start(edit rng)
+    if agree_at(before, after, input) { continue }
+    if not before.allows(input) {
+      not_allowed += 1
+    } else if ending_of((before, after), ample, :bits, input) is :mistake(_) {
+      mistaken += 1
+    } else {
+      shown += 1
+    }
+  }
+
+  expect shown >= 50 and not_allowed >= 50 and mistaken >= 10
+}
+
 fn compare_wide(before: Routine, after: Routine) -> Verdict {
   compare(before, after, 1 << 21, ordering.suggest(before, after))
 }
