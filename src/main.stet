@@ -1,4 +1,4 @@
-// agree BEFORE AFTER [--memory SIZE] [--order bits|registers]
+// agree BEFORE AFTER [--memory SIZE] [--order bits|registers] [--try INPUT]
 import cli
 import io
 import settings
@@ -6,8 +6,9 @@ import system
 import ./assembly
 import ./assumptions
 import ./diagram { Budget, max_budget, min_budget }
+import ./given_input
 import ./liveness
-import ./machine { Routine }
+import ./machine { Machine, Routine }
 import ./ordering { Order }
 import ./report
 import ./verdict { BadAssumption, Verdict }
@@ -19,10 +20,15 @@ data Options {
   after: cli.File,        // the routine after it was optimized
   memory: Text = "256M",  // the budget for the diagrams
   order: Order?,          // the variable order, in place of a guess
+  given: Text?,           // an input to show if it separates them, such as "r0=0xc8 c=1"
 }
 
 Options is cli.Cli {
-  before as "BEFORE", after as "AFTER", memory as "-m --memory SIZE", order as "--order"
+  before as "BEFORE",
+  after as "AFTER",
+  memory as "-m --memory SIZE",
+  order as "--order",
+  given as "--try INPUT"
 }
 
 // Why there's no verdict, in words for the user.
@@ -43,6 +49,11 @@ fn parse_budget(text: Str) -> Budget {
 
   range = "from {report.size_text(min_budget)} to {report.size_text(max_budget)}"
   fail Refusal { message: "--memory must be a size {range}" }
+}
+
+fn parse_given(options: Options) -> Machine? {
+  text = try options.given
+  given_input.parse(text) catch e { fail Refusal { message: "--try: {e.message}" } }
 }
 
 fn read_routine(file: cli.File) -> Routine {
@@ -100,6 +111,7 @@ fn run(options: Options) -> Verdict {
   claim before io.write_stdout(_) { read_routine never failed and verdict.compare returned _ }
 
   budget = parse_budget(options.memory)
+  given = parse_given(options)
   before = read_routine(options.before)
   after = read_routine(options.after)
   if before.outputs != after.outputs {
@@ -108,7 +120,7 @@ fn run(options: Options) -> Verdict {
   }
 
   order = options.order else ordering.suggest(before, after)
-  outcome = verdict.compare(before, after, budget, order) catch mistake {
+  outcome = verdict.compare(before, after, budget, order, given) catch mistake {
     fail Refusal { message: explain(mistake, options, before, after) }
   }
 

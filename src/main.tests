@@ -344,3 +344,112 @@ test "a printed input is allowed and does what's said, whatever the other places
     }
   )
 }
+
+fn run_trying(before: Str, after: Str, input: Str, options: Str = "-m 1M") -> CommandResult {
+  run_pair(before, after, "{options} --try '{input}'")
+}
+
+fn different_in_r0(input: Str, before: Str, after: Str) -> CommandResult {
+  row = "r0      {before}    {after}   <- differs"
+  CommandResult {
+    exit_code: 1,
+    stdout: "different\ninput: {input}\noutput  before  after\n{row}\n",
+  }
+}
+
+// These differ from 128 on.
+const unsigned_cap = "observe r0\ncmp r0, 100\njls done\nmov r0, 100\ndone:\n"
+const signed_cap = "observe r0\ncmp r0, 100\njle done\nmov r0, 100\ndone:\n"
+
+test "a given input that separates the routines is the one that's shown" with scenarios {
+  with_tool(() => {
+    expect run_trying(unsigned_cap, signed_cap, "r0=200")
+      == different_in_r0("r0=0xc8", "0x64", "0xc8")
+  })
+}
+
+test "a given input lists just the places that can matter, with 0 in those left out"
+    with scenarios {
+  before = "observe r0, r1, c\nadd r0, r2\nadc r1, r3\n"
+  after = "observe r0, r1, c\nadc r0, r2\nadc r1, r3\n"
+  stdout = """
+    different
+    input: r0=0x0f r1=0x12 r2=0xf0 r3=0x00 c=1
+    output  before  after
+    r0      0xff    0x00   <- differs
+    r1      0x12    0x13   <- differs
+    c       0       0
+
+    """
+  with_tool(() => {
+    expect run_trying(before, after, "c=1 r9=7 r2=-16 r1=0x12 r0=0b1111")
+      == CommandResult { exit_code: 1, stdout }
+    expect run_command("one two -m 1M --try r0=7") == different_in_r0("any", "0x01", "0x02")
+  })
+}
+
+test "a given input that doesn't separate the routines changes nothing" with scenarios {
+  negating = "observe r0\ntest r0, 0x80\njz done\nneg r0\n"
+  by_scratch = "observe r0\nmov r1, r0\nshl r0\nadd r0, r1\n"
+  with_tool(() => {
+    expect run_trying("{negating}jnv done\nmov r0, 127\ndone:\n", "{negating}done:\n", "r0=-5")
+      == different_in_r0("r0=0x80", "0x7f", "0x80")
+    expect run_trying("observe r0\nmul r0, 3\n", by_scratch, "r0=0x55 r1=0x55")
+      == CommandResult { stdout: "equal\nThe routines agree on r0 for every input.\n" }
+  })
+}
+
+test "a given input is shown only if it's allowed, counting the places left out" with scenarios {
+  with_tool(() => {
+    expect run_trying("{unsigned_cap}assume r0 < 128", signed_cap, "r0=200")
+      == equal_where_allowed("r0")
+
+    before = "{unsigned_cap}assume r0 <= 128 or c == 1"
+    expect run_trying(before, signed_cap, "r0=200") == run_pair(before, signed_cap)
+    expect run_trying(before, signed_cap, "r0=200 c=1")
+      == different_in_r0("r0=0xc8 c=1", "0x64", "0xc8")
+  })
+}
+
+test "a given input doesn't hide a mistake in the routines" with scenarios {
+  with_tool(() => {
+    expect run_trying(unsigned_cap, "{signed_cap}assume r0 != 7", "r0=200")
+      == refused("after.s:6: assumes more than before.s, which allows r0=0x07")
+    expect run_trying("{unsigned_cap}assume r0 < 0", signed_cap, "r0=200")
+      == refused("before.s:6: no input meets the assumptions up to here")
+    expect run_trying(unsigned_cap, "{signed_cap}observe c", "r0=200")
+      == refused("before.s observes r0, but after.s observes r0, c")
+  })
+}
+
+test "a given input that separates needs room for the assumptions, but not the instructions"
+    with scenarios {
+  (high, low) = ("observe r0\nmulh r0, r1\n", "observe r0\nmul r0, r1\n")
+  wide = "assume r5:r4:r3:r2 <= r9:r8:r7:r6"
+  with_tool(() => {
+    undecided = run_pair(high, low, "-m 64K")
+    expect undecided.exit_code == 3
+    expect run_trying(high, low, "r0=16 r1=32", "-m 1K")
+      == different_in_r0("r0=0x10 r1=0x20", "0x02", "0x00")
+    expect run_trying(high, low, "r0=16", "-m 64K") == undecided
+    expect run_trying("{high}{wide}", low, "r0=16 r1=32", "-m 64K") == undecided
+  })
+}
+
+test "a bad --try is refused, before any error in the routines" with scenarios {
+  with_tool(() => {
+    expect run_trying(unsigned_cap, signed_cap, "r0=200 r0=200")
+      == refused("--try: `r0` is set twice")
+    expect run_trying(unsigned_cap, "observe r0\nhalt\n", "r0=200 c=2")
+      == refused("--try: `c=2` needs a number from 0 to 1")
+    expect run_command("gone loop --try ''")
+      == refused("--try: it needs a setting such as `r0=0xc8`")
+  })
+}
+
+test "the help describes --try, with an example" with scenarios {
+  with_tool(() => {
+    help = run_command("--help").stdout
+    expect help.contains("--try INPUT") and help.contains("\"r0=0xc8 c=1\"")
+  })
+}

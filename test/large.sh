@@ -22,6 +22,8 @@ steps 'shl r0\nsbc r1, r1\nand r1, 0x1d\nxor r0, r1 ; %d %d\n' > masks.s
 expect_verdict equal branches.s masks.s --memory 256K
 sed 's/^add r0, 250$/add r0, 249/' masks.s > changed.s
 expect_verdict different branches.s changed.s --memory 256K
+expect_verdict different branches.s changed.s --memory 1K --try r0=200
+grep -qx 'input: r0=0xc8 r1=0x00' out
 
 # A jump table with 65,536 cases, which are all waiting at once, that adds two bytes.
 awk 'BEGIN {

@@ -27,6 +27,13 @@ expect_exit 1 "$PROGRAM" limit.s limit_wrong.s
 expect_text out 'input: r0=0x65'
 expect_text out 'r0      0x64    0x9c   <- differs'
 
+expect_exit 1 "$PROGRAM" limit.s limit_wrong.s --try 'r0=0x78 c=1'
+expect_text out 'input: r0=0x78'
+expect_text out 'r0      0x64    0x9c   <- differs'
+
+expect_exit 2 "$PROGRAM" limit.s limit_wrong.s --try ''
+expect_text err 'agree: --try: '
+
 expect_exit 2 "$PROGRAM" limit.s missing.s
 expect_text err 'no such file or folder'
 
