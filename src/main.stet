@@ -85,10 +85,12 @@ fn explain(mistake: BadAssumption, options: Options, before: Routine, after: Rou
 
 fn run(options: Options) -> Verdict {
   // What's compared is what the two files hold, in the right order and within the given budget.
-  claim before verdict.compare(first, second, budget, _, _) {
+  // The input that's tried is the one from --try.
+  claim before verdict.compare(first, second, budget, _, input) {
     (any read_routine(file) returned routine { file == options.before and routine == first })
       and (any read_routine(file) returned routine { file == options.after and routine == second })
       and budget == parse_budget(options.memory)
+      and if options.given is some(text) { input == given_input.parse(text) } else { input is none }
   }
 
   // What's printed is that comparison's verdict, with the inputs that can matter, and nothing else.
@@ -106,6 +108,9 @@ fn run(options: Options) -> Verdict {
           ).bytes
     }
   }
+
+  // A mistake in --try is reported before any in the routines.
+  claim before read_routine(_) { parse_given returned _ }
 
   // A routine that's refused gets no verdict.
   claim before io.write_stdout(_) { read_routine never failed and verdict.compare returned _ }

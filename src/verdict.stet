@@ -106,11 +106,29 @@ pub fn compare(
       and any reading in difference.readings { reading.before != reading.after }
   }
 
+  // A given input that's allowed and has different results is the one that's shown, unless the
+  // assumptions have a mistake or run out of nodes.
+  claim if given is some(input) and before.allows(input) and not agree_on(before, after, input) {
+    Explorer.run never called
+      and separating_input never called
+      and if succeeds and result is not :undecided {
+        result is :different(difference) and difference.input == input
+      }
+  }
+
+  // A difference never hides that the second routine assumes more.
+  claim if succeeds and result is :different(_) {
+    every start: Machine {
+      if before.allows(start) { after.allows(start) }
+    }
+  }
+
   // The proof follows the input that would show a wrong answer to be wrong, if any would.
   var explorer = Explorer(budget, order, proof_only(worst_input(before, after)))
   separating = {
     narrow_inputs(edit explorer, before, proof_only(after))
     check_implied(edit explorer, before, after)
+    proof worst_input_breaks_first(before, after, after.assumed.size)
 
     // Here it can't hide a mistake in the assumptions, and the instructions don't have to fit.
     if given is some(input) and separates(before, after, input) {
@@ -127,6 +145,25 @@ pub fn compare(
   proof worst_input_separates(before, after)
   input = separating else return :equal
   :different(replay(before, after, input))
+}
+
+// A given input that doesn't separate the routines never changes, loses or adds a verdict.
+pub proof fn other_inputs_are_ignored(
+  before: Routine,
+  after: Routine,
+  budget: Budget,
+  order: Order,
+  input: Machine,
+) {
+  require before.outputs == after.outputs
+  require not before.allows(input) or agree_on(before, after, input)
+  claim if compare(before, after, budget, order) returns usual {
+    compare(before, after, budget, order, input) == usual
+  }
+
+  claim if compare(before, after, budget, order, input) returns tried {
+    compare(before, after, budget, order) == tried
+  }
 }
 
 // Leaves the explorer with just the inputs that the routine allows, and fails if there are none.
