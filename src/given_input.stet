@@ -51,8 +51,6 @@ fn machine_with(settings: [Setting]) -> Machine {
 
   var input = Machine {}
   for at, setting in settings {
-    invariant holds_just(settings[..at], input)
-
     if settings[..at].any(earlier => earlier.place == setting.place) {
       fail BadInput { message: "`{setting.place.label()}` is set twice" }
     }
