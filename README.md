@@ -24,6 +24,7 @@ It exits with 0 for equal, 1 for different, 2 for an error and 3 for undecided. 
 | `-m`, `--memory SIZE` | The budget for the nodes and their tables, at 24 bytes a node. It's from 1K to 3G, and 256M by default. The routines themselves, and up to about a kilobyte for each label that a jump is waiting at, come on top. |
 | `--order bits` | Keeps bits of the same weight together in the diagrams, which suits sums and comparisons. |
 | `--order registers` | Keeps each register's bits together. This is the default if a `mul` or a `mulh` is on some path to an output. |
+| `--try INPUT` | The input to show, if it separates the routines. See [Trying an input](#trying-an-input). |
 
 A 64-bit sum or a 16-bit product takes under 0.1 s, and two routines of 100,000 instructions on one byte take about 3 s. Filling the default budget can take from a few seconds to a minute.
 
@@ -101,10 +102,27 @@ A line has one comparison, or several joined by `or`. It speaks of the values at
 
 The assumptions' diagrams share the budget, and instructions that no allowed input reaches take none of it. Assumptions don't affect the default order. Comparing two wide values needs `--order bits`, while separate limits on a dozen registers are much cheaper with `--order registers`.
 
+## Trying an input
+If a test rig has already turned up a suspect input, `--try` shows the difference for that one:
+
+    $ tmp/agree examples/limit.s examples/limit_wrong.s --try "r0=0x78 c=1"
+    different
+    input: r0=0x78
+    output  before  after
+    r0      0x64    0x9c   <- differs
+
+It takes one or more settings, in any order, separated by spaces. A register's number is written as in instructions, from -128 to 255, and a flag's is 0 or 1. Whatever is left out holds 0. The difference lists the same registers and flags as usual, so `c`, which can't matter here, isn't shown. An empty value, a setting that can't be read, a number out of range, or a register or flag that's set twice is an error.
+
+If the input doesn't separate the routines, the answer is just what it would be without the option, which may be a difference for another input. An input that BEFORE's assumptions don't allow never separates them.
+
+The input is tried after the assumptions are checked, so a mistake in them is still an error, and the answer is still undecided if they don't fit in the budget. The instructions don't have to fit, so `--try` can show a difference between routines that are otherwise undecided.
+
 ## How far to trust it
 **Proved**
 - Two routines are called equal only if every allowed input meets AFTER's assumptions, and has them leave the same value in every output. This is about running them on the machine, so it covers the diagrams, the circuits, the merging of branches and the reclaiming of nodes, in either order and any budget.
 - A difference has the values that the two routines really give for its input, for every output and for no scratch register. The registers and flags that its input leaves out can't change those values.
+- If the input from `--try` is allowed and gives different results, the difference is for that input, unless the assumptions have a mistake or don't fit. Any other input leaves the verdict, or the lack of one, as it is without the option. There's never a difference if AFTER assumes more.
+- The input that's tried has each setting's value, and 0 everywhere else. Having no settings, or two for one register or flag, is refused before the routines are read. Splitting the option's value into settings, and reading each one, is only tested.
 - If a line is said to leave no input, none meets it and those above it. If a line of AFTER is said to assume more, no allowed input breaks an earlier one. Only the registers and flags that an assumption names affect whether it's met, and a difference lists all that BEFORE's name.
 - The answer is undecided exactly when a step finds the store full, and does so again after reclaiming. That includes the steps for assumptions, so running out is never reported as a mistake in them. Full means that no node is left, or that one operation had more than 8 partial results for each node of the budget. That reclaiming frees all that it could is only tested.
 - Building the diagrams of a routine or an assumption always ends. It can't crash either, unless the stack runs out or the last check below fails.
@@ -129,6 +147,7 @@ If one of these fails, the program stops with exit code 101 and gives no verdict
 - How one line is read, and that a valid routine is accepted. Every operation is read with every register and number, generated routines and assumptions have to read back the same however they're laid out, bad lines are put among good ones, and every character is tried in a comment.
 - That the values which the machine works out are those in the table above, and that a comparison means what's said above. The circuits are a second definition of both, and the two are proved to agree.
 - That instructions which no allowed input reaches take no nodes.
+- That an input from `--try` leaves a mistake in the assumptions reported in the same words.
 - Reading the command line, the choice of the default order, and the words of the messages. For a mistake in the assumptions, that includes printing the file, the line's number and the right registers and flags.
 
 ## The code
@@ -137,6 +156,7 @@ If one of these fails, the program stops with exit code 101 and gives no verdict
 | machine.stet | The instructions, and what they do to actual values |
 | assumptions.stet | What an assumption says about actual values |
 | assembly.stet, assume_line.stet | The reader for routines |
+| given_input.stet | The reader for the input that `--try` gives |
 | diagram.stet | The diagrams, their hash tables and the reclaiming of nodes |
 | circuits.stet | Each instruction and comparison, as a circuit of diagrams |
 | liveness.stet | Which values can still reach an output |
