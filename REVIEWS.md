@@ -1,0 +1,45 @@
+# Reviews
+## 2027-01-08, after `--try` was added
+I found no wrong verdict and no panic. There's one bug, which costs minutes of work.
+
+**What I tried**
+- 9,900 generated pairs of routines on two whole registers, with and without assumptions, against a separate model written from README.md that runs every input. Each ran in the default budget, in a small one with either order, and with `--try` (40,000 runs). All matched, in verdicts, errors, line numbers and shown inputs.
+- About 200 odd command lines and source lines: the ends of each range, overflowing numbers, labels named like instructions, stray separators, control characters, pipes, and a full or closed output.
+- Two million instructions, 500,000 labels, 65,536 waiting jumps and a 40 MB comment. Peak memory was within what README.md says.
+- Firmware-like routines: CRCs, long division, wide sums and products, limits, a sort and a small cipher.
+
+### Bug: limits on registers that no instruction uses turn an instant check into minutes
+    routine() {  # LIMITS ROUNDS
+      echo 'observe r0'
+      for r in $(seq 2 $(($1 + 1))); do echo "assume r$r <= 100"; done
+      for i in $(seq $2); do
+        printf 'add r0, %d\nshl r0\njnc s%d\nxor r0, 0x1d\ns%d:\n' $((i % 251)) $i $i
+      done
+    }
+    routine 10 100 > before.s
+    routine 0 100 > after.s
+    tmp/agree before.s after.s
+
+**Right answer:** "equal", within seconds. Both have the same 400 instructions, which use only r0, and the limits are on r2 to r11. Without the limits it takes 0.01 s. README.md gives about 3 s for 100,000 instructions on one byte, and up to a minute for filling the budget.
+
+**What it did:** it printed nothing for 9 minutes, and I stopped it.
+
+| Limits | Instructions | Default order | `--order registers` |
+|-|-|-|-|
+| 10 | 400 | stopped after 560 s | equal, 0.02 s |
+| 8 | 400 | equal, 89 s | not run |
+| 6 | 100,000 | stopped after 560 s | equal, 4 s |
+| 12 | 32 | undecided, 29 s | equal, under 0.01 s |
+| 10, and `assume r13:r12 < r15:r14` | 400 | not run | equal, 264 s |
+
+README.md does say that a dozen limits are "much cheaper" with `--order registers`. But six are enough, the program gives that advice only if it ends undecided, and the last row is slow in that order too. Limits on registers that are used do it as well: a bitwise CRC-16 of 12 bytes takes under 0.1 s, and 82 s with `assume rN <= 100` on each byte.
+
+### For the owner to decide
+These look deliberate, but could hurt a user. I saw each one.
+1. **`--try` doesn't say when it sets an input aside for breaking an assumption.** `examples/tenth.s examples/tenth_fast.s --try r0=179` says "equal" and exits with 0, though the routines give 17 and 18. A rig that turned up that input has shown the assumption to be false. It also happens through a register that's left out, and so holds 0: with `assume r7 == 5` added to examples/limit.s, `--try r0=120` against limit_wrong.s shows r0=0x65.
+2. **A second `--try` silently replaces the first.** `--try r0=120 --try c=1` on limit.s and limit_wrong.s shows r0=0x65. `--try bad --try r0=120` isn't an error.
+3. **`-h` after two files exits with 0,** as "equal" does, even if the routines differ.
+4. **A comment may hold a mark that changes the direction of text.** The line `;`, U+200F, ` add r0, 1` is a comment, though an editor may show the semicolon last.
+5. **Nothing limits the time.** A cipher of 256 instructions on three bytes, with no assumptions, takes 184 s against itself, and 7 s with `--order registers`. Running one routine on every input takes under a second in C.
+6. **Narrow assumptions don't make products cheaper.** `mulh r0, r1` and so on to `mulh r0, r5` is undecided against itself after 21 s, even if `assume` lines fix all six registers.
+7. **The whole budget is reserved even if it isn't needed.** With 200M of address space, limit.s and limit_wrong.s with `--try r0=120` stop with exit code 102.
