@@ -119,19 +119,36 @@ The input is tried after the assumptions are checked, so a mistake in them is st
 
 ## How far to trust it
 **Proved**
-- Two routines are called equal only if every allowed input meets AFTER's assumptions, and has them leave the same value in every output. This is about running them on the machine, so it covers the diagrams, the circuits, the merging of branches and the reclaiming of nodes, in either order and any budget.
-- A difference has the values that the two routines really give for its input, for every output and for no scratch register. The registers and flags that its input leaves out can't change those values.
-- If the input from `--try` is allowed and gives different results, the difference is for that input, unless the assumptions have a mistake or don't fit. Any other input leaves the verdict, or the lack of one, as it is without the option. There's never a difference if AFTER assumes more.
-- The input that's tried has each setting's value, and 0 everywhere else. Having no settings, or two for one register or flag, is refused before the routines are read. Splitting the option's value into settings, and reading each one, is only tested.
-- If a line is said to leave no input, none meets it and those above it. If a line of AFTER is said to assume more, no allowed input breaks an earlier one. Only the registers and flags that an assumption names affect whether it's met, and a difference lists all that BEFORE's name.
-- The answer is undecided exactly when a step finds the store full, and does so again after reclaiming. That includes the steps for assumptions, so running out is never reported as a mistake in them. Full means that no node is left, or that one operation had more than 8 partial results for each node of the budget. That reclaiming frees all that it could is only tested.
-- Building the diagrams of a routine or an assumption always ends. It can't crash either, unless the stack runs out or the last check below fails.
-- What's compared is what was read from the two files. What's printed is that verdict, with a difference's own input and results, and the exit code is that verdict's. A command line or a file that's refused never gets a verdict's code.
-- If a routine is accepted, every line of it was read, and it has those lines' instructions and assumptions in order and no others. Each assumption has its own line's number. Each jump goes to its own label, which is further down and is defined once, and the outputs are just those that the lines observe. Splitting one line into a label, an instruction and its operands, or into comparisons, is only tested.
-- There's one store, which can't be copied. Its nodes and tables never add up to more than the budget, and combining or reclaiming diagrams allocates nothing else. The size in bytes of each entry is only tested, and the system rounds each of the three tables up to whole pages.
-- A routine whose jumps all go forward ends, on every input. An operation writes just the register and flags that its row above lists, and each jump's name stands for the condition that its row gives.
 
-The proofs take src/machine.stet as the definition of the machine and src/assumptions.stet as that of a comparison, and rely on Stet's compiler and standard library.
+The proofs start after each line of a routine, and each option, has been read. That `jlo done` or `r0=0xc8` is read as what it says is only tested. They take src/machine.stet as the definition of the machine and src/assumptions.stet as that of a comparison, and rely on Stet's compiler and standard library.
+
+*Verdicts*
+- Two routines are called equal only if every allowed input meets AFTER's assumptions, and gives the same value in every output of both. This holds in either order and any budget.
+- A difference shows the values that the two routines really give for its input, in every output and in no scratch register. The registers and flags that it leaves out can't change those values, or whether the input is allowed.
+- The answer is undecided exactly when a step doesn't fit in the budget, even after nodes are reclaimed. That means that no node is left, or that one operation had more than 8 partial results for each node of the budget. That reclaiming frees all that it could is only tested.
+- The verdict that's printed, and the exit code, are for the two files that were named. A command line or a file that's refused never gets a verdict's code. But `--help` exits with 0, as "equal" does.
+
+*Assumptions*
+- If a line is said to leave no input, no input meets it along with those above it.
+- If a line of AFTER is said to assume more, no allowed input breaks an earlier one.
+- Running out of nodes is never reported as a mistake in the assumptions.
+- If AFTER assumes more, the verdict is never "equal" or "different".
+- Only the registers and flags that an assumption names affect whether it's met.
+
+*`--try`*
+- The input that's tried has each setting's value, and 0 everywhere else.
+- If it's allowed and gives different results, it's the one that's shown, unless the assumptions have a mistake or don't fit.
+- Any other input leaves the verdict, or the lack of one, as it is without the option, for the same order and budget.
+- A value that's refused is reported before the routines are read. That the option refuses an empty value, or a setting that's repeated, is only tested.
+
+*Routines*
+- A routine that's accepted has all of its lines' instructions and assumptions, in order, and no others. Its outputs are just those that its lines observe.
+- Each jump goes to its own label, which is further down and is defined once. So a routine ends, on every input.
+- An operation writes just the register and flags that its row above lists, and each jump's name stands for the condition that its row gives.
+
+*Memory and time*
+- The nodes and their tables never add up to more than the budget, and combining or reclaiming diagrams takes no other memory. The size in bytes of each entry is only tested, and the system rounds each of the three tables up to whole pages.
+- Building the diagrams of a routine or an assumption always ends, but nothing limits how long it takes. It can't crash, unless the system's memory or the stack runs out, or the last check below fails.
 
 **Checked on every call**
 
@@ -147,8 +164,9 @@ If one of these fails, the program stops with exit code 101 and gives no verdict
 - How one line is read, and that a valid routine is accepted. Every operation is read with every register and number, generated routines and assumptions have to read back the same however they're laid out, bad lines are put among good ones, and every character is tried in a comment.
 - That the values which the machine works out are those in the table above, and that a comparison means what's said above. The circuits are a second definition of both, and the two are proved to agree.
 - That instructions which no allowed input reaches take no nodes.
-- That an input from `--try` leaves a mistake in the assumptions reported in the same words.
+- That a valid `--try` is accepted, and that it changes neither the order nor the words that report a mistake in the assumptions.
 - Reading the command line, the choice of the default order, and the words of the messages. For a mistake in the assumptions, that includes printing the file, the line's number and the right registers and flags.
+- That a difference lists all that BEFORE's assumptions name, even where it can't affect whether they're met.
 
 ## The code
 | File in src/ | What it has |
