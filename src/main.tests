@@ -281,6 +281,18 @@ test "an assumption that can't be read is refused" with scenarios {
   })
 }
 
+test "an assumption below an instruction is refused, in either routine" with scenarios {
+  limiter = "observe r0\ncmp r0, 100\njhi big\nassume r0 <= 100\nret\nbig: mov r0, 100\n"
+  with_tool(() => {
+    expect run_pair(limiter, "observe r0\n")
+      == refused("before.s:4: an assumption must come before the first instruction")
+    expect run_pair(
+      "; a percentage\nstart:\nobserve r0\nentry: assume r0 <= 100\nret\n",
+      "observe r0\nret\nassume r0 <= 100\nhalt\n",
+    ) == refused("after.s:3: an assumption must come before the first instruction")
+  })
+}
+
 test "an instruction that no allowed input reaches takes no nodes" with scenarios {
   guarded = "cmp r2, 2\njlo plain\nmulh r0, r1\nret\nplain: xor r0, r2\n"
   (before, after) = each((guarded, "xor r0, r2\n"), ("xor r0, r2\n", guarded))
