@@ -30,6 +30,7 @@ const blank = ascii_set(" \t")
 
 pub fn parse(text: Str) -> Routine {
   claim if succeeds { spells(read_lines(text), result) }
+  claim if succeeds { assumes_only_at_start(read_lines(text)) }
 
   assemble(read_lines(text))
 }
@@ -41,6 +42,13 @@ spec fn spells(lines: [Line], routine: Routine) -> Bool {
     and (every at in 0..lines.size { is_assembled(lines, at, routine.instructions) })
     and assumes(lines, routine.assumed)
     and every place: Place { routine.outputs.has(place) == observes(lines, place) }
+}
+
+// Says that nothing has run when an `assume` line is reached, so "here" is "at the start".
+spec fn assumes_only_at_start(lines: [Line]) -> Bool {
+  every at in 0..lines.size {
+    if lines[at].statement is :assume(_) { position(lines, at) == 0 }
+  }
 }
 
 // The number of instructions above a line.

@@ -269,6 +269,27 @@ test "assumptions read back the same, however they're written and wherever they 
   expect parse(file_of(edit rng, lines)) == routine
 }
 
+test "an assumption is refused at its line just if an instruction is above it" (seed: u32) {
+  var rng = random.new(seed), lines = List<Text>(), has_instruction = false
+  for at in 0..rng.below(6) {
+    is_instruction = rng.below(4) == 0
+    code = if is_instruction {
+      pick<Str>(edit rng, ["ret", "jmp end", "jz gone", "mov r0, r0", "cmp r9, 1", "not r3"])
+    } else {
+      pick<Str>(edit rng, ["", "; ret", "observe c"])
+    }
+
+    lines.push(pick<Text>(edit rng, ["", "line_{at}: "]) + code)
+    has_instruction = has_instruction or is_instruction
+  }
+
+  assumption = assumption_text(edit rng, [random_comparison(edit rng, [0, 1])])
+  lines.push(pick<Text>(edit rng, ["", "here:"]) + assumption)
+  refusal = "{lines.size + 1}: an assumption must come before the first instruction"
+  expect problem_with("{lines.join("\n")}\nnot r0\nend:")
+    == if has_instruction { refusal } else { "no problem" }
+}
+
 test "`assume` is a label just before a colon" {
   routine = parse("observe r0\njz assume\nassume{each("", " ", "\t")}:assume r1:r0 == 5")
   expect routine.instructions.size == 1 and routine.assumed.size == 1
