@@ -13,7 +13,7 @@ An input is *allowed* if it meets every `assume` line of BEFORE.
 3. What's left in a scratch register or flag never counts as a difference.
 4. Running out of nodes always gives "undecided", and never "equal", "different" or a mistake in the assumptions.
 5. The nodes, and the tables that find them, never take more memory than the budget. The assumptions' nodes are among them.
-6. A routine that could loop, or that has a line that can't be read, is refused and gets no verdict.
+6. A routine that could loop, or that has a line that can't be read, is refused and gets no verdict. That includes an `assume` line below an instruction.
 7. An input that's shown, in a difference or an error, is allowed, whatever the places that it leaves out hold.
 8. A difference for the input that `--try` gives shows the values that were given, and the results that the two routines really give for them.
 9. `--try` changes an answer only if its input is allowed and separates the routines.
@@ -35,6 +35,7 @@ An input is *allowed* if it meets every `assume` line of BEFORE.
 - The units of `--memory` are powers of 1,024. The limit of 3G is as many nodes as a 28-bit edge can name.
 - A verdict that can't be written is an error, with exit code 2.
 - In an `assume` line, `assume`, `signed` and `or` are words in lower case, set off by spaces or tabs. `signed` covers only the comparison that it starts.
+- An `assume` line that's below an instruction and has another mistake too is reported for the other one.
 - In an assumption, a hexadecimal or binary number is never negative, so `signed r0 == 0xff` is refused. A register may be on both sides of a comparison.
 - BEFORE's assumptions are worked out from the top, then AFTER's, and then the instructions. So a mistake in them is reported even if the instructions wouldn't fit, and a line that doesn't fit gives "undecided" even if a later one has a mistake.
 - If no input at all meets AFTER's assumptions, that's reported as assuming more than BEFORE.

@@ -88,7 +88,7 @@ An input is *allowed* if it meets every `assume` line of the first routine, BEFO
 
 It's also an error if no input is allowed, and the message names the first line that leaves none.
 
-A line has one comparison, or several joined by `or`. It speaks of the values at the start, wherever it stands.
+A line has one comparison, or several joined by `or`. It speaks of the values at the start, so in either routine it's an error for it to stand below an instruction, even a jump or `ret`. Labels, comments and `observe` lines may come above it.
 
     assume signed r3:r2 >= -1000
     assume r4 & 0x03 == 0
@@ -143,6 +143,7 @@ The proofs start after each line of a routine, and each option, has been read. T
 
 *Routines*
 - A routine that's accepted has all of its lines' instructions and assumptions, in order, and no others. Its outputs are just those that its lines observe.
+- A routine with an `assume` line below an instruction is never accepted.
 - Each jump goes to its own label, which is further down and is defined once. So a routine ends, on every input.
 - An operation writes just the register and flags that its row above lists, and each jump's name stands for the condition that its row gives.
 

@@ -126,7 +126,9 @@ fn read_lines(text: Str) -> List<Line> {
     }
   }
 
-  var lines = List<Line>(), labels = Set<Text>()
+  claim if succeeds { assumes_only_at_start(result) }
+
+  var lines = List<Line>(), labels = Set<Text>(), has_instruction = false
   for at, line in text.lines() {
     invariant every done in 0..at {
       lines[done].label == label_in(text.lines()[done])
@@ -137,9 +139,19 @@ fn read_lines(text: Str) -> List<Line> {
       if done.label is some(name) { labels.has(name) }
     }
 
-    lines.push(read_line(line, edit labels)) catch problem {
+    invariant assumes_only_at_start(lines) and (has_instruction or position(lines, lines.size) == 0)
+
+    next = read_line(line, edit labels) catch problem {
       fail SyntaxError { line: at + 1, message: problem.message }
     }
+
+    if has_instruction and next.statement is :assume(_) {
+      message = "an assumption must come before the first instruction"
+      fail SyntaxError { line: at + 1, message }
+    }
+
+    has_instruction = has_instruction or next.is_instruction()
+    lines.push(next)
   }
 
   lines

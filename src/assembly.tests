@@ -251,21 +251,22 @@ test "the ends of the range of numbers are accepted" {
     == [compute(:mov, 0, :constant(128)), compute(:mov, 0, :constant(255))]
 }
 
-test "assumptions read back the same, however they're written and wherever they stand" (seed: u32) {
+test "assumptions read back the same, however they're written" (seed: u32) {
   var rng = random.new(seed), routine = any_routine(edit rng), lines = List<Text>()
   registers = random_registers(edit rng, machine.register_count)
-  for at, line in lines_of(edit rng, routine) + [""] {
+  for at in 0..rng.below(20) {
     if rng.below(4) == 0 {
-      comparisons = List.filled_by(1 + rng.below(3), _ => random_comparison(edit rng, registers))
-      label = pick<Text>(edit rng, ["", "given_{at}:"])
-      comment = pick<Str>(edit rng, ["", "; or r1:r0 == 0"])
-      lines.push("{label}{assumption_text(edit rng, comparisons)}{comment}")
-      routine.assumed.push(Assumption { line: lines.size, comparisons })
+      lines.push(pick<Text>(edit rng, ["", "; why", "above_{at}:"]))
     }
 
-    lines.push(line)
+    comparisons = List.filled_by(1 + rng.below(3), _ => random_comparison(edit rng, registers))
+    label = pick<Text>(edit rng, ["", "given_{at}:"])
+    comment = pick<Str>(edit rng, ["", "; or r1:r0 == 0"])
+    lines.push("{label}{assumption_text(edit rng, comparisons)}{comment}")
+    routine.assumed.push(Assumption { line: lines.size, comparisons })
   }
 
+  lines.append(lines_of(edit rng, routine))
   expect parse(file_of(edit rng, lines)) == routine
 }
 
@@ -291,8 +292,9 @@ test "an assumption is refused at its line just if an instruction is above it" (
 }
 
 test "`assume` is a label just before a colon" {
-  routine = parse("observe r0\njz assume\nassume{each("", " ", "\t")}:assume r1:r0 == 5")
-  expect routine.instructions.size == 1 and routine.assumed.size == 1
+  label = "assume{each("", " ", "\t")}:"
+  expect parse("observe r0\njz assume\n{label}").instructions.size == 1
+  expect parse("observe r0\n{label}assume r1:r0 == 5").assumed.size == 1
   expect problem_with("assume: r0 == 5") == "2: there's no instruction `r0`"
   expect problem_with("assumes r1:r0 == 5") == "2: `assumes r1` can't be a label"
 }

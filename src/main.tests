@@ -188,7 +188,7 @@ test "only allowed inputs are compared" with scenarios {
 }
 
 test "a difference's input lists what BEFORE's assumptions name, and not AFTER's" with scenarios {
-  before = "observe r0\nassume c != 0\nassume r7==5\n{tenth}ret\nassume r0 < 180\n"
+  before = "observe r0\nassume c != 0\nassume r7==5\nassume r0 < 180\n{tenth}ret\n"
   stdout = """
     different
     input: r0=0xb3 r7=0x05 c=1
@@ -198,7 +198,7 @@ test "a difference's input lists what BEFORE's assumptions name, and not AFTER's
     """
   with_tool(
     () => for extra in ["", "assume r9 == 1 or c == 1"] {
-      expect run_pair(before, "observe r0\n{quick_tenth}{extra}")
+      expect run_pair(before, "observe r0\n{extra}\n{quick_tenth}")
         == CommandResult { exit_code: 1, stdout }
     }
   )
@@ -324,7 +324,7 @@ fn with_assumptions(edit rng: random.Rng, routine: Routine, count: Size) -> Text
   for _ in 0..count {
     registers = random_registers(edit rng, 4)
     comparisons = List.filled_by(1 + rng.below(2), _ => random_comparison(edit rng, registers))
-    lines.insert(rng.below(lines.size + 1), assumption_text(edit rng, comparisons))
+    lines.insert(0, assumption_text(edit rng, comparisons))
   }
 
   file_of(edit rng, lines)
@@ -413,10 +413,10 @@ test "a given input that doesn't separate the routines changes nothing" with sce
 
 test "a given input is shown only if it's allowed, counting the places left out" with scenarios {
   with_tool(() => {
-    expect run_trying("{unsigned_cap}assume r0 < 128", signed_cap, "r0=200")
+    expect run_trying("assume r0 < 128\n{unsigned_cap}", signed_cap, "r0=200")
       == equal_where_allowed("r0")
 
-    before = "{unsigned_cap}assume r0 <= 128 or c == 1"
+    before = "assume r0 <= 128 or c == 1\n{unsigned_cap}"
     expect run_trying(before, signed_cap, "r0=200") == run_pair(before, signed_cap)
     expect run_trying(before, signed_cap, "r0=200 c=1")
       == different_in_r0("r0=0xc8 c=1", "0x64", "0xc8")
@@ -425,10 +425,10 @@ test "a given input is shown only if it's allowed, counting the places left out"
 
 test "a given input doesn't hide a mistake in the routines" with scenarios {
   with_tool(() => {
-    expect run_trying(unsigned_cap, "{signed_cap}assume r0 != 7", "r0=200")
-      == refused("after.s:6: assumes more than before.s, which allows r0=0x07")
-    expect run_trying("{unsigned_cap}assume r0 < 0", signed_cap, "r0=200")
-      == refused("before.s:6: no input meets the assumptions up to here")
+    expect run_trying(unsigned_cap, "assume r0 != 7\n{signed_cap}", "r0=200")
+      == refused("after.s:1: assumes more than before.s, which allows r0=0x07")
+    expect run_trying("assume r0 < 0\n{unsigned_cap}", signed_cap, "r0=200")
+      == refused("before.s:1: no input meets the assumptions up to here")
     expect run_trying(unsigned_cap, "{signed_cap}observe c", "r0=200")
       == refused("before.s observes r0, but after.s observes r0, c")
   })
@@ -444,7 +444,7 @@ test "a given input that separates needs room for the assumptions, but not the i
     expect run_trying(high, low, "r0=16 r1=32", "-m 1K")
       == different_in_r0("r0=0x10 r1=0x20", "0x02", "0x00")
     expect run_trying(high, low, "r0=16", "-m 64K") == undecided
-    expect run_trying("{high}{wide}", low, "r0=16 r1=32", "-m 64K") == undecided
+    expect run_trying("{wide}\n{high}", low, "r0=16 r1=32", "-m 64K") == undecided
   })
 }
 
