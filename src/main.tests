@@ -459,6 +459,16 @@ test "a bad --try is refused, before any error in the routines" with scenarios {
   })
 }
 
+test "a second --try is refused" with scenarios {
+  with_tool(() => {
+    expect run_pair(
+      unsigned_cap,
+      signed_cap,
+      each("--try r0=200 --try c=1", "--try bad --try r0=200"),
+    ) == refused("--try can be given only once, with all of its settings, as in \"r0=0xc8 c=1\"")
+  })
+}
+
 test "the help describes --try, with an example" with scenarios {
   with_tool(() => {
     help = run_command("--help").stdout
