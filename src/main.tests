@@ -1,7 +1,7 @@
 // These tests run the real main on a simulated machine.
 import random
 import server/scenarios { CommandResult, run_command, start_command, write_file }
-import ./helpers { random_comparison, random_registers, random_start, wide_pair }
+import ./helpers { pick, random_comparison, random_registers, random_start, wide_pair }
 import ./machine { Machine, Place }
 import ./writer { assumption_text, file_of, lines_of, name_of }
 
@@ -466,6 +466,28 @@ test "a second --try is refused" with scenarios {
       signed_cap,
       each("--try r0=200 --try c=1", "--try bad --try r0=200"),
     ) == refused("--try can be given only once, with all of its settings, as in \"r0=0xc8 c=1\"")
+  })
+}
+
+test "--try is used or refused, however often it's given, and other options take their last value" (
+  seed: u32,
+) with scenarios {
+  var rng = random.new(seed)
+  var words: List<Text> = ["-m lots", "--order registers", "before.s", "-m 1M", "--order bits"]
+  words.push(pick<Text>(edit rng, ["after.s", "after.s", "loop", "gone"]))
+  values =
+    List.filled_by(2 + rng.below(3), _ => pick<Str>(edit rng, ["r0=200", "c=1", "bad", "''"]))
+  with_tool(() => {
+    usual = run_trying(unsigned_cap, signed_cap, values[0].trim_chars("'"))
+    for at, value in values {
+      words.insert(rng.below(words.size + 1), "--try{pick<Str>(edit rng, [" ", "="])}{value}")
+      ran = run_command(words.join(" "))
+      if at > 0 {
+        expect ran.exit_code == 2 and ran.stdout == "" and ran.stderr.starts_with("agree: --try ")
+      } else if words.has("after.s") {
+        expect ran == usual
+      }
+    }
   })
 }
 
