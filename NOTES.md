@@ -40,4 +40,4 @@ An input is *allowed* if it meets every `assume` line of BEFORE.
 - BEFORE's assumptions are worked out from the top, then AFTER's, and then the instructions. So a mistake in them is reported even if the instructions wouldn't fit, and a line that doesn't fit gives "undecided" even if a later one has a mistake.
 - If no input at all meets AFTER's assumptions, that's reported as assuming more than BEFORE.
 - The numbers in `--try` are spelled as in instructions, so `c=0x1` sets a flag too. Any ASCII white space separates settings, and a value with nothing else is empty. `any`, which a difference prints if no place can matter, isn't a setting.
-- If an option is given twice, only its last value is read. So two uses of `--try` don't add up.
+- A bad `--memory` is reported before a bad or repeated `--try`.

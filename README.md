@@ -111,7 +111,7 @@ If a test rig has already turned up a suspect input, `--try` shows the differenc
     output  before  after
     r0      0x64    0x9c   <- differs
 
-It takes one or more settings, in any order, separated by spaces. A register's number is written as in instructions, from -128 to 255, and a flag's is 0 or 1. Whatever is left out holds 0. The difference lists the same registers and flags as usual, so `c`, which can't matter here, isn't shown. An empty value, a setting that can't be read, a number out of range, or a register or flag that's set twice is an error.
+It takes one or more settings, in any order, separated by spaces. A register's number is written as in instructions, from -128 to 255, and a flag's is 0 or 1. Whatever is left out holds 0. The difference lists the same registers and flags as usual, so `c`, which can't matter here, isn't shown. An empty value, a setting that can't be read, a number out of range, or a register or flag that's set twice is an error. So is giving `--try` more than once, even with the same value, though the other options take their last value.
 
 If the input doesn't separate the routines, the answer is just what it would be without the option, which may be a difference for another input. An input that BEFORE's assumptions don't allow never separates them.
 
@@ -139,7 +139,7 @@ The proofs start after each line of a routine, and each option, has been read. T
 - The input that's tried has each setting's value, and 0 everywhere else.
 - If it's allowed and gives different results, it's the one that's shown, unless the assumptions have a mistake or don't fit.
 - Any other input leaves the verdict, or the lack of one, as it is without the option, for the same order and budget.
-- A value that's refused is reported before the routines are read. That the option refuses an empty value, or a setting that's repeated, is only tested.
+- A second `--try` never gets a verdict. It, or a value that's refused, is reported before the routines are read. That the option refuses an empty value, or a setting that's repeated, is only tested.
 
 *Routines*
 - A routine that's accepted has all of its lines' instructions and assumptions, in order, and no others. Its outputs are just those that its lines observe.

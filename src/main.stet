@@ -20,7 +20,7 @@ data Options {
   after: cli.File,        // the routine after it was optimized
   memory: Text = "256M",  // the budget for the diagrams
   order: Order?,          // the variable order, in place of a guess
-  given: Text?,           // an input to show if it separates them, such as "r0=0xc8 c=1"
+  given: List<Text>,      // an input to show if it separates them, such as "r0=0xc8 c=1"
 }
 
 Options is cli.Cli {
@@ -52,7 +52,12 @@ fn parse_budget(text: Str) -> Budget {
 }
 
 fn parse_given(options: Options) -> Machine? {
-  text = try options.given
+  if options.given.size > 1 {
+    message = `--try can be given only once, with all of its settings, as in "r0=0xc8 c=1"`
+    fail Refusal { message }
+  }
+
+  text = try options.given.first()
   given_input.parse(text) catch e { fail Refusal { message: "--try: {e.message}" } }
 }
 
@@ -85,12 +90,16 @@ fn explain(mistake: BadAssumption, options: Options, before: Routine, after: Rou
 
 fn run(options: Options) -> Verdict {
   // What's compared is what the two files hold, in the right order and within the given budget.
-  // The input that's tried is the one from --try.
+  // The input that's tried is the one from --try, and no other was given.
   claim before verdict.compare(first, second, budget, _, input) {
     (any read_routine(file) returned routine { file == options.before and routine == first })
       and (any read_routine(file) returned routine { file == options.after and routine == second })
       and budget == parse_budget(options.memory)
-      and if options.given is some(text) { input == given_input.parse(text) } else { input is none }
+      and if options.given is [text] {
+        input == given_input.parse(text)
+      } else {
+        options.given.is_empty() and input is none
+      }
   }
 
   // What's printed is that comparison's verdict, with the inputs that can matter, and nothing else.
@@ -141,12 +150,18 @@ fn run(options: Options) -> Verdict {
 
 fn main() -> u8 {
   claim cli.read<Options> failed _ or run called
-  claim (result == 0) == (run returned :equal)
+  claim (result == 0)
+    == (run returned :equal or cli.read<Options> failed cli.Error { reason: :help, .. })
   claim (result == 1) == (run returned :different(_))
   claim (result == 3) == (run returned :undecided)
 
-  // `cli.read` answers --help itself and ends the program, so it only fails for a mistake.
-  options = cli.read<Options>("agree") catch e {
+  options = cli.read<Options>("agree", prints_help: false) catch e {
+    if e.reason is :help {
+      // --try is read as a list only so that a second use can be refused.
+      for line in e.help { Console.print("{line}".trim_suffix(" (can be repeated)")) }
+      return 0
+    }
+
     _ = cli.report(e)
     return refusal_code
   }

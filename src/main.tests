@@ -494,6 +494,7 @@ test "--try is used or refused, however often it's given, and other options take
 test "the help describes --try, with an example" with scenarios {
   with_tool(() => {
     help = run_command("--help").stdout
-    expect help.contains("--try INPUT") and help.contains("\"r0=0xc8 c=1\"")
+    expect help.contains("--try INPUT") and help.contains("\"r0=0xc8 c=1\"\n")
+    expect not help.contains("repeat")
   })
 }
