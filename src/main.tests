@@ -411,6 +411,23 @@ test "a given input that doesn't separate the routines changes nothing" with sce
   })
 }
 
+fn warned(usual: CommandResult, line: Int, input: Str) -> CommandResult {
+  stderr = "agree: before.s:{line}: the input from --try breaks this assumption, with {input}\n"
+  CommandResult { ..usual, stderr }
+}
+
+test "a given input that breaks an assumption gets a warning, and the usual answer" with scenarios {
+  quick = "observe r0\n{quick_tenth}"
+  with_tool(() => {
+    expect run_trying("observe r0\nassume r0 <= 100 ; a percentage\n{tenth}", quick, "r0=179")
+      == warned(equal_where_allowed("r0"), 2, "r0=0xb3")
+
+    before = "observe r0\nassume c != 0\nassume r7==5\nassume r0 < 180\n{tenth}ret\n"
+    expect run_trying(before, quick, "r0=189 c=1")
+      == warned(different_in_r0("r0=0xb3 r7=0x05 c=1", "0x11", "0x12"), 3, "r7=0x00")
+  })
+}
+
 test "a given input is shown only if it's allowed, counting the places left out" with scenarios {
   with_tool(() => {
     expect run_trying("assume r0 < 128\n{unsigned_cap}", signed_cap, "r0=200")
