@@ -118,6 +118,12 @@ fn run(options: Options) -> Verdict {
     }
   }
 
+  // An assumption never rules out the input from --try in silence, and nothing else is warned of.
+  claim (Log.line called)
+    == (succeeds and any verdict.compare(first, _, _, _, input) returned _ {
+      input is some(start) and not first.allows(start)
+    })
+
   // A mistake in --try is reported before any in the routines.
   claim before read_routine(_) { parse_given returned _ }
 

@@ -428,6 +428,38 @@ test "a given input that breaks an assumption gets a warning, and the usual answ
   })
 }
 
+fn settings_text(input: Machine, places: [Place]) -> Text {
+  places
+    .map(place => {
+      value = Int(input.value(place))
+      "{name_of(place)}={if place is :flag(_) { "{value}" } else { "0x{value.hex(2)}" }}"
+    })
+    .join(" ")
+}
+
+test "any verdict, and no error, comes with the first assumption that a given input breaks" (
+  seed: u32,
+) with scenarios {
+  var rng = random.new(seed)
+  with_tool(
+    () => for options in ["-m 1K", "-m 1M"] {
+      pair = wide_pair(edit rng)
+      count = rng.below(2)
+      texts = (with_assumptions(edit rng, pair.0, 3), with_assumptions(edit rng, pair.1, count))
+      input = random_start(edit rng)
+      usual = run_pair(texts.0, texts.1, options)
+      ran = run_trying(texts.0, texts.1, settings_text(input, machine.all_places), options)
+      broken = assembly.parse(texts.0).assumed.filter(assumption => not assumption.holds(input))
+      if broken.first() is some(first) and usual.exit_code != 2 {
+        named = machine.all_places.filter(place => first.names(place))
+        expect ran == warned(usual, first.line, settings_text(input, named))
+      } else {
+        expect ran.stderr == usual.stderr
+      }
+    }
+  )
+}
+
 test "a given input is shown only if it's allowed, counting the places left out" with scenarios {
   with_tool(() => {
     expect run_trying("assume r0 < 128\n{unsigned_cap}", signed_cap, "r0=200")
