@@ -1,9 +1,6 @@
 # Notes
 ## Open questions about the spec
-The ticket for `--try` doesn't mention assumptions or the budget.
-- Should the user be told when the given input breaks BEFORE's assumptions? Rule 7 forbids showing it, so it counts as not separating the routines, and the answer is silently the one without the option. That may be "equal".
-- Should a given input that separates the routines be shown even if their instructions wouldn't fit in the budget? It is, since their diagrams are then never built, and so no nodes run out.
-- Should it be shown even if AFTER assumes more, or the assumptions don't fit? It isn't: the first stays an error, and the second stays "undecided", by rule 4.
+None.
 
 ## Rules that must always hold
 An input is *allowed* if it meets every `assume` line of BEFORE.
@@ -17,6 +14,7 @@ An input is *allowed* if it meets every `assume` line of BEFORE.
 7. An input that's shown, in a difference or an error, is allowed, whatever the places that it leaves out hold.
 8. A difference for the input that `--try` gives shows the values that were given, and the results that the two routines really give for them.
 9. `--try` changes an answer only if its input is allowed and separates the routines.
+10. An input from `--try` is never dropped, or ruled out by an assumption, without a message.
 
 ## Other rules
 - An input is everything that the machine holds when a routine starts, in every register and flag. So a routine can't rely on a scratch register starting at zero unless BEFORE assumes it, and an optimization that lets a leftover value reach an output is a difference.
@@ -33,7 +31,7 @@ An input is *allowed* if it meets every `assume` line of BEFORE.
 - Outputs and inputs are listed from r0 to r15, and then z, c, n and v. The same command always shows the same separating input.
 - Two routines with the same text are undecided too, if their diagrams don't fit.
 - The units of `--memory` are powers of 1,024. The limit of 3G is as many nodes as a 28-bit edge can name.
-- A verdict that can't be written is an error, with exit code 2.
+- A verdict that can't be written is an error, with exit code 2, and no warning about `--try` comes with it.
 - In an `assume` line, `assume`, `signed` and `or` are words in lower case, set off by spaces or tabs. `signed` covers only the comparison that it starts.
 - An `assume` line that's below an instruction and has another mistake too is reported for the other one.
 - In an assumption, a hexadecimal or binary number is never negative, so `signed r0 == 0xff` is refused. A register may be on both sides of a comparison.

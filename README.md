@@ -113,7 +113,14 @@ If a test rig has already turned up a suspect input, `--try` shows the differenc
 
 It takes one or more settings, in any order, separated by spaces. A register's number is written as in instructions, from -128 to 255, and a flag's is 0 or 1. Whatever is left out holds 0. The difference lists the same registers and flags as usual, so `c`, which can't matter here, isn't shown. An empty value, a setting that can't be read, a number out of range, or a register or flag that's set twice is an error. So is giving `--try` more than once, even with the same value, though the other options take their last value.
 
-If the input doesn't separate the routines, the answer is just what it would be without the option, which may be a difference for another input. An input that BEFORE's assumptions don't allow never separates them.
+If the input doesn't separate the routines, the answer is just what it would be without the option, which may be a difference for another input. An input that BEFORE's assumptions don't allow never separates them. But a rig that saw it has shown an assumption to be false, so any verdict then comes with a line on standard error, and the usual exit code:
+
+    $ tmp/agree examples/tenth.s examples/tenth_fast.s --try r0=179
+    equal
+    The routines agree on r0 for every input that the assumptions allow.
+    agree: examples/tenth.s:3: the input from --try breaks this assumption, with r0=0xb3
+
+It names the first line that the input breaks, and lists just that line's registers and flags.
 
 The input is tried after the assumptions are checked, so a mistake in them is still an error, and the answer is still undecided if they don't fit in the budget. The instructions don't have to fit, so `--try` can show a difference between routines that are otherwise undecided.
 
@@ -139,6 +146,7 @@ The proofs start after each line of a routine, and each option, has been read. T
 - The input that's tried has each setting's value, and 0 everywhere else.
 - If it's allowed and gives different results, it's the one that's shown, unless the assumptions have a mistake or don't fit.
 - Any other input leaves the verdict, or the lack of one, as it is without the option, for the same order and budget.
+- A verdict comes with a warning exactly when the input isn't allowed, and an error never does.
 - A second `--try` never gets a verdict. It, or a value that's refused, is reported before the routines are read. That the option refuses an empty value, or a setting that's repeated, is only tested.
 
 *Routines*
@@ -166,7 +174,7 @@ If one of these fails, the program stops with exit code 101 and gives no verdict
 - That the values which the machine works out are those in the table above, and that a comparison means what's said above. The circuits are a second definition of both, and the two are proved to agree.
 - That instructions which no allowed input reaches take no nodes.
 - That a valid `--try` is accepted, and that it changes neither the order nor the words that report a mistake in the assumptions.
-- Reading the command line, the choice of the default order, and the words of the messages. For a mistake in the assumptions, that includes printing the file, the line's number and the right registers and flags.
+- Reading the command line, the choice of the default order, and the words of the messages. For a mistake in the assumptions, or a warning about `--try`, that includes printing the file, the line's number and the right registers and flags.
 - That a difference lists all that BEFORE's assumptions name, even where it can't affect whether they're met.
 
 ## The code

@@ -88,6 +88,13 @@ fn explain(mistake: BadAssumption, options: Options, before: Routine, after: Rou
   }
 }
 
+fn warn_if_ruled_out(input: Machine, file: cli.File, before: Routine) {
+  broken = before.assumed.first_where(assumption => not assumption.holds(input)) else return
+  shown = report.input_text(input, assumptions.named_by([broken]))
+  message = "{file}:{broken.line}: the input from --try breaks this assumption, with {shown}"
+  Log.line("agree: {system.unquoted_line(message)}")
+}
+
 fn run(options: Options) -> Verdict {
   // What's compared is what the two files hold, in the right order and within the given budget.
   // The input that's tried is the one from --try, and no other was given.
@@ -151,6 +158,7 @@ fn run(options: Options) -> Verdict {
     fail Refusal { message: "the verdict couldn't be written: {e.unquoted()}" }
   }
 
+  if given is some(input) { warn_if_ruled_out(input, options.before, before) }
   outcome
 }
 

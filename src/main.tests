@@ -463,10 +463,11 @@ test "any verdict, and no error, comes with the first assumption that a given in
 test "a given input is shown only if it's allowed, counting the places left out" with scenarios {
   with_tool(() => {
     expect run_trying("assume r0 < 128\n{unsigned_cap}", signed_cap, "r0=200")
-      == equal_where_allowed("r0")
+      == warned(equal_where_allowed("r0"), 1, "r0=0xc8")
 
     before = "assume r0 <= 128 or c == 1\n{unsigned_cap}"
-    expect run_trying(before, signed_cap, "r0=200") == run_pair(before, signed_cap)
+    expect run_trying(before, signed_cap, "r0=200")
+      == warned(run_pair(before, signed_cap), 1, "r0=0xc8 c=0")
     expect run_trying(before, signed_cap, "r0=200 c=1")
       == different_in_r0("r0=0xc8 c=1", "0x64", "0xc8")
   })

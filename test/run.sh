@@ -46,5 +46,8 @@ expect_text out undecided
 expect_exit 0 "$PROGRAM" tenth.s tenth_fast.s
 expect_text out 'The routines agree on r0 for every input that the assumptions allow.'
 
+expect_exit 0 "$PROGRAM" tenth.s tenth_fast.s --try r0=179
+expect_text err 'agree: tenth.s:3: the input from --try breaks this assumption, with r0=0xb3'
+
 expect_exit 2 "$PROGRAM" tenth.s tenth_greedy.s
 expect_text err 'agree: tenth_greedy.s:3: assumes more than tenth.s, which allows r0=0x45'
