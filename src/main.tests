@@ -305,6 +305,23 @@ test "an instruction that no allowed input reaches takes no nodes" with scenario
   })
 }
 
+test "an assumption rules out instructions through registers that they don't use" with scenarios {
+  lines: List<Text> = [
+    "assume r2 <= 1 or r7 == 9",
+    "assume r7 < 5 or v == 1",
+    "assume n == v",
+    "assume n == 0",
+  ]
+  assumed = each(lines, lines.reversed()).join("\n")
+  with_tool(() => {
+    expect run_pair(
+      "observe r0\n{assumed}\n",
+      "observe r0\ncmp r2, 2\njlo done\nmulh r0, r1\ndone:\n",
+      "--memory 64K",
+    ) == equal_where_allowed("r0")
+  })
+}
+
 test "an assumption that doesn't fit is undecided, in either routine" with scenarios {
   wide = "observe r3\nassume r3:r2:r1:r0 < r7:r6:r5:r4\ncmp r3, r7\njls done\nmov r3, r7\ndone:\n"
   undecided = CommandResult {

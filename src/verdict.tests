@@ -2,7 +2,8 @@ import random
 import ./assembly
 import ./assumptions { Comparison }
 import ./helpers {
-  random_instruction, random_routine, random_start, small_assumptions, small_inputs, wide_pair,
+  pick, random_instruction, random_routine, random_start, small_assumptions, small_inputs,
+  wide_pair,
 }
 import ./machine { Computation, Instruction, Jump }
 
@@ -164,6 +165,36 @@ test "the pairs with assumptions have plenty of each answer, and some are equal 
   }
 
   expect rescued >= 20
+}
+
+// Returns the smallest power of two that's enough to compare a routine with itself.
+fn budget_for(text: Str, order: Order) -> Budget {
+  routine = assembly.parse("observe r0\n{text}")
+  var budget = diagram.min_budget
+  while answer_of(routine, routine, budget, order) is :undecided { budget *= 2 }
+  budget
+}
+
+test "assumptions about unused registers add to the budget, and don't multiply it" (
+  seed: u32,
+  order: Order,
+) {
+  set_time_limit(120s)
+  var rng = random.new(seed), unused = "", used = pick<Text>(edit rng, ["", "assume r0 < 200\n"])
+  for r in 2..8 {
+    limit = "r{r} {pick<Str>(edit rng, ["<=", ">", "!="])} {1 + rng.below(254)}"
+    unused.add("assume {limit}{pick<Str>(edit rng, ["", "", "", " or r9 < r8", " or v == 1"])}\n")
+  }
+
+  used.add("and r1, {rng.below(16)}\n")
+  for round in 0..6 {
+    jump = pick<Str>(edit rng, ["jnc", "jn", "jhi", "jlt"])
+    used.add("add r0, {rng.below(256)}\n{jump} s{round}\nswap r0\nadd r0, r1\ns{round}:\n")
+  }
+
+  apart = budget_for(unused, order) + budget_for(used, order)
+  routine = assembly.parse("observe r0\n{unused}{used}")
+  expect compare(routine, routine, apart, order) is :equal
 }
 
 type Ending = verdict(Verdict) | mistake(BadAssumption)
