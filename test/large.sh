@@ -62,5 +62,6 @@ awk 'BEGIN {
 expect_verdict equal even.s not_odd.s --memory 256K
 printf 'observe r0\n' > empty.s
 expect_verdict different not_odd.s empty.s --memory 256K
-echo 'assume r2:r1:r0 <= 200000' >> not_odd.s
-expect_verdict equal not_odd.s empty.s --memory 256K
+echo 'assume r2:r1:r0 <= 200000' > bound
+sed '100001r bound' not_odd.s > bounded.s
+expect_verdict equal bounded.s empty.s --memory 256K
