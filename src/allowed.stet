@@ -5,12 +5,13 @@ part of explorer
 type Formula =
   | meeting_or(Comparison)
   | meeting_and_allowed
+  | meeting_and_explored
   // A bit of an output, from the first routine for an allowed input and from the second otherwise.
   | first_where_allowed(Place, Bit)
 
 // Stops allowing the inputs that break an assumption. If that would leave none, it returns false
-// and goes on allowing them.
-pub fn Explorer.narrow_to(edit self, assumption: Assumption) -> Bool {
+// and goes on allowing them. Routines are still run on them, unless it `is_relevant`.
+pub fn Explorer.narrow_to(edit self, assumption: Assumption, is_relevant: Bool) -> Bool {
   proved require @is_idle()
   spec remains = old @allowed.answer and assumption.holds(old @probe)
   claim fails == (Explorer.build_with_room failed _)
@@ -23,9 +24,14 @@ pub fn Explorer.narrow_to(edit self, assumption: Assumption) -> Bool {
   }
 
   remaining = @allowed_and(assumption)
-  if remaining == no { return false }
-  @allowed = remaining
-  true
+  is_possible = remaining != no
+  if is_possible {
+    @allowed = remaining
+    if is_relevant { @explored = @build_with_room(:meeting_and_explored) }
+  }
+
+  @meeting = no
+  is_possible
 }
 
 pub fn Explorer.any_allowed_input(self) -> Machine? {
@@ -42,6 +48,7 @@ pub fn Explorer.input_breaking(edit self, assumption: Assumption) -> Machine? {
   claim if succeeds and result is none and @allowed.answer { assumption.holds(@probe) }
 
   remaining = @allowed_and(assumption)
+  @meeting = no
   @input_between(@allowed, remaining)
 }
 
@@ -79,14 +86,19 @@ fn Explorer.input_between(self, a: Diagram, b: Diagram) -> Machine? {
 }
 
 // Each comparison is a step of its own, so that nodes can be reclaimed partway through a long line.
+// It leaves the whole line's diagram in `meeting`.
 fn Explorer.allowed_and(edit self, assumption: Assumption) -> Diagram {
   proved require @is_idle()
   claim terminates
   claim never panics except ["deep recursion"]
   claim fails == (Explorer.build_with_room failed _)
-  claim if succeeds { @is_idle() and @keeps_ends(old self) and @store.has(result) }
   claim if succeeds {
-    result.answer == (@allowed.answer and assumption.holds(@probe))
+    @keeps_results(old self) and @waiting.is_empty() and @store.has(result)
+  }
+
+  claim if succeeds {
+    @meeting.answer == assumption.holds(@probe)
+      and result.answer == (@allowed.answer and @meeting.answer)
   }
 
   for at, comparison in assumption.comparisons {
@@ -97,9 +109,7 @@ fn Explorer.allowed_and(edit self, assumption: Assumption) -> Diagram {
     @meeting = @build_with_room(:meeting_or(comparison))
   }
 
-  remaining = @build_with_room(:meeting_and_allowed)
-  @meeting = no
-  remaining
+  @build_with_room(:meeting_and_allowed)
 }
 
 // If the store fills up, reclaims what it can and tries once more.
@@ -139,6 +149,7 @@ fn Explorer.build(edit self, formula: Formula) -> Diagram {
       @store.either(@meeting, holds)
     }
     :meeting_and_allowed => @store.both(@meeting, @allowed)
+    :meeting_and_explored => @store.both(@meeting, @explored)
     :first_where_allowed(place, bit) => {
       @store.choose(@allowed, @ends[0].word(place)[bit], @ends[1].word(place)[bit])
     }

@@ -25,8 +25,10 @@ pub type Explorer {
   pub readonly store: Store,
   pub readonly order: Order,
   pub readonly probe: ProofOnly<Machine>,
-  // The inputs that meet the assumptions so far. Routines are run on no others.
+  // The inputs that meet the assumptions so far.
   pub readonly allowed: Diagram = yes,
+  // Routines are run on these inputs, which meet the assumptions that can bear on their branches.
+  explored: Diagram = yes,
   // Partway through an assumption, the inputs that meet one of its comparisons so far.
   meeting: Diagram = no,
   // The state in which each routine ended, in the order that they were run.
@@ -95,8 +97,8 @@ pub fn Explorer.run(edit self, routine: Routine) {
   }
 
   @take_with_room(:arrive_at(routine.instructions.size), routine, live)
-  if @current.inputs != @allowed { an_input_is_missing() }
-  proof diagram.equal_diagrams_agree(@store, @current.inputs, @allowed)
+  if @current.inputs != @explored { an_input_is_missing() }
+  proof diagram.equal_diagrams_agree(@store, @current.inputs, @explored)
   @ends.push(@current.state)
 }
 
@@ -148,6 +150,7 @@ fn Explorer.reclaim(edit self) {
   }
 
   @store.mark(@allowed)
+  @store.mark(@explored)
   @store.mark(@meeting)
   @current.mark(edit @store)
   spec marked = @store
@@ -168,6 +171,7 @@ fn Explorer.reclaim(edit self) {
   }
 
   @allowed = @store.relocate(@allowed)
+  @explored = @store.relocate(@explored)
   @meeting = @store.relocate(@meeting)
   @current = @current.relocate(@store)
   relocate_all(edit @waiting, @store)
@@ -215,7 +219,7 @@ fn Explorer.begin(edit self, routine: Routine, live: [Places]) {
   claim if fails { @has_flows_of(old self) }
   claim if succeeds { @is_on_track(routine, 0) }
 
-  @current = Flow { inputs: @allowed, state: State.unknown(edit @store, @order, live[0]) }
+  @current = Flow { inputs: @explored, state: State.unknown(edit @store, @order, live[0]) }
   proof liveness.runs_stay_alike(routine, live, 0, @current.state.probed(), @probe)
 }
 

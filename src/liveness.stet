@@ -1,6 +1,6 @@
 // Finds the places that are live at each point of a routine, which are those whose values may still
 // affect an output. Nothing else needs a diagram, so work on scratch values costs no nodes.
-import ./assumptions { Comparison }
+import ./assumptions { Assumption, Comparison }
 import ./machine {
   Computation, Flag, Jump, Machine, Place, Routine, Test, flag_count, register_count,
 }
@@ -63,6 +63,25 @@ pub fn inputs_of(first: Routine, second: Routine) -> List<Place> {
   live = live_places(first)[0].union(live_places(second)[0])
   named = assumptions.named_by(first.assumed)
   machine.all_places.filter(place => live.has(place) or named.has(place))
+}
+
+// Returns the places whose starting values may affect the outputs of either routine, and those that
+// a chain of the first one's assumptions ties to them.
+pub fn tied_to_outputs(first: Routine, second: Routine) -> Places {
+  var tied = live_places(first)[0].union(live_places(second)[0]), earlier = Places {}
+  while tied != earlier {
+    earlier = tied
+    for assumption in first.assumed {
+      if not tied.has_any_of(assumption) { continue }
+      for comparison in assumption.comparisons { tied = tied.union(places_in(comparison)) }
+    }
+  }
+
+  tied
+}
+
+pub fn Places.has_any_of(self, assumption: Assumption) -> Bool {
+  machine.all_places.any(place => @has(place) and assumption.names(place))
 }
 
 pub fn places_in(comparison: Comparison) -> Places {

@@ -4,6 +4,7 @@ part proofs/verdict
 import ./assumptions { Assumption }
 import ./diagram { Budget, Store }
 import ./explorer { Explorer }
+import ./liveness
 import ./machine { Machine, Place, Routine, flag_count, register_count }
 import ./ordering { Order }
 
@@ -126,7 +127,7 @@ pub fn compare(
   // The proof follows the input that would show a wrong answer to be wrong, if any would.
   var explorer = Explorer(budget, order, proof_only(worst_input(before, after)))
   separating = {
-    narrow_inputs(edit explorer, before, proof_only(after))
+    narrow_inputs(edit explorer, before, after)
     check_implied(edit explorer, before, after)
     proof worst_input_breaks_first(before, after, after.assumed.size)
 
@@ -167,7 +168,7 @@ pub proof fn other_inputs_are_ignored(
 }
 
 // Leaves the explorer with just the inputs that the routine allows, and fails if there are none.
-fn narrow_inputs(edit explorer: Explorer, before: Routine, after: ProofOnly<Routine>) {
+fn narrow_inputs(edit explorer: Explorer, before: Routine, after: Routine) {
   proved require explorer.is_idle(),
     explorer.allowed.answer,
     explorer.probe == worst_input(before, after)
@@ -185,10 +186,12 @@ fn narrow_inputs(edit explorer: Explorer, before: Routine, after: ProofOnly<Rout
     any start: Machine { before.allows(start) }
   }
 
+  // An assumption that names none of these can't rule out a branch, and would only slow each one.
+  tied = liveness.tied_to_outputs(before, after)
   for at, assumption in before.assumed {
     invariant explorer.allowed.answer == meets_first(at, before.assumed, explorer.probe)
 
-    if explorer.narrow_to(assumption) { continue }
+    if explorer.narrow_to(assumption, is_relevant: tied.has_any_of(assumption)) { continue }
     confirm_possible(explorer, before.assumed[..at])
     proof worst_input_meets_most(before, after, at + 1)
     fail BadAssumption.leaves_no_input(at)

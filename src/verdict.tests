@@ -186,13 +186,14 @@ test "assumptions about unused registers add to the budget, and don't multiply i
     unused.add("assume {limit}{pick<Str>(edit rng, ["", "", "", " or r9 < r8", " or v == 1"])}\n")
   }
 
+  for_assumptions = budget_for(unused + used, order)
   used.add("and r1, {rng.below(16)}\n")
   for round in 0..6 {
     jump = pick<Str>(edit rng, ["jnc", "jn", "jhi", "jlt"])
     used.add("add r0, {rng.below(256)}\n{jump} s{round}\nswap r0\nadd r0, r1\ns{round}:\n")
   }
 
-  apart = budget_for(unused, order) + budget_for(used, order)
+  apart = for_assumptions + budget_for(used, order)
   routine = assembly.parse("observe r0\n{unused}{used}")
   expect compare(routine, routine, apart, order) is :equal
 }

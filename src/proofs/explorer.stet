@@ -21,6 +21,8 @@ spec fn Explorer.is_ready(self) -> Bool {
   @store.is_ready()
     and @order.encodes(@store.probe, @probe)
     and @store.has(@allowed)
+    and @store.has(@explored)
+    and (@explored.answer or not @allowed.answer)
     and @store.has(@meeting)
     and @current.is_in(@store)
     and (every end in @ends { end.is_in(@store) })
@@ -35,6 +37,7 @@ spec fn Explorer.keeps_results(self, earlier: Explorer) -> Bool {
   @is_ready()
     and @probe == earlier.probe
     and @allowed.answer == earlier.allowed.answer
+    and @explored.answer == earlier.explored.answer
     and @ends.size == earlier.ends.size
     and every at in 0..@ends.size { @ends[at].probed() == earlier.ends[at].probed() }
 }
@@ -95,6 +98,7 @@ spec fn Explorer.answer_to(self, formula: Formula) -> Bool {
   match formula {
     :meeting_or(comparison) => @meeting.answer or comparison.holds(@probe)
     :meeting_and_allowed => @meeting.answer and @allowed.answer
+    :meeting_and_explored => @meeting.answer and @explored.answer
     :first_where_allowed(place, bit) => {
       is_set(@ends[if @allowed.answer { 0 } else { 1 }].probed().value(place), bit)
     }
