@@ -31,3 +31,36 @@ for order in bits registers; do
   expect_verdict equal compared.s rounds.s --order $order
   expect_verdict equal long_limits.s long.s --order $order
 done
+
+crc() {
+  echo 'observe r0'
+  for r in $(seq "$1"); do
+    echo "xor r0, r$r"
+    for i in $(seq 8); do printf 'shl r0\njnc s%s\nxor r0, 7\ns%s:\n' "${r}_$i" "${r}_$i"; done
+  done
+  echo 'out:'
+}
+
+checked_crc() {
+  for_registers 1 "$1" 'cmp %s, 100\njhi out\n'
+  crc "$1"
+}
+
+# Range checks in front of a checksum.
+checked_crc 12 > twelve.s
+expect_verdict equal twelve.s twelve.s
+{ printf 'cmp r12, r14\njhi out\njlo ok\ncmp r11, r13\njhs out\nok:\n'; checked_crc 10; } > ten.s
+expect_verdict equal ten.s ten.s
+expect_verdict equal ten.s ten.s --order registers
+
+# The same limits as assumptions.
+{ for_registers 1 12 'assume %s <= 100\n'; crc 12; } > assumed.s
+expect_verdict equal assumed.s twelve.s
+
+# One input of all those that pass the checks skips the checksum.
+checked_crc 11 > eleven.s
+{ printf 'cmp r0, 0\njne go\n'; for_registers 1 11 'cmp %s, 100\njne go\n'; printf 'ret\ngo:\n'; } |
+  cat - eleven.s > trap.s
+expect_verdict different eleven.s trap.s
+grep -qx "input: r0=0x00$(for_registers 1 11 ' %s=0x64')" out
+grep -qx 'r0      0x2a    0x00   <- differs' out
