@@ -621,6 +621,7 @@ pub fn Store.evaluate(self, diagram: Diagram, values: [Bool]) -> Bool {
   var edge = diagram.edge
   while edge > 1 {
     invariant if values.is_prefix_of(@probe) { answer_of(@answers, edge) == diagram.answer }
+    decreases edge >> 1
 
     level = @level_of(edge)
     (if_0, if_1) = @branches(edge, level)
@@ -628,6 +629,42 @@ pub fn Store.evaluate(self, diagram: Diagram, values: [Bool]) -> Bool {
   }
 
   edge == 1
+}
+
+// Makes a diagram answer yes, unless it's `no`, by changing each value that would rule that out.
+pub fn Store.satisfy(self, diagram: Diagram, edit values: Setting) {
+  proved require @is_ready(), @has(diagram)
+
+  var edge = diagram.edge
+  while edge > 1 {
+    invariant is_known(@answers, edge)
+    decreases edge >> 1
+
+    level = @level_of(edge)
+    (if_0, if_1) = @branches(edge, level)
+    if if_0 == no.edge or if_1 == no.edge { values[level] = if_0 == no.edge }
+    edge = if values[level] { if_1 } else { if_0 }
+  }
+}
+
+// Says whether these diagrams have at most `limit` nodes between them, and looks at no more.
+pub fn Store.fit_in(self, diagrams: [Diagram], limit: u16) -> Bool {
+  proved require @is_ready(), every diagram in diagrams { @has(diagram) }
+
+  var seen = Set<u32>()
+  for diagram in diagrams { @collect_nodes(diagram.edge >> 1, edit seen, limit) }
+  seen.size <= limit
+}
+
+fn Store.collect_nodes(self, index: u32, edit seen: Set<u32>, limit: u16) {
+  proved require @is_ready(), index < @count
+  decreases index
+  claim terminates
+
+  if index == 0 or seen.size > limit or seen.has(index) { return }
+  seen.add(index)
+  @collect_nodes(@nodes[index].low() >> 1, edit seen, limit)
+  @collect_nodes(@nodes[index].high() >> 1, edit seen, limit)
 }
 
 // Returns levels to set to 1, with all others at 0, for which two diagrams have different answers.

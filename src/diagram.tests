@@ -141,6 +141,32 @@ test "the separating levels give two diagrams different answers" (seed: u32) {
   }
 }
 
+test "values are made to satisfy a diagram, and are left alone if they already do" (seed: u32) {
+  var store = Store(1 << 16), rng = random.new(seed)
+  var samples = first_samples(edit store)
+  for _ in 0..30 {
+    sample = combine(edit store, edit rng, samples)
+    start = values_in(rng.below(64))
+    var values: Setting = [false; leaf_level + 1]
+    for level, value in start { values[level] = value }
+    store.satisfy(sample.diagram, edit values)
+    expect store.evaluate(sample.diagram, values) == (sample.truth != 0)
+    if store.evaluate(sample.diagram, start) { expect values[..variable_count] == start }
+    samples.push(sample)
+  }
+}
+
+test "diagrams fit in just as many nodes as reclaiming would keep" (seed: u32) {
+  var store = Store(1 << 16), rng = random.new(seed)
+  var samples = first_samples(edit store)
+  for _ in 0..30 { samples.push(combine(edit store, edit rng, samples)) }
+  samples.retain(_ => rng.below(4) == 0)
+  diagrams = samples.map(sample => sample.diagram)
+  fits = List.filled_by(200, limit => store.fit_in(diagrams, u16(limit)))
+  reclaim(edit store, edit samples)
+  expect fits == List.filled_by(200, limit => store.node_count() <= limit)
+}
+
 // The store's claim takes the size of each entry on trust. The allocator rounds each table up to
 // whole pages, so this budget is one that needs no rounding.
 test "a store really takes its budget, and a few fields more" {
