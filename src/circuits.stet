@@ -144,6 +144,31 @@ pub fn State.only(self, live: Places) -> State {
   state
 }
 
+// Returns the state with zeros in the registers where another differs, and the bits that were
+// there.
+pub fn State.compared_with(self, other: State) -> (State, List<Diagram>) {
+  claim every store: Store {
+    if @is_in(store) {
+      result.0.is_in(store) and every bit in result.1 { store.has(bit) }
+    }
+  }
+
+  var common = self, differing = List<Diagram>()
+  for at, word in @registers {
+    invariant every store: Store {
+      if @is_in(store) {
+        common.is_in(store) and every bit in differing { store.has(bit) }
+      }
+    }
+
+    if word == other.registers[at] { continue }
+    common.registers[at] = zero
+    differing.extend(word)
+  }
+
+  (common, differing)
+}
+
 pub spec fn State.is_marked(self, store: Store) -> Bool {
   (every at in 0..register_count {
     every bit in 0..8 { store.has_marked(@registers[at][bit]) }

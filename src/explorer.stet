@@ -11,13 +11,14 @@ part allowed, proofs/explorer
 import ./assumptions { Assumption, Comparison }
 import ./circuits { State, is_set }
 import ./diagram { Budget, Diagram, OutOfNodes, Store, no, ran_out, yes }
+import ./inputs { Inputs }
 import ./liveness { Places, are_alike }
 import ./machine { Computation, Jump, Machine, Place, Routine }
 import ./ordering { Bit, Order }
 
 // The inputs that reach some point in a routine, and what the machine then holds. For any other
 // input, the state means nothing.
-type Flow { inputs: Diagram, state: State }
+type Flow { inputs: Inputs, state: State }
 
 type Step = begin | arrive_at(Size) | execute(Size)
 
@@ -33,7 +34,7 @@ pub type Explorer {
   meeting: Diagram = no,
   // The state in which each routine ended, in the order that they were run.
   pub readonly ends: List<State> = [],
-  current: Flow = Flow { inputs: no, state: State {} },
+  current: Flow = Flow { inputs: Inputs(no), state: State {} },
   // The flows that have jumped ahead, by the position that they jumped to.
   waiting: Map<Size, Flow> = Map(),
 }
@@ -88,8 +89,8 @@ pub fn Explorer.run(edit self, routine: Routine) {
     invariant @keeps_ends(old self) and @is_on_track(routine, at)
 
     @take_with_room(:arrive_at(at), routine, live)
-    if @current.inputs == no {
-      proof diagram.equal_diagrams_agree(@store, @current.inputs, no)
+    if @current.inputs.is_just(no) {
+      proof inputs.one_condition_decides(@store, @current.inputs, no)
       continue
     }
 
@@ -97,8 +98,8 @@ pub fn Explorer.run(edit self, routine: Routine) {
   }
 
   @take_with_room(:arrive_at(routine.instructions.size), routine, live)
-  if @current.inputs != @explored { an_input_is_missing() }
-  proof diagram.equal_diagrams_agree(@store, @current.inputs, @explored)
+  if not @current.inputs.is_just(@explored) { an_input_is_missing() }
+  proof inputs.one_condition_decides(@store, @current.inputs, @explored)
   @ends.push(@current.state)
 }
 
@@ -202,7 +203,7 @@ fn Flow.mark(self, edit store: Store) {
   proved require store.is_paused(), @is_in(store)
   claim store.keeps_marks(old store) and @is_marked(store)
 
-  store.mark(@inputs)
+  @inputs.mark(edit store)
   @state.mark(edit store)
 }
 
@@ -210,7 +211,7 @@ fn Flow.relocate(self, store: Store) -> Flow {
   proved require @can_relocate(store)
   claim result.is_in(store) and result.probed() == @probed()
 
-  Flow { inputs: store.relocate(@inputs), state: @state.relocate(store) }
+  Flow { inputs: @inputs.relocate(store), state: @state.relocate(store) }
 }
 
 fn Explorer.begin(edit self, routine: Routine, live: [Places]) {
@@ -219,7 +220,7 @@ fn Explorer.begin(edit self, routine: Routine, live: [Places]) {
   claim if fails { @has_flows_of(old self) }
   claim if succeeds { @is_on_track(routine, 0) }
 
-  @current = Flow { inputs: @explored, state: State.unknown(edit @store, @order, live[0]) }
+  @current = Flow { inputs: Inputs(@explored), state: State.unknown(edit @store, @order, live[0]) }
   proof liveness.runs_stay_alike(routine, live, 0, @current.state.probed(), @probe)
 }
 
@@ -286,7 +287,7 @@ fn Explorer.branch(edit self, jump: Jump, live_if_taken: Places, live_otherwise:
   claim @keeps_ends(old self) and fails == ran_out()
   claim if fails { @has_flows_of(old self) }
   claim if succeeds {
-    @current.inputs.answer == (before.inputs.answer and not is_probe_taken)
+    @current.inputs.has_probe() == (before.inputs.has_probe() and not is_probe_taken)
       and are_alike(@current.state.probed(), before.state.probed(), live_otherwise)
   }
 
@@ -295,7 +296,7 @@ fn Explorer.branch(edit self, jump: Jump, live_if_taken: Places, live_otherwise:
       ((old @waiting).get(to) is some(earlier) and flow.probed() == earlier.probed())
         or (to == jump.to
           and (flow.probed() is none
-            or (before.inputs.answer
+            or (before.inputs.has_probe()
               and is_probe_taken
               and flow.probed() == before.state.only(live_if_taken).probed())))
     }
@@ -303,14 +304,17 @@ fn Explorer.branch(edit self, jump: Jump, live_if_taken: Places, live_otherwise:
 
   passes = @current.state.passes(edit @store, jump.test)
   is_taken = if jump.when { passes } else { passes.inverse() }
-  staying = @store.both(@current.inputs, is_taken.inverse())
-  var leaving = Flow {
-    inputs: @store.both(@current.inputs, is_taken),
-    state: @current.state.only(live_if_taken),
+  (taken, not_taken) = @current.inputs.split(edit @store, is_taken)
+  var leaving = Flow { inputs: taken, state: @current.state.only(live_if_taken) }
+  var staying = not_taken
+  if not taken.is_just(no) and @waiting.get(jump.to) is some(earlier) {
+    leaving = merge(edit @store, earlier, leaving)
+
+    // Otherwise each further jump to this label would combine the same conditions again.
+    staying = staying.condensed(edit @store, earlier.inputs)
   }
 
-  if @waiting.get(jump.to) is some(earlier) { leaving = merge(edit @store, earlier, leaving) }
-  if leaving.inputs != no { @waiting[jump.to] = leaving }
+  if not leaving.inputs.is_just(no) { @waiting[jump.to] = leaving }
   @current = Flow { inputs: staying, state: @current.state.only(live_otherwise) }
 }
 
@@ -326,9 +330,11 @@ fn merge(edit store: Store, a: Flow, b: Flow) -> Flow {
     result.is_in(store) and result.probed() == (a.probed() else b.probed())
   }
 
-  if b.inputs == no { return a }
-  Flow {
-    inputs: store.either(a.inputs, b.inputs),
-    state: circuits.choose(edit store, a.inputs, a.state, b.state),
-  }
+  proof inputs.one_condition_decides(store, b.inputs, no)
+  if b.inputs.is_just(no) { return a }
+
+  (common, differing) = a.state.compared_with(b.state)
+  union = inputs.unite(edit store, a.inputs, b.inputs, differing)
+  state = circuits.choose(edit store, union.is_first, a.state, b.state)
+  Flow { inputs: union.inputs, state: circuits.choose(edit store, union.within, state, common) }
 }

@@ -1,19 +1,19 @@
 // What stays true of an explorer's flows as it goes through a routine.
 part of explorer
 
-spec fn Flow.is_in(self, store: Store) -> Bool { store.has(@inputs) and @state.is_in(store) }
+spec fn Flow.is_in(self, store: Store) -> Bool { @inputs.is_in(store) and @state.is_in(store) }
 
 spec fn Flow.is_marked(self, store: Store) -> Bool {
-  store.has_marked(@inputs) and @state.is_marked(store)
+  @inputs.is_marked(store) and @state.is_marked(store)
 }
 
 spec fn Flow.can_relocate(self, store: Store) -> Bool {
-  store.can_relocate(@inputs) and @state.can_relocate(store)
+  @inputs.can_relocate(store) and @state.can_relocate(store)
 }
 
 // What the machine holds for the probe, if that's one of the flow's inputs.
 spec fn Flow.probed(self) -> Machine? {
-  if @inputs.answer { @state.probed() } else { none }
+  if @inputs.has_probe() { @state.probed() } else { none }
 }
 
 // Says that the store has every diagram that the explorer holds.
