@@ -20,7 +20,13 @@ import ./ordering { Bit, Order }
 // input, the state means nothing.
 type Flow { inputs: Inputs, state: State }
 
-type Step = begin | arrive_at(Size) | execute(Size)
+// Where a flow waits after a jump. Short jumps wait apart from long ones, and rejoin first. So if a
+// routine's last branch ends where its early exits go, their checks are only merged in once.
+type Landing { at: Size, is_short: Bool }
+
+const max_short_jump = 16
+
+type Step = begin | arrive_at(Landing) | execute(Size)
 
 pub type Explorer {
   pub readonly store: Store,
@@ -35,8 +41,8 @@ pub type Explorer {
   // The state in which each routine ended, in the order that they were run.
   pub readonly ends: List<State> = [],
   current: Flow = Flow { inputs: Inputs(no), state: State {} },
-  // The flows that have jumped ahead, by the position that they jumped to.
-  waiting: Map<Size, Flow> = Map(),
+  // The flows that have jumped ahead, by where they landed.
+  waiting: Map<Landing, Flow> = Map(),
 }
 
 // Says that the explorer is between routines, and between assumptions.
@@ -88,7 +94,7 @@ pub fn Explorer.run(edit self, routine: Routine) {
   for at in 0..routine.instructions.size {
     invariant @keeps_ends(old self) and @is_on_track(routine, at)
 
-    @take_with_room(:arrive_at(at), routine, live)
+    @gather_at(at, routine, live)
     if @current.inputs.is_just(no) {
       proof inputs.one_condition_decides(@store, @current.inputs, no)
       continue
@@ -97,13 +103,23 @@ pub fn Explorer.run(edit self, routine: Routine) {
     @take_with_room(:execute(at), routine, live)
   }
 
-  @take_with_room(:arrive_at(routine.instructions.size), routine, live)
+  @gather_at(routine.instructions.size, routine, live)
   if not @current.inputs.is_just(@explored) { an_input_is_missing() }
   proof inputs.one_condition_decides(@store, @current.inputs, @explored)
   @ends.push(@current.state)
 }
 
 fn an_input_is_missing() -> never { panic("every allowed input reaches the end of a routine") }
+
+// Merges in the flows that have jumped to this position.
+fn Explorer.gather_at(edit self, at: Size, routine: Routine, live: [Places]) {
+  proved require @is_ready(), @is_on_track(routine, at), liveness.describes(live, routine)
+  claim @keeps_ends(old self) and fails == (Explorer.take_with_room failed _)
+  claim if succeeds { @has_arrived(routine, at) }
+
+  @take_with_room(:arrive_at(Landing { at, is_short: true }), routine, live)
+  @take_with_room(:arrive_at(Landing { at, is_short: false }), routine, live)
+}
 
 // Takes a step. If the store fills up, reclaims what it can and tries once more, so a step that
 // fails has to leave the flows as they were.
@@ -132,7 +148,7 @@ fn Explorer.take_step(edit self, step: Step, routine: Routine, live: [Places]) {
 
   match step {
     :begin => @begin(routine, live)
-    :arrive_at(at) => @arrive_at(at)
+    :arrive_at(landing) => @arrive_at(landing)
     :execute(at) => @execute(routine, live, at)
   }
 }
@@ -179,7 +195,7 @@ fn Explorer.reclaim(edit self) {
   @store.resume()
 }
 
-fn relocate_all(edit flows: Map<Size, Flow>, store: Store) {
+fn relocate_all(edit flows: Map<Landing, Flow>, store: Store) {
   proved require every _, flow in flows { flow.can_relocate(store) }
   claim every to, flow in flows {
     flow.is_in(store) and (old flows).get(to) is some(was) and flow.probed() == was.probed()
@@ -224,20 +240,25 @@ fn Explorer.begin(edit self, routine: Routine, live: [Places]) {
   proof liveness.runs_stay_alike(routine, live, 0, @current.state.probed(), @probe)
 }
 
-fn Explorer.arrive_at(edit self, at: Size) {
+fn Explorer.arrive_at(edit self, landing: Landing) {
   proved require @is_ready()
   claim @keeps_ends(old self) and fails == ran_out()
   claim if fails { @has_flows_of(old self) }
-  claim if succeeds { not @waiting.has(at) }
   claim if succeeds {
-    every routine: Routine {
-      if (old self).is_on_track(routine, at) { @is_on_track(routine, at) }
+    every other: Landing {
+      @waiting.has(other) == (other != landing and (old @waiting).has(other))
     }
   }
 
-  jumped = @waiting.get(at) else return
+  claim if succeeds {
+    every routine: Routine {
+      if (old self).is_on_track(routine, landing.at) { @is_on_track(routine, landing.at) }
+    }
+  }
+
+  jumped = @waiting.get(landing) else return
   @current = merge(edit @store, jumped, @current)
-  _ = @waiting.swap_remove(at)
+  _ = @waiting.swap_remove(landing)
 }
 
 fn Explorer.execute(edit self, routine: Routine, live: [Places], at: Size) {
@@ -261,7 +282,8 @@ fn Explorer.execute(edit self, routine: Routine, live: [Places], at: Size) {
     }
     :jump(jump) => {
       spec taken = @current.state.only(live[jump.to]).probed()
-      @branch(jump, live[jump.to], live[at + 1])
+      landing = Landing { at: jump.to, is_short: jump.to - at <= max_short_jump }
+      @branch(jump, landing, live[jump.to], live[at + 1])
       proof liveness.runs_stay_alike(routine, live, at + 1, @current.state.probed(), before)
       proof liveness.runs_stay_alike(routine, live, jump.to, taken, before)
     }
@@ -280,7 +302,13 @@ fn Explorer.compute(edit self, computation: Computation, live_after: Places) {
   @current.state = @current.state.after(edit @store, computation, live_after)
 }
 
-fn Explorer.branch(edit self, jump: Jump, live_if_taken: Places, live_otherwise: Places) {
+fn Explorer.branch(
+  edit self,
+  jump: Jump,
+  landing: Landing,
+  live_if_taken: Places,
+  live_otherwise: Places,
+) {
   proved require @is_ready()
   spec before = old @current
   spec is_probe_taken = before.state.probed().passes(jump.test) == jump.when
@@ -294,7 +322,7 @@ fn Explorer.branch(edit self, jump: Jump, live_if_taken: Places, live_otherwise:
   claim if succeeds {
     every to, flow in @waiting {
       ((old @waiting).get(to) is some(earlier) and flow.probed() == earlier.probed())
-        or (to == jump.to
+        or (to == landing
           and (flow.probed() is none
             or (before.inputs.has_probe()
               and is_probe_taken
@@ -307,14 +335,14 @@ fn Explorer.branch(edit self, jump: Jump, live_if_taken: Places, live_otherwise:
   (taken, not_taken) = @current.inputs.split(edit @store, is_taken)
   var leaving = Flow { inputs: taken, state: @current.state.only(live_if_taken) }
   var staying = not_taken
-  if not taken.is_just(no) and @waiting.get(jump.to) is some(earlier) {
+  if not taken.is_just(no) and @waiting.get(landing) is some(earlier) {
     leaving = merge(edit @store, earlier, leaving)
 
     // Otherwise each further jump to this label would combine the same conditions again.
     staying = staying.condensed(edit @store, earlier.inputs)
   }
 
-  if not leaving.inputs.is_just(no) { @waiting[jump.to] = leaving }
+  if not leaving.inputs.is_just(no) { @waiting[landing] = leaving }
   @current = Flow { inputs: staying, state: @current.state.only(live_otherwise) }
 }
 

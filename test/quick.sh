@@ -53,6 +53,14 @@ expect_verdict equal twelve.s twelve.s
 expect_verdict equal ten.s ten.s
 expect_verdict equal ten.s ten.s --order registers
 
+# Nested branches that end where the checks go.
+{
+  sed '$d' twelve.s
+  printf 'shl r0\njnc low\njn high\nxor r0, 7\nret\nhigh: xor r0, 5\nret\n'
+  printf 'low: jnn out\nxor r0, 2\nout:\n'
+} > nested.s
+expect_verdict equal nested.s nested.s --memory 128M
+
 # The same limits as assumptions.
 { for_registers 1 12 'assume %s <= 100\n'; crc 12; } > assumed.s
 expect_verdict equal assumed.s twelve.s

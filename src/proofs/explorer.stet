@@ -61,14 +61,16 @@ spec fn leads_to_outputs(routine: Routine, at: Int, held: Machine?, probe: Machi
 
 spec fn Explorer.is_on_track(self, routine: Routine, at: Int) -> Bool {
   leads_to_outputs(routine, at, @current.probed(), @probe) and every to, flow in @waiting {
-    at <= to <= routine.instructions.size and leads_to_outputs(routine, to, flow.probed(), @probe)
+    at <= to.at <= routine.instructions.size
+      and leads_to_outputs(routine, to.at, flow.probed(), @probe)
   }
 }
 
 spec fn Explorer.can_take(self, step: Step, routine: Routine) -> Bool {
   match step {
     :begin => @is_idle()
-    :arrive_at(at) => @is_on_track(routine, at)
+    :arrive_at(landing) =>
+      @is_on_track(routine, landing.at) and (landing.is_short or @has_no_short_jump_to(landing.at))
     :execute(at) => at < routine.instructions.size and @has_arrived(routine, at)
   }
 }
@@ -76,13 +78,21 @@ spec fn Explorer.can_take(self, step: Step, routine: Routine) -> Bool {
 spec fn Explorer.has_taken(self, step: Step, routine: Routine) -> Bool {
   match step {
     :begin => @is_on_track(routine, 0)
-    :arrive_at(at) => @has_arrived(routine, at)
+    :arrive_at(landing) => @is_on_track(routine, landing.at)
+      and @has_no_short_jump_to(landing.at)
+      and not @waiting.has(landing)
     :execute(at) => @is_on_track(routine, at + 1)
   }
 }
 
-spec fn Explorer.has_arrived(self, routine: Routine, at: Int) -> Bool {
-  @is_on_track(routine, at) and not @waiting.has(at)
+spec fn Explorer.has_arrived(self, routine: Routine, at: Size) -> Bool {
+  @is_on_track(routine, at)
+    and @has_no_short_jump_to(at)
+    and not @waiting.has(Landing { at, is_short: false })
+}
+
+spec fn Explorer.has_no_short_jump_to(self, at: Size) -> Bool {
+  not @waiting.has(Landing { at, is_short: true })
 }
 
 spec fn Explorer.can_build(self, formula: Formula) -> Bool {
