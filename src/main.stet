@@ -132,7 +132,7 @@ fn run(options: Options) -> Verdict {
     })
 
   // A mistake in --try is reported before any in the routines.
-  claim before read_routine(_) { parse_given returned _ }
+  claim before read_routine(_) { parse_given returned _ and options.given.size <= 1 }
 
   // A routine that's refused gets no verdict.
   claim before io.write_stdout(_) { read_routine never failed and verdict.compare returned _ }
