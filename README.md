@@ -21,12 +21,30 @@ It exits with 0 for equal, 1 for different, 2 for an error and 3 for undecided. 
 
 | Option | What it sets |
 |-|-|
-| `-m`, `--memory SIZE` | The budget for the nodes and their tables, at 24 bytes a node. It's from 1K to 3G, and 256M by default. The routines themselves, and up to about a kilobyte for each label that a jump is waiting at, come on top. |
+| `-m`, `--memory SIZE` | The budget for the nodes and their tables, at 24 bytes a node. It's from 1K to 3G, and 256M by default. The routines themselves, and a kilobyte or two for each label that a jump is waiting at, come on top. |
 | `--order bits` | Keeps bits of the same weight together in the diagrams, which suits sums and comparisons. |
 | `--order registers` | Keeps each register's bits together. This is the default if a `mul` or a `mulh` is on some path to an output. |
 | `--try INPUT` | The input to show, if it separates the routines. See [Trying an input](#trying-an-input). |
 
-A 64-bit sum or a 16-bit product takes under 0.1 s, and two routines of 100,000 instructions on one byte take about 3 s. Filling the default budget can take from a few seconds to a minute.
+## How long it takes
+There's no time limit. These are rough times for a routine against itself, with no options.
+
+| Routine | Time |
+|-|-|
+| A 64-bit sum, or the product of two bytes | 0.1 s or less |
+| 100,000 instructions on one byte, with or without limits on six other registers | 3 s |
+| A bitwise CRC-8 of 12 bytes | 0.01 s |
+| The same, with an `assume` line that limits each byte | 0.5 s |
+| The same, with a range check on each byte in front | 3 s |
+| A CRC-8 of ten bytes, behind their range checks and a 16-bit comparison | 4 s |
+
+These can still take minutes, or be undecided:
+- **A product of wider numbers.** Just the low half of one of two 16-bit numbers needs about 700M, and a minute or two.
+- **More checks or limits.** With `--order bits`, each further register that has one doubles the cost or worse. A CRC-8 behind 14 range checks is undecided, though `--order registers` takes 0.01 s. Checks also cost more if they stand between the rounds of a checksum or each have a label of their own, and so do branches that are behind more than about 30 such jumps.
+- **Long routines that mix three or more bytes,** as a cipher does. Every instruction then works on large diagrams.
+- **Running out of nodes.** Filling the default budget often takes from a few seconds to a minute. It takes longer if the diagrams keep only just fitting, or if the budget is larger.
+
+The default order is a guess, so try the other one if a check is slow.
 
 ## The machine
 It has 16 registers of eight bits, `r0` to `r15`, and four flags: `z` (zero), `c` (carry, or borrow), `n` (negative) and `v` (signed overflow). Any of them may hold anything when a routine starts.
@@ -100,7 +118,7 @@ A line has one comparison, or several joined by `or`. It speaks of the values at
 - A comparison is unsigned, unless it starts with `signed`, which reads its values as two's complement, after any mask. A flag takes neither `signed` nor a mask.
 - A number has to be in the value's range: 0 or 1 for a flag, 0 to 255 for a register, -128 to 127 if it's signed, and likewise for wider values.
 
-The assumptions' diagrams share the budget, and instructions that no allowed input reaches take none of it. Assumptions don't affect the default order. Comparing two wide values needs `--order bits`, while separate limits on a dozen registers are much cheaper with `--order registers`.
+The assumptions' diagrams share the budget, and instructions that no allowed input reaches take none of it. Assumptions about registers that the instructions don't use don't slow those down, though their own diagram still has to fit. Assumptions don't affect the default order. Comparing two wide values needs `--order bits`, while separate limits on a dozen registers are much cheaper with `--order registers`.
 
 ## Trying an input
 If a test rig has already turned up a suspect input, `--try` shows the difference for that one:
@@ -173,6 +191,7 @@ If one of these fails, the program stops with exit code 101 and gives no verdict
 - How one line is read, and that a valid routine is accepted. Every operation is read with every register and number, generated routines and assumptions have to read back the same however they're laid out, bad lines are put among good ones, and every character is tried in a comment.
 - That the values which the machine works out are those in the table above, and that a comparison means what's said above. The circuits are a second definition of both, and the two are proved to agree.
 - That instructions which no allowed input reaches take no nodes.
+- That limits on unused registers, and range checks in front of branches, stay cheap. Generated routines have to fit in tight budgets, and long ones are run with a time limit.
 - That a valid `--try` is accepted, and that it changes neither the order nor the words that report a mistake in the assumptions.
 - Reading the command line, the choice of the default order, and the words of the messages. For a mistake in the assumptions, or a warning about `--try`, that includes printing the file, the line's number and the right registers and flags.
 - That a difference lists all that BEFORE's assumptions name, even where it can't affect whether they're met.
@@ -189,6 +208,7 @@ If one of these fails, the program stops with exit code 101 and gives no verdict
 | liveness.stet | Which values can still reach an output |
 | ordering.stet | The order in which diagrams test the input's bits |
 | explorer.stet | The pass over a routine that splits and merges its branches |
+| inputs.stet | The inputs that reach a point in a routine, as the conditions on the way there |
 | allowed.stet | The inputs that the assumptions allow, and the search for examples among them |
 | verdict.stet | The comparison, and the replay of a separating input |
 | report.stet, main.stet | The output and the command line |

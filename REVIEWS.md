@@ -1,4 +1,6 @@
 # Reviews
+These describe the program as it was then. Both bugs have since been fixed, and so have points 1 and 2 of the first review and points 1 and 3 of the second. The owner has decided that the rest stay.
+
 ## 2027-01-08, after `--try` was added
 I found no wrong verdict and no panic. There's one bug, which costs minutes of work.
 
