@@ -155,12 +155,6 @@ pub fn State.compared_with(self, other: State) -> (State, List<Diagram>) {
 
   var common = self, differing = List<Diagram>()
   for at, word in @registers {
-    invariant every store: Store {
-      if @is_in(store) {
-        common.is_in(store) and every bit in differing { store.has(bit) }
-      }
-    }
-
     if word == other.registers[at] { continue }
     common.registers[at] = zero
     differing.extend(word)

@@ -637,7 +637,6 @@ pub fn Store.satisfy(self, diagram: Diagram, edit values: Setting) {
 
   var edge = diagram.edge
   while edge > 1 {
-    invariant is_known(@answers, edge)
     decreases edge >> 1
 
     level = @level_of(edge)

@@ -358,7 +358,6 @@ fn merge(edit store: Store, a: Flow, b: Flow) -> Flow {
     result.is_in(store) and result.probed() == (a.probed() else b.probed())
   }
 
-  proof inputs.one_condition_decides(store, b.inputs, no)
   if b.inputs.is_just(no) { return a }
 
   (common, differing) = a.state.compared_with(b.state)

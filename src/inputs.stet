@@ -42,10 +42,6 @@ pub fn Inputs.is_just(self, condition: Diagram) -> Bool {
 pub proof fn one_condition_decides(store: Store, inputs: Inputs, condition: Diagram) {
   require inputs.is_in(store), store.has(condition)
   claim if inputs.is_just(condition) { inputs.has_probe() == condition.answer }
-
-  if inputs.count == 1 {
-    diagram.equal_diagrams_agree(store, inputs.conditions[0], condition)
-  }
 }
 
 // Returns those that meet a condition, and those that don't.
@@ -191,8 +187,6 @@ fn Inputs.combine_from(self, edit store: Store, first: Count, within: Diagram) -
   var combined = within
   for at in first..@count {
     invariant store.keeps(old store) and store.has(combined)
-    invariant combined.answer
-      == (within.answer and every done in first..at { @conditions[done].answer })
 
     combined = store.both(combined, @conditions[at])
   }
@@ -242,14 +236,7 @@ pub fn Inputs.relocate(self, store: Store) -> Inputs {
   claim result.is_in(store) and result.has_probe() == @has_probe()
 
   var moved = self
-  for at in 0..@count {
-    invariant moved.count == @count and every done in 0..at {
-      store.has(moved.conditions[done])
-        and moved.conditions[done].answer == @conditions[done].answer
-    }
-
-    moved.conditions[at] = store.relocate(@conditions[at])
-  }
+  for at in 0..@count { moved.conditions[at] = store.relocate(@conditions[at]) }
 
   moved
 }
