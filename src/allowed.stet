@@ -3,9 +3,9 @@ part of explorer
 
 // A diagram that's built in one step, from those that the explorer holds.
 type Formula =
-  | meeting_or(Comparison)
-  | meeting_and_allowed
-  | meeting_and_explored
+  | latest_or(Comparison)
+  | latest_and_allowed
+  | latest_and_relevant
   // A bit of an output, from the first routine for an allowed input and from the second otherwise.
   | first_where_allowed(Place, Bit)
 
@@ -23,15 +23,16 @@ pub fn Explorer.narrow_to(edit self, assumption: Assumption, is_relevant: Bool) 
     if result { @allowed.answer == remains } else { not remains }
   }
 
-  remaining = @allowed_and(assumption)
-  is_possible = remaining != no
-  if is_possible {
-    @allowed = remaining
-    if is_relevant { @explored = @build_with_room(:meeting_and_explored) }
+  @make_latest(assumption)
+  remaining = @build_with_room(:latest_and_allowed)
+  if remaining == no { return false }
+
+  @allowed = remaining
+  if is_relevant {
+    @allowed_by_relevant = @build_with_room(:latest_and_relevant)
   }
 
-  @meeting = no
-  is_possible
+  true
 }
 
 pub fn Explorer.any_allowed_input(self) -> Machine? {
@@ -44,11 +45,11 @@ pub fn Explorer.any_allowed_input(self) -> Machine? {
 pub fn Explorer.input_breaking(edit self, assumption: Assumption) -> Machine? {
   proved require @is_idle()
   claim fails == (Explorer.build_with_room failed _)
-  claim if succeeds { @is_idle() and @keeps_ends(old self) }
+  claim if succeeds { @is_idle() and @keeps_results(old self) }
   claim if succeeds and result is none and @allowed.answer { assumption.holds(@probe) }
 
-  remaining = @allowed_and(assumption)
-  @meeting = no
+  @make_latest(assumption)
+  remaining = @build_with_room(:latest_and_allowed)
   @input_between(@allowed, remaining)
 }
 
@@ -58,11 +59,11 @@ pub fn Explorer.input_separating(edit self, place: Place) -> Machine? {
   spec a = (old @ends)[0].probed().value(place)
   spec b = (old @ends)[1].probed().value(place)
   claim fails == (Explorer.build_with_room failed _)
-  claim if succeeds { @is_idle() and @keeps_ends(old self) }
+  claim if succeeds { @is_idle() and @keeps_results(old self) }
   claim if succeeds and result is none and @allowed.answer { a == b }
 
   for bit in 0..8 {
-    invariant @is_idle() and @keeps_ends(old self)
+    invariant @is_idle() and @keeps_results(old self)
     invariant if @allowed.answer {
       every done in 0..bit { is_set(a, done) == is_set(b, done) }
     }
@@ -86,36 +87,30 @@ fn Explorer.input_between(self, a: Diagram, b: Diagram) -> Machine? {
 }
 
 // Each comparison is a step of its own, so that nodes can be reclaimed partway through a long line.
-// It leaves the whole line's diagram in `meeting`.
-fn Explorer.allowed_and(edit self, assumption: Assumption) -> Diagram {
+fn Explorer.make_latest(edit self, assumption: Assumption) {
   proved require @is_idle()
   claim terminates
   claim never panics except ["deep recursion"]
   claim fails == (Explorer.build_with_room failed _)
-  claim if succeeds {
-    @keeps_results(old self) and @waiting.is_empty() and @store.has(result)
-  }
+  claim if succeeds { @is_idle() and @keeps_results(old self) }
+  claim if succeeds { @allowed_by_latest.answer == assumption.holds(@probe) }
 
-  claim if succeeds {
-    @meeting.answer == assumption.holds(@probe)
-      and result.answer == (@allowed.answer and @meeting.answer)
-  }
-
+  @allowed_by_latest = no
   for at, comparison in assumption.comparisons {
-    invariant @keeps_results(old self) and @waiting.is_empty()
-    invariant @meeting.answer == assumption.comparisons[..at].any(done => done.holds(old @probe))
+    invariant @is_idle() and @keeps_results(old self)
+    invariant @allowed_by_latest.answer
+      == assumption.comparisons[..at].any(done => done.holds(old @probe))
 
     if @store.is_worth_reclaiming() { @reclaim() }
-    @meeting = @build_with_room(:meeting_or(comparison))
+    @allowed_by_latest = @build_with_room(:latest_or(comparison))
   }
-
-  @build_with_room(:meeting_and_allowed)
 }
 
 // If the store fills up, reclaims what it can and tries once more.
 fn Explorer.build_with_room(edit self, formula: Formula) -> Diagram {
   proved require @can_build(formula)
-  claim @keeps_ends(old self) and @waiting.is_empty()
+  claim @keeps_results(old self) and @waiting.is_empty()
+  claim @allowed_by_latest.answer == old @allowed_by_latest.answer
   claim if succeeds {
     @store.has(result) and result.answer == (old self).answer_to(formula)
   }
@@ -136,20 +131,21 @@ fn Explorer.build(edit self, formula: Formula) -> Diagram {
   proved require @can_build(formula)
   claim terminates
   claim never panics except ["deep recursion"]
-  claim @keeps_ends(old self) and @waiting.is_empty() and fails == ran_out()
+  claim @keeps_results(old self) and @waiting.is_empty() and fails == ran_out()
+  claim @allowed_by_latest.answer == old @allowed_by_latest.answer
   claim if succeeds {
     @store.has(result) and result.answer == (old self).answer_to(formula)
   }
 
   match formula {
-    :meeting_or(comparison) => {
+    :latest_or(comparison) => {
       start = State.unknown(edit @store, @order, liveness.places_in(comparison))
       proof assumptions.comparison_stays_alike(comparison, start.probed(), @probe)
       holds = start.meets(edit @store, comparison)
-      @store.either(@meeting, holds)
+      @store.either(@allowed_by_latest, holds)
     }
-    :meeting_and_allowed => @store.both(@meeting, @allowed)
-    :meeting_and_explored => @store.both(@meeting, @explored)
+    :latest_and_allowed => @store.both(@allowed_by_latest, @allowed)
+    :latest_and_relevant => @store.both(@allowed_by_latest, @allowed_by_relevant)
     :first_where_allowed(place, bit) => {
       @store.choose(@allowed, @ends[0].word(place)[bit], @ends[1].word(place)[bit])
     }

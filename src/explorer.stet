@@ -1,4 +1,5 @@
-// Runs routines on every allowed input at once.
+// Runs routines on a whole set of inputs at once, and compares their outputs. The set has every
+// allowed input and may have others, but only the allowed ones are compared.
 //
 // Every jump goes forward, so one pass over the instructions is enough. A jump splits the inputs in
 // two, and those that take it wait at its label to be merged with the ones that arrive there later.
@@ -32,12 +33,13 @@ pub type Explorer {
   pub readonly store: Store,
   pub readonly order: Order,
   pub readonly probe: ProofOnly<Machine>,
-  // The inputs that meet the assumptions so far.
+  // The inputs that meet all of the assumptions so far. Outputs are compared on these.
   pub readonly allowed: Diagram = yes,
-  // Routines are run on these inputs, which meet the assumptions that can bear on their branches.
-  explored: Diagram = yes,
-  // Partway through an assumption, the inputs that meet one of its comparisons so far.
-  meeting: Diagram = no,
+  // The inputs that meet the relevant assumptions so far. Routines are run on these.
+  allowed_by_relevant: Diagram = yes,
+  // The inputs that meet the latest assumption, taken alone. It's built and used over several
+  // steps, so it has to be where reclaiming finds it.
+  allowed_by_latest: Diagram = no,
   // The state in which each routine ended, in the order that they were run.
   pub readonly ends: List<State> = [],
   current: Flow = Flow { inputs: Inputs(no), state: State {} },
@@ -45,10 +47,8 @@ pub type Explorer {
   waiting: Map<Landing, Flow> = Map(),
 }
 
-// Says that the explorer is between routines, and between assumptions.
-pub spec fn Explorer.is_idle(self) -> Bool {
-  @is_ready() and @waiting.is_empty() and not @meeting.answer
-}
+// Says that the explorer isn't partway through a routine.
+pub spec fn Explorer.is_idle(self) -> Bool { @is_ready() and @waiting.is_empty() }
 
 // For a caller that proves nothing, such as a test.
 fn any_probe() -> ProofOnly<Machine> { proof_only(Machine {}) }
@@ -89,10 +89,11 @@ pub fn Explorer.run(edit self, routine: Routine) {
     }
   }
 
+  @allowed_by_latest = no  // The routine may need its nodes.
   live = liveness.live_places(routine)
   @take_with_room(:begin, routine, live)
   for at in 0..routine.instructions.size {
-    invariant @keeps_ends(old self) and @is_on_track(routine, at)
+    invariant @keeps_results(old self) and @is_on_track(routine, at)
 
     @gather_at(at, routine, live)
     if @current.inputs.is_just(no) {
@@ -104,8 +105,8 @@ pub fn Explorer.run(edit self, routine: Routine) {
   }
 
   @gather_at(routine.instructions.size, routine, live)
-  if not @current.inputs.is_just(@explored) { an_input_is_missing() }
-  proof inputs.one_condition_decides(@store, @current.inputs, @explored)
+  if not @current.inputs.is_just(@allowed_by_relevant) { an_input_is_missing() }
+  proof inputs.one_condition_decides(@store, @current.inputs, @allowed_by_relevant)
   @ends.push(@current.state)
 }
 
@@ -114,7 +115,7 @@ fn an_input_is_missing() -> never { panic("every allowed input reaches the end o
 // Merges in the flows that have jumped to this position.
 fn Explorer.gather_at(edit self, at: Size, routine: Routine, live: [Places]) {
   proved require @is_ready(), @is_on_track(routine, at), liveness.describes(live, routine)
-  claim @keeps_ends(old self) and fails == (Explorer.take_with_room failed _)
+  claim @keeps_results(old self) and fails == (Explorer.take_with_room failed _)
   claim if succeeds { @has_arrived(routine, at) }
 
   @take_with_room(:arrive_at(Landing { at, is_short: true }), routine, live)
@@ -125,7 +126,7 @@ fn Explorer.gather_at(edit self, at: Size, routine: Routine, live: [Places]) {
 // fails has to leave the flows as they were.
 fn Explorer.take_with_room(edit self, step: Step, routine: Routine, live: [Places]) {
   proved require @is_ready(), @can_take(step, routine), liveness.describes(live, routine)
-  claim @keeps_ends(old self)
+  claim @keeps_results(old self)
   claim if succeeds { @has_taken(step, routine) }
   claim succeeds == (Explorer.take_step returned _)
   claim if fails { Explorer.take_step.calls.size == 2 }
@@ -142,7 +143,7 @@ fn Explorer.take_with_room(edit self, step: Step, routine: Routine, live: [Place
 
 fn Explorer.take_step(edit self, step: Step, routine: Routine, live: [Places]) {
   proved require @is_ready(), @can_take(step, routine), liveness.describes(live, routine)
-  claim @keeps_ends(old self) and fails == ran_out()
+  claim @keeps_results(old self) and fails == ran_out()
   claim if fails { @has_flows_of(old self) }
   claim if succeeds { @has_taken(step, routine) }
 
@@ -156,7 +157,7 @@ fn Explorer.take_step(edit self, step: Step, routine: Routine, live: [Places]) {
 fn Explorer.reclaim(edit self) {
   proved require @is_ready()
   claim never allocates
-  claim @keeps_ends(old self) and @means_the_same(old self)
+  claim @keeps_results(old self) and @means_the_same(old self)
 
   @store.start_marking()
   for at, end in @ends {
@@ -167,8 +168,8 @@ fn Explorer.reclaim(edit self) {
   }
 
   @store.mark(@allowed)
-  @store.mark(@explored)
-  @store.mark(@meeting)
+  @store.mark(@allowed_by_relevant)
+  @store.mark(@allowed_by_latest)
   @current.mark(edit @store)
   spec marked = @store
   for _, flow in @waiting {
@@ -188,8 +189,8 @@ fn Explorer.reclaim(edit self) {
   }
 
   @allowed = @store.relocate(@allowed)
-  @explored = @store.relocate(@explored)
-  @meeting = @store.relocate(@meeting)
+  @allowed_by_relevant = @store.relocate(@allowed_by_relevant)
+  @allowed_by_latest = @store.relocate(@allowed_by_latest)
   @current = @current.relocate(@store)
   relocate_all(edit @waiting, @store)
   @store.resume()
@@ -232,17 +233,21 @@ fn Flow.relocate(self, store: Store) -> Flow {
 
 fn Explorer.begin(edit self, routine: Routine, live: [Places]) {
   proved require @is_idle(), liveness.describes(live, routine)
-  claim @keeps_ends(old self) and fails == ran_out()
+  claim @keeps_results(old self) and fails == ran_out()
   claim if fails { @has_flows_of(old self) }
   claim if succeeds { @is_on_track(routine, 0) }
 
-  @current = Flow { inputs: Inputs(@explored), state: State.unknown(edit @store, @order, live[0]) }
+  @current = Flow {
+    inputs: Inputs(@allowed_by_relevant),
+    state: State.unknown(edit @store, @order, live[0]),
+  }
+
   proof liveness.runs_stay_alike(routine, live, 0, @current.state.probed(), @probe)
 }
 
 fn Explorer.arrive_at(edit self, landing: Landing) {
   proved require @is_ready()
-  claim @keeps_ends(old self) and fails == ran_out()
+  claim @keeps_results(old self) and fails == ran_out()
   claim if fails { @has_flows_of(old self) }
   claim if succeeds {
     every other: Landing {
@@ -264,7 +269,7 @@ fn Explorer.arrive_at(edit self, landing: Landing) {
 fn Explorer.execute(edit self, routine: Routine, live: [Places], at: Size) {
   proved require at < routine.instructions.size, liveness.describes(live, routine)
   proved require @is_ready(), @has_arrived(routine, at)
-  claim @keeps_ends(old self) and fails == ran_out()
+  claim @keeps_results(old self) and fails == ran_out()
   claim if fails { @has_flows_of(old self) }
   claim if succeeds { @is_on_track(routine, at + 1) }
 
@@ -292,7 +297,7 @@ fn Explorer.execute(edit self, routine: Routine, live: [Places], at: Size) {
 
 fn Explorer.compute(edit self, computation: Computation, live_after: Places) {
   proved require @is_ready()
-  claim @keeps_ends(old self) and fails == ran_out()
+  claim @keeps_results(old self) and fails == ran_out()
   claim if fails { @has_flows_of(old self) }
   claim identical(@waiting, old @waiting) and identical(@current.inputs, old @current.inputs)
   claim if succeeds {
@@ -312,7 +317,7 @@ fn Explorer.branch(
   proved require @is_ready()
   spec before = old @current
   spec is_probe_taken = before.state.probed().passes(jump.test) == jump.when
-  claim @keeps_ends(old self) and fails == ran_out()
+  claim @keeps_results(old self) and fails == ran_out()
   claim if fails { @has_flows_of(old self) }
   claim if succeeds {
     @current.inputs.has_probe() == (before.inputs.has_probe() and not is_probe_taken)

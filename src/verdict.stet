@@ -216,11 +216,11 @@ fn check_implied(edit explorer: Explorer, before: Routine, after: Routine) {
   claim (fails diagram.OutOfNodes) == (Explorer.build_with_room failed _)
   claim if fails BadAssumption.assumes_more(at, input) { is_first_broken(before, after, at, input) }
   claim never fails BadAssumption.leaves_no_input(_)
-  claim if succeeds { explorer.is_idle() and explorer.keeps_ends(old explorer) }
+  claim if succeeds { explorer.is_idle() and explorer.keeps_results(old explorer) }
   claim if succeeds and explorer.allowed.answer { after.allows(explorer.probe) }
 
   for at, assumption in after.assumed {
-    invariant explorer.is_idle() and explorer.keeps_ends(old explorer)
+    invariant explorer.is_idle() and explorer.keeps_results(old explorer)
 
     input = explorer.input_breaking(assumption) else continue
     if not before.allows(input) or assumption.holds(input) {
@@ -236,7 +236,7 @@ fn check_implied(edit explorer: Explorer, before: Routine, after: Routine) {
 fn separating_input(edit explorer: Explorer, outputs: [Place]) -> Machine? {
   proved require explorer.is_idle(), explorer.ends.size == 2
   claim fails == (Explorer.build_with_room failed _)
-  claim if succeeds { explorer.keeps_ends(old explorer) }
+  claim if succeeds { explorer.keeps_results(old explorer) }
   claim if succeeds and result is none and explorer.allowed.answer {
     every place in outputs {
       explorer.ends[0].probed().value(place) == explorer.ends[1].probed().value(place)
@@ -246,7 +246,7 @@ fn separating_input(edit explorer: Explorer, outputs: [Place]) -> Machine? {
   spec first = explorer.ends[0].probed()
   spec second = explorer.ends[1].probed()
   for at, place in outputs {
-    invariant explorer.is_idle() and explorer.keeps_ends(old explorer)
+    invariant explorer.is_idle() and explorer.keeps_results(old explorer)
     invariant if explorer.allowed.answer {
       every done in outputs[..at] { first.value(done) == second.value(done) }
     }

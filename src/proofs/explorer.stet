@@ -21,31 +21,30 @@ spec fn Explorer.is_ready(self) -> Bool {
   @store.is_ready()
     and @order.encodes(@store.probe, @probe)
     and @store.has(@allowed)
-    and @store.has(@explored)
-    and (@explored.answer or not @allowed.answer)
-    and @store.has(@meeting)
+    and @store.has(@allowed_by_relevant)
+    and (@allowed_by_relevant.answer or not @allowed.answer)
+    and @store.has(@allowed_by_latest)
     and @current.is_in(@store)
     and (every end in @ends { end.is_in(@store) })
     and every _, flow in @waiting { flow.is_in(@store) }
 }
 
-pub spec fn Explorer.keeps_ends(self, earlier: Explorer) -> Bool {
-  @keeps_results(earlier) and @meeting.answer == earlier.meeting.answer
-}
-
-spec fn Explorer.keeps_results(self, earlier: Explorer) -> Bool {
+// Says that what was found out about the assumptions and the finished routines still stands.
+pub spec fn Explorer.keeps_results(self, earlier: Explorer) -> Bool {
   @is_ready()
     and @probe == earlier.probe
     and @allowed.answer == earlier.allowed.answer
-    and @explored.answer == earlier.explored.answer
+    and @allowed_by_relevant.answer == earlier.allowed_by_relevant.answer
     and @ends.size == earlier.ends.size
     and every at in 0..@ends.size { @ends[at].probed() == earlier.ends[at].probed() }
 }
 
 spec fn Explorer.means_the_same(self, earlier: Explorer) -> Bool {
-  @current.probed() == earlier.current.probed() and every to, flow in @waiting {
-    earlier.waiting.get(to) is some(was) and flow.probed() == was.probed()
-  }
+  @allowed_by_latest.answer == earlier.allowed_by_latest.answer
+    and @current.probed() == earlier.current.probed()
+    and every to, flow in @waiting {
+      earlier.waiting.get(to) is some(was) and flow.probed() == was.probed()
+    }
 }
 
 // Says that running on from `at` gives the outputs that the whole routine gives for the probe.
@@ -106,9 +105,9 @@ spec fn Explorer.answer_to(self, formula: Formula) -> Bool {
   require @can_build(formula)
 
   match formula {
-    :meeting_or(comparison) => @meeting.answer or comparison.holds(@probe)
-    :meeting_and_allowed => @meeting.answer and @allowed.answer
-    :meeting_and_explored => @meeting.answer and @explored.answer
+    :latest_or(comparison) => @allowed_by_latest.answer or comparison.holds(@probe)
+    :latest_and_allowed => @allowed_by_latest.answer and @allowed.answer
+    :latest_and_relevant => @allowed_by_latest.answer and @allowed_by_relevant.answer
     :first_where_allowed(place, bit) => {
       is_set(@ends[if @allowed.answer { 0 } else { 1 }].probed().value(place), bit)
     }
