@@ -10,8 +10,8 @@ type Formula =
   | first_where_allowed(Place, Bit)
 
 // Stops allowing the inputs that break an assumption. If that would leave none, it returns false
-// and goes on allowing them. Routines are still run on them, unless it `is_relevant`.
-pub fn Explorer.narrow_to(edit self, assumption: Assumption, is_relevant: Bool) -> Bool {
+// and goes on allowing them.
+pub fn Explorer.narrow_to(edit self, assumption: Assumption) -> Bool {
   proved require @is_idle()
   spec remains = old @allowed.answer and assumption.holds(old @probe)
   claim fails == (Explorer.build_with_room failed _)
@@ -28,7 +28,7 @@ pub fn Explorer.narrow_to(edit self, assumption: Assumption, is_relevant: Bool) 
   if remaining == no { return false }
 
   @allowed = remaining
-  if is_relevant {
+  if @relevant_places.has_any_of(assumption) {
     @allowed_by_relevant = @build_with_room(:latest_and_relevant)
   }
 

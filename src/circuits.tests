@@ -2,14 +2,14 @@ import random
 import ./helpers { levels_of, random_comparison, random_registers, random_start, value_in }
 import ./machine { Machine }
 
-const everything = Places { registers: [true; register_count], flags: [true; flag_count] }
 const used: List<Place> = [:register(1), :flag(:z), :flag(:c), :flag(:n), :flag(:v)]
 
 test "each operation matches the machine, for every pair of bytes and either carry" {
   set_time_limit(120s)
   computation = Computation { operation: each(Operation.all), target: 1, source: :register(2) }
   var store = Store(1 << 23)
-  state = State.unknown(edit store, :bits, everything).after(edit store, computation, everything)
+  state = State.unknown(edit store, :bits, liveness.every_place)
+    .after(edit store, computation, liveness.every_place)
   for input in 0..1 << 17 {
     var start = Machine {}
     start.registers[1] = u8.wrap(input)
@@ -27,7 +27,8 @@ test "an operation changes just what the machine does" (
   order: Order,
 ) {
   var store = Store(1 << 23)
-  state = State.unknown(edit store, order, everything).after(edit store, computation, everything)
+  state = State.unknown(edit store, order, liveness.every_place)
+    .after(edit store, computation, liveness.every_place)
   levels = levels_of(start, order)
   for place in machine.all_places {
     expect value_in(store, state, place, levels) == start.after(computation).value(place)
@@ -37,7 +38,7 @@ test "an operation changes just what the machine does" (
 test "each jump's test matches the machine, for every setting of the flags" {
   test_made = each(Test.all)
   var store = Store(1 << 13)
-  passes = State.unknown(edit store, :bits, everything).passes(edit store, test_made)
+  passes = State.unknown(edit store, :bits, liveness.every_place).passes(edit store, test_made)
   for setting in 0..16 {
     var start = Machine {}
     for at in 0..flag_count { start.flags[at] = (setting >> at) & 1 == 1 }
@@ -59,7 +60,7 @@ fn tie_high_bytes(edit start: Machine, comparison: Comparison, count: Size) {
 test "a comparison's diagram says where it holds" (seed: u32, order: Order) {
   var rng = random.new(seed), store = Store(1 << 24)
   registers = random_registers(edit rng, if order is :bits { 6 } else { 2 })
-  state = State.unknown(edit store, order, everything)
+  state = State.unknown(edit store, order, liveness.every_place)
   for _ in 0..10 {
     comparison = random_comparison(edit rng, registers)
     holds = state.meets(edit store, comparison)

@@ -33,6 +33,9 @@ pub type Explorer {
   pub readonly store: Store,
   pub readonly order: Order,
   pub readonly probe: ProofOnly<Machine>,
+  // An assumption is *relevant* if it names one of these places. Any other can't rule out a branch,
+  // and would only make each one slower. The choice affects nothing but the cost.
+  relevant_places: Places,
   // The inputs that meet all of the assumptions so far. Outputs are compared on these.
   pub readonly allowed: Diagram = yes,
   // The inputs that meet the relevant assumptions so far. Routines are run on these.
@@ -56,12 +59,18 @@ fn any_probe() -> ProofOnly<Machine> { proof_only(Machine {}) }
 pub fn Explorer.new(
   budget: Budget,
   order: Order,
+  relevant_places: Places = liveness.every_place,
   probe: ProofOnly<Machine> = any_probe(),
 ) -> Explorer {
   claim result.is_idle() and result.ends.is_empty() and result.allowed.answer
   claim result.probe == probe and result.store.budget == budget
 
-  Explorer { store: Store(budget, proof_only(order.setting_of(probe))), order, probe }
+  Explorer {
+    store: Store(budget, proof_only(order.setting_of(probe))),
+    order,
+    probe,
+    relevant_places,
+  }
 }
 
 // Adds the routine's final state to `ends`. Only its outputs mean anything.

@@ -40,7 +40,7 @@ test "just the inputs that meet the assumptions are allowed, however often nodes
       none => expect remaining.size == expected.size
     }
 
-    expect explorer.narrow_to(assumption, is_relevant: true) == not remaining.is_empty()
+    expect explorer.narrow_to(assumption) == not remaining.is_empty()
     if not remaining.is_empty() { expected = remaining }
     expect explorer.any_allowed_input() is some(input) and expected.has(input)
   }
@@ -49,12 +49,14 @@ test "just the inputs that meet the assumptions are allowed, however often nodes
     .filter(start => explorer.store.evaluate(explorer.allowed, levels_of(start, order)))
 }
 
-test "the diagrams give a routine's outputs for every allowed input" (seed: u32, order: Order) {
-  var rng = random.new(seed), explorer = Explorer(1 << 23, order), inputs = small_inputs()
+test "the diagrams give a routine's outputs for every allowed input" (
+  seed: u32,
+  order: Order,
+  relevant: Places,
+) {
+  var rng = random.new(seed), explorer = Explorer(1 << 23, order, relevant), inputs = small_inputs()
   for assumption in small_assumptions(edit rng, 3) {
-    if explorer.narrow_to(assumption, is_relevant: rng.below(4) != 0) {
-      inputs.retain(start => assumption.holds(start))
-    }
+    if explorer.narrow_to(assumption) { inputs.retain(start => assumption.holds(start)) }
   }
 
   routine = random_routine(edit rng, rng.below(24))

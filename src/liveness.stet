@@ -10,6 +10,8 @@ pub data Places {
   flags: [Bool; flag_count] = [false; flag_count],
 }
 
+pub const every_place = Places { registers: [true; register_count], flags: [true; flag_count] }
+
 pub fn Places.has(self, place: Place) -> Bool {
   match place {
     :register(register) => @registers[register]

@@ -124,8 +124,10 @@ pub fn compare(
     }
   }
 
+  relevant_places = liveness.tied_to_outputs(before, after)
+
   // The proof follows the input that would show a wrong answer to be wrong, if any would.
-  var explorer = Explorer(budget, order, proof_only(worst_input(before, after)))
+  var explorer = Explorer(budget, order, relevant_places, proof_only(worst_input(before, after)))
   separating = {
     narrow_inputs(edit explorer, before, after)
     check_implied(edit explorer, before, after)
@@ -186,12 +188,10 @@ fn narrow_inputs(edit explorer: Explorer, before: Routine, after: Routine) {
     any start: Machine { before.allows(start) }
   }
 
-  // An assumption that names none of these can't rule out a branch, and would only slow each one.
-  tied = liveness.tied_to_outputs(before, after)
   for at, assumption in before.assumed {
     invariant explorer.allowed.answer == meets_first(at, before.assumed, explorer.probe)
 
-    if explorer.narrow_to(assumption, is_relevant: tied.has_any_of(assumption)) { continue }
+    if explorer.narrow_to(assumption) { continue }
     confirm_possible(explorer, before.assumed[..at])
     proof worst_input_meets_most(before, after, at + 1)
     fail BadAssumption.leaves_no_input(at)
