@@ -21,11 +21,21 @@ import ./ordering { Bit, Order }
 // input, the state means nothing.
 type Flow { inputs: Inputs, state: State }
 
-// Where a flow waits after a jump. Short jumps wait apart from long ones, and rejoin first. So if a
-// routine's last branch ends where its early exits go, their checks are only merged in once.
-type Landing { at: Size, is_short: Bool }
+// Where a flow waits after a jump. Each position has a landing for each reach.
+type Landing { at: Size, reach: Reach }
 
+// How far a jump goes. The flows at one position rejoin in this order. So if a routine's last
+// branch ends where its early exits go, their checks are only merged in once.
+type Reach = short | long
+
+// This is a rough guess at the longest side of an `if`, which an early exit usually outreaches. It
+// affects only the cost, since flows can rejoin in any order.
 const max_short_jump = 16
+
+// `at` is the jump's own position.
+fn landing_of(jump: Jump, at: Size) -> Landing {
+  Landing { at: jump.to, reach: if jump.to - at <= max_short_jump { :short } else { :long } }
+}
 
 type Step = begin | arrive_at(Landing) | execute(Size)
 
@@ -127,8 +137,12 @@ fn Explorer.gather_at(edit self, at: Size, routine: Routine, live: [Places]) {
   claim @keeps_results(old self) and fails == (Explorer.take_with_room failed _)
   claim if succeeds { @has_arrived(routine, at) }
 
-  @take_with_room(:arrive_at(Landing { at, is_short: true }), routine, live)
-  @take_with_room(:arrive_at(Landing { at, is_short: false }), routine, live)
+  for count, reach in Reach.all {
+    invariant @keeps_results(old self) and @is_on_track(routine, at)
+    invariant every to, _ in @waiting { to.at != at or Int(to.reach) >= count }
+
+    @take_with_room(:arrive_at(Landing { at, reach }), routine, live)
+  }
 }
 
 // Takes a step. If the store fills up, reclaims what it can and tries once more, so a step that
@@ -136,7 +150,7 @@ fn Explorer.gather_at(edit self, at: Size, routine: Routine, live: [Places]) {
 fn Explorer.take_with_room(edit self, step: Step, routine: Routine, live: [Places]) {
   proved require @is_ready(), @can_take(step, routine), liveness.describes(live, routine)
   claim @keeps_results(old self)
-  claim if succeeds { @has_taken(step, routine) }
+  claim if succeeds { @has_taken(step, routine, old self) }
   claim succeeds == (Explorer.take_step returned _)
   claim if fails { Explorer.take_step.calls.size == 2 }
   claim before Explorer.take_step {
@@ -154,7 +168,7 @@ fn Explorer.take_step(edit self, step: Step, routine: Routine, live: [Places]) {
   proved require @is_ready(), @can_take(step, routine), liveness.describes(live, routine)
   claim @keeps_results(old self) and fails == ran_out()
   claim if fails { @has_flows_of(old self) }
-  claim if succeeds { @has_taken(step, routine) }
+  claim if succeeds { @has_taken(step, routine, old self) }
 
   match step {
     :begin => @begin(routine, live)
@@ -296,8 +310,7 @@ fn Explorer.execute(edit self, routine: Routine, live: [Places], at: Size) {
     }
     :jump(jump) => {
       spec taken = @current.state.only(live[jump.to]).probed()
-      landing = Landing { at: jump.to, is_short: jump.to - at <= max_short_jump }
-      @branch(jump, landing, live[jump.to], live[at + 1])
+      @branch(jump, at, live)
       proof liveness.runs_stay_alike(routine, live, at + 1, @current.state.probed(), before)
       proof liveness.runs_stay_alike(routine, live, jump.to, taken, before)
     }
@@ -316,39 +329,34 @@ fn Explorer.compute(edit self, computation: Computation, live_after: Places) {
   @current.state = @current.state.after(edit @store, computation, live_after)
 }
 
-fn Explorer.branch(
-  edit self,
-  jump: Jump,
-  landing: Landing,
-  live_if_taken: Places,
-  live_otherwise: Places,
-) {
-  proved require @is_ready()
+fn Explorer.branch(edit self, jump: Jump, at: Size, live: [Places]) {
+  proved require @is_ready(), at < jump.to < live.size
   spec before = old @current
   spec is_probe_taken = before.state.probed().passes(jump.test) == jump.when
   claim @keeps_results(old self) and fails == ran_out()
   claim if fails { @has_flows_of(old self) }
   claim if succeeds {
     @current.inputs.has_probe() == (before.inputs.has_probe() and not is_probe_taken)
-      and are_alike(@current.state.probed(), before.state.probed(), live_otherwise)
+      and are_alike(@current.state.probed(), before.state.probed(), live[at + 1])
   }
 
   claim if succeeds {
     every to, flow in @waiting {
       ((old @waiting).get(to) is some(earlier) and flow.probed() == earlier.probed())
-        or (to == landing
+        or (to == landing_of(jump, at)
           and (flow.probed() is none
             or (before.inputs.has_probe()
               and is_probe_taken
-              and flow.probed() == before.state.only(live_if_taken).probed())))
+              and flow.probed() == before.state.only(live[jump.to]).probed())))
     }
   }
 
   passes = @current.state.passes(edit @store, jump.test)
   is_taken = if jump.when { passes } else { passes.inverse() }
   (taken, not_taken) = @current.inputs.split(edit @store, is_taken)
-  var leaving = Flow { inputs: taken, state: @current.state.only(live_if_taken) }
+  var leaving = Flow { inputs: taken, state: @current.state.only(live[jump.to]) }
   var staying = not_taken
+  landing = landing_of(jump, at)
   if not taken.is_just(no) and @waiting.get(landing) is some(earlier) {
     leaving = merge(edit @store, earlier, leaving)
 
@@ -357,7 +365,7 @@ fn Explorer.branch(
   }
 
   if not leaving.inputs.is_just(no) { @waiting[landing] = leaving }
-  @current = Flow { inputs: staying, state: @current.state.only(live_otherwise) }
+  @current = Flow { inputs: staying, state: @current.state.only(live[at + 1]) }
 }
 
 spec fn Explorer.has_flows_of(self, other: Explorer) -> Bool {

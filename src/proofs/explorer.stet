@@ -65,33 +65,25 @@ spec fn Explorer.is_on_track(self, routine: Routine, at: Int) -> Bool {
   }
 }
 
+spec fn Explorer.has_arrived(self, routine: Routine, at: Size) -> Bool {
+  @is_on_track(routine, at) and every to, _ in @waiting { to.at != at }
+}
+
 spec fn Explorer.can_take(self, step: Step, routine: Routine) -> Bool {
   match step {
     :begin => @is_idle()
-    :arrive_at(landing) =>
-      @is_on_track(routine, landing.at) and (landing.is_short or @has_no_short_jump_to(landing.at))
+    :arrive_at(landing) => @is_on_track(routine, landing.at)
     :execute(at) => at < routine.instructions.size and @has_arrived(routine, at)
   }
 }
 
-spec fn Explorer.has_taken(self, step: Step, routine: Routine) -> Bool {
+spec fn Explorer.has_taken(self, step: Step, routine: Routine, earlier: Explorer) -> Bool {
   match step {
     :begin => @is_on_track(routine, 0)
     :arrive_at(landing) => @is_on_track(routine, landing.at)
-      and @has_no_short_jump_to(landing.at)
-      and not @waiting.has(landing)
+      and every to, _ in @waiting { to != landing and earlier.waiting.has(to) }
     :execute(at) => @is_on_track(routine, at + 1)
   }
-}
-
-spec fn Explorer.has_arrived(self, routine: Routine, at: Size) -> Bool {
-  @is_on_track(routine, at)
-    and @has_no_short_jump_to(at)
-    and not @waiting.has(Landing { at, is_short: false })
-}
-
-spec fn Explorer.has_no_short_jump_to(self, at: Size) -> Bool {
-  not @waiting.has(Landing { at, is_short: true })
 }
 
 spec fn Explorer.can_build(self, formula: Formula) -> Bool {
