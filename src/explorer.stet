@@ -7,7 +7,7 @@
 //
 // The claims follow one starting state, the *probe*, which can be any. Whichever flow has the probe
 // among its inputs would go on to give the outputs that the routine really gives for it.
-part allowed, proofs/explorer
+part allowed, steps, proofs/explorer
 
 import ./assumptions { Assumption, Comparison }
 import ./circuits { State, is_set }
@@ -36,8 +36,6 @@ const max_short_jump = 16
 fn landing_of(jump: Jump, at: Size) -> Landing {
   Landing { at: jump.to, reach: if jump.to - at <= max_short_jump { :short } else { :long } }
 }
-
-type Step = begin | arrive_at(Landing) | execute(Size)
 
 pub type Explorer {
   pub readonly store: Store,
@@ -131,6 +129,39 @@ pub fn Explorer.run(edit self, routine: Routine) {
 
 fn an_input_is_missing() -> never { panic("every allowed input reaches the end of a routine") }
 
+// Returns an allowed input for which two routines leave different values in a place, if any does.
+pub fn Explorer.input_separating(edit self, place: Place) -> Machine? {
+  proved require @is_idle(), @ends.size == 2
+  spec a = (old @ends)[0].probed().value(place)
+  spec b = (old @ends)[1].probed().value(place)
+  claim fails == (Explorer.build_with_room failed _)
+  claim if succeeds { @is_idle() and @keeps_results(old self) }
+  claim if succeeds and result is none and @allowed.answer { a == b }
+
+  for bit in 0..8 {
+    invariant @is_idle() and @keeps_results(old self)
+    invariant if @allowed.answer {
+      every done in 0..bit { is_set(a, done) == is_set(b, done) }
+    }
+
+    first = @build_with_room(:first_where_allowed(place, bit))
+    if @input_between(first, @ends[1].word(place)[bit]) is some(input) { return input }
+  }
+
+  proof same_bits_are_equal(a, b)
+  none
+}
+
+// Returns an input for which two diagrams have different answers.
+fn Explorer.input_between(self, a: Diagram, b: Diagram) -> Machine? {
+  proved require @store.is_ready(), @store.has(a), @store.has(b)
+  claim (result is none) == (a == b)
+  claim if result is none { a.answer == b.answer }
+
+  if a == b { return none }
+  @order.machine_with(@store.separating_levels(a, b))
+}
+
 // Merges in the flows that have jumped to this position.
 fn Explorer.gather_at(edit self, at: Size, routine: Routine, live: [Places]) {
   proved require @is_ready(), @is_on_track(routine, at), liveness.describes(live, routine)
@@ -143,115 +174,6 @@ fn Explorer.gather_at(edit self, at: Size, routine: Routine, live: [Places]) {
 
     @take_with_room(:arrive_at(Landing { at, reach }), routine, live)
   }
-}
-
-// Takes a step. If the store fills up, reclaims what it can and tries once more, so a step that
-// fails has to leave the flows as they were.
-fn Explorer.take_with_room(edit self, step: Step, routine: Routine, live: [Places]) {
-  proved require @is_ready(), @can_take(step, routine), liveness.describes(live, routine)
-  claim @keeps_results(old self)
-  claim if succeeds { @has_taken(step, routine, old self) }
-  claim succeeds == (Explorer.take_step returned _)
-  claim if fails { Explorer.take_step.calls.size == 2 }
-  claim before Explorer.take_step {
-    after Explorer.take_step failed _ { Explorer.reclaim called }
-  }
-
-  if @store.is_worth_reclaiming() { @reclaim() }
-  @take_step(step, routine, live) catch _ {
-    @reclaim()
-    @take_step(step, routine, live)
-  }
-}
-
-fn Explorer.take_step(edit self, step: Step, routine: Routine, live: [Places]) {
-  proved require @is_ready(), @can_take(step, routine), liveness.describes(live, routine)
-  claim @keeps_results(old self) and fails == ran_out()
-  claim if fails { @has_flows_of(old self) }
-  claim if succeeds { @has_taken(step, routine, old self) }
-
-  match step {
-    :begin => @begin(routine, live)
-    :arrive_at(landing) => @arrive_at(landing)
-    :execute(at) => @execute(routine, live, at)
-  }
-}
-
-fn Explorer.reclaim(edit self) {
-  proved require @is_ready()
-  claim never allocates
-  claim @keeps_results(old self) and @means_the_same(old self)
-
-  @store.start_marking()
-  for at, end in @ends {
-    invariant @store.is_paused() and @store.has_diagrams_of(old @store)
-    invariant every done in 0..at { @ends[done].is_marked(@store) }
-
-    end.mark(edit @store)
-  }
-
-  @store.mark(@allowed)
-  @store.mark(@allowed_by_relevant)
-  @store.mark(@allowed_by_latest)
-  @current.mark(edit @store)
-  spec marked = @store
-  for _, flow in @waiting {
-    invariant @store.keeps_marks(marked)
-    invariant every to, done in @waiting { _rest.has(to) or done.is_marked(@store) }
-
-    flow.mark(edit @store)
-  }
-
-  @store.compact()
-  for at, edit end in @ends {
-    invariant every done in 0..at {
-      @ends[done].is_in(@store) and @ends[done].probed() == (old @ends)[done].probed()
-    }
-
-    end = end.relocate(@store)
-  }
-
-  @allowed = @store.relocate(@allowed)
-  @allowed_by_relevant = @store.relocate(@allowed_by_relevant)
-  @allowed_by_latest = @store.relocate(@allowed_by_latest)
-  @current = @current.relocate(@store)
-  relocate_all(edit @waiting, @store)
-  @store.resume()
-}
-
-fn relocate_all(edit flows: Map<Landing, Flow>, store: Store) {
-  proved require every _, flow in flows { flow.can_relocate(store) }
-  claim every to, flow in flows {
-    flow.is_in(store) and (old flows).get(to) is some(was) and flow.probed() == was.probed()
-  }
-
-  for _, edit flow in flows {
-    invariant every to, now in flows {
-      (old flows).get(to) is some(was)
-        and if _rest.has(to) {
-          identical(now, was)
-        } else {
-          now.is_in(store) and now.probed() == was.probed()
-        }
-    }
-
-    flow = flow.relocate(store)
-  }
-}
-
-fn Flow.mark(self, edit store: Store) {
-  proved require store.is_paused(), @is_in(store)
-  claim store.keeps_marks(old store) and @is_marked(store)
-
-  @inputs.mark(edit store)
-  @state.mark(edit store)
-}
-
-fn Flow.relocate(self, store: Store) -> Flow {
-  proved require @can_relocate(store)
-  claim result.is_in(store) and result.probed() == @probed()
-
-  Flow { inputs: @inputs.relocate(store), state: @state.relocate(store) }
 }
 
 fn Explorer.begin(edit self, routine: Routine, live: [Places]) {
