@@ -6,7 +6,7 @@ part of explorer
 pub fn Explorer.narrow_to(edit self, assumption: Assumption) -> Bool {
   proved require @is_idle()
   spec remains = old @allowed.answer and assumption.holds(old @probe)
-  claim fails == (Explorer.build_with_room failed _)
+  claim fails == (Explorer.take_with_room failed _)
   claim if succeeds {
     @is_idle() and @probe == old @probe and @ends.size == old @ends.size
   }
@@ -16,12 +16,12 @@ pub fn Explorer.narrow_to(edit self, assumption: Assumption) -> Bool {
   }
 
   @make_latest(assumption)
-  remaining = @build_with_room(:latest_and_allowed)
+  remaining = @diagram_of(:latest_and_allowed)
   if remaining == no { return false }
 
   @allowed = remaining
   if @relevant_places.has_any_of(assumption) {
-    @allowed_by_relevant = @build_with_room(:latest_and_relevant)
+    @allowed_by_relevant = @diagram_of(:latest_and_relevant)
   }
 
   true
@@ -36,12 +36,12 @@ pub fn Explorer.any_allowed_input(self) -> Machine? {
 // Returns an allowed input that breaks an assumption, if there is one.
 pub fn Explorer.input_breaking(edit self, assumption: Assumption) -> Machine? {
   proved require @is_idle()
-  claim fails == (Explorer.build_with_room failed _)
+  claim fails == (Explorer.take_with_room failed _)
   claim if succeeds { @is_idle() and @keeps_results(old self) }
   claim if succeeds and result is none and @allowed.answer { assumption.holds(@probe) }
 
   @make_latest(assumption)
-  remaining = @build_with_room(:latest_and_allowed)
+  remaining = @diagram_of(:latest_and_allowed)
   @input_between(@allowed, remaining)
 }
 
@@ -50,7 +50,7 @@ fn Explorer.make_latest(edit self, assumption: Assumption) {
   proved require @is_idle()
   claim terminates
   claim never panics except ["deep recursion"]
-  claim fails == (Explorer.build_with_room failed _)
+  claim fails == (Explorer.take_with_room failed _)
   claim if succeeds { @is_idle() and @keeps_results(old self) }
   claim if succeeds { @allowed_by_latest.answer == assumption.holds(@probe) }
 
@@ -61,6 +61,6 @@ fn Explorer.make_latest(edit self, assumption: Assumption) {
       == assumption.comparisons[..at].any(done => done.holds(old @probe))
 
     if @store.is_worth_reclaiming() { @reclaim() }
-    @allowed_by_latest = @build_with_room(:latest_or(comparison))
+    @allowed_by_latest = @diagram_of(:latest_or(comparison))
   }
 }

@@ -17,6 +17,10 @@ import ./liveness { Places, are_alike }
 import ./machine { Computation, Jump, Machine, Place, Routine }
 import ./ordering { Bit, Order }
 
+// The routine that's being run, and the places that are live at each point of it.
+type Pass { routine: read Routine, live: [Places] }
+  claim liveness.describes(@live, @routine)
+
 // The inputs that reach some point in a routine, and what the machine then holds. For any other
 // input, the state means nothing.
 type Flow { inputs: Inputs, state: State }
@@ -108,22 +112,33 @@ pub fn Explorer.run(edit self, routine: Routine) {
 
   @allowed_by_latest = no  // The routine may need its nodes.
   live = liveness.live_places(routine)
-  @take_with_room(:begin, routine, live)
+  pass = Pass { routine, live }
+  @advance(:begin(pass))
   for at in 0..routine.instructions.size {
     invariant @keeps_results(old self) and @is_on_track(routine, at)
 
-    @gather_at(at, routine, live)
+    @gather_at(pass, at)
     if @current.inputs.is_just(no) {
       proof inputs.one_condition_decides(@store, @current.inputs, no)
       continue
     }
 
-    @take_with_room(:execute(at), routine, live)
+    @advance(:execute(pass, at))
   }
 
-  @gather_at(routine.instructions.size, routine, live)
+  @gather_at(pass, routine.instructions.size)
   if not @current.inputs.is_just(@allowed_by_relevant) { an_input_is_missing() }
   proof inputs.one_condition_decides(@store, @current.inputs, @allowed_by_relevant)
+
+  // No instruction is left, so a state that leads to the outputs already holds them.
+  spec end = @current.state.probed()
+  prove if @allowed.answer {
+    every place in routine.outputs { end.value(place) == routine.run(@probe).value(place) }
+  } by {
+    prove leads_to_outputs(routine, routine.instructions.size, end, @probe)
+    prove machine.run_from(routine, routine.instructions.size, end) == end
+  }
+
   @ends.push(@current.state)
 }
 
@@ -134,7 +149,7 @@ pub fn Explorer.input_separating(edit self, place: Place) -> Machine? {
   proved require @is_idle(), @ends.size == 2
   spec a = (old @ends)[0].probed().value(place)
   spec b = (old @ends)[1].probed().value(place)
-  claim fails == (Explorer.build_with_room failed _)
+  claim fails == (Explorer.take_with_room failed _)
   claim if succeeds { @is_idle() and @keeps_results(old self) }
   claim if succeeds and result is none and @allowed.answer { a == b }
 
@@ -144,7 +159,7 @@ pub fn Explorer.input_separating(edit self, place: Place) -> Machine? {
       every done in 0..bit { is_set(a, done) == is_set(b, done) }
     }
 
-    first = @build_with_room(:first_where_allowed(place, bit))
+    first = @diagram_of(:first_where_allowed(place, bit))
     if @input_between(first, @ends[1].word(place)[bit]) is some(input) { return input }
   }
 
@@ -163,31 +178,31 @@ fn Explorer.input_between(self, a: Diagram, b: Diagram) -> Machine? {
 }
 
 // Merges in the flows that have jumped to this position.
-fn Explorer.gather_at(edit self, at: Size, routine: Routine, live: [Places]) {
-  proved require @is_ready(), @is_on_track(routine, at), liveness.describes(live, routine)
+fn Explorer.gather_at(edit self, pass: Pass, at: Size) {
+  proved require @is_ready(), @is_on_track(pass.routine, at)
   claim @keeps_results(old self) and fails == (Explorer.take_with_room failed _)
-  claim if succeeds { @has_arrived(routine, at) }
+  claim if succeeds { @has_arrived(pass.routine, at) }
 
   for count, reach in Reach.all {
-    invariant @keeps_results(old self) and @is_on_track(routine, at)
+    invariant @keeps_results(old self) and @is_on_track(pass.routine, at)
     invariant every to, _ in @waiting { to.at != at or Int(to.reach) >= count }
 
-    @take_with_room(:arrive_at(Landing { at, reach }), routine, live)
+    @advance(:arrive_at(pass, Landing { at, reach }))
   }
 }
 
-fn Explorer.begin(edit self, routine: Routine, live: [Places]) {
-  proved require @is_idle(), liveness.describes(live, routine)
+fn Explorer.begin(edit self, pass: Pass) {
+  proved require @is_idle()
   claim @keeps_results(old self) and fails == ran_out()
   claim if fails { @has_flows_of(old self) }
-  claim if succeeds { @is_on_track(routine, 0) }
+  claim if succeeds { @is_on_track(pass.routine, 0) }
 
   @current = Flow {
     inputs: Inputs(@allowed_by_relevant),
-    state: State.unknown(edit @store, @order, live[0]),
+    state: State.unknown(edit @store, @order, pass.live[0]),
   }
 
-  proof liveness.runs_stay_alike(routine, live, 0, @current.state.probed(), @probe)
+  proof liveness.runs_stay_alike(pass.routine, pass.live, 0, @current.state.probed(), @probe)
 }
 
 fn Explorer.arrive_at(edit self, landing: Landing) {
@@ -211,13 +226,14 @@ fn Explorer.arrive_at(edit self, landing: Landing) {
   _ = @waiting.swap_remove(landing)
 }
 
-fn Explorer.execute(edit self, routine: Routine, live: [Places], at: Size) {
-  proved require at < routine.instructions.size, liveness.describes(live, routine)
-  proved require @is_ready(), @has_arrived(routine, at)
+fn Explorer.execute(edit self, pass: Pass, at: Size) {
+  proved require at < pass.routine.instructions.size
+  proved require @is_ready(), @has_arrived(pass.routine, at)
   claim @keeps_results(old self) and fails == ran_out()
   claim if fails { @has_flows_of(old self) }
-  claim if succeeds { @is_on_track(routine, at + 1) }
+  claim if succeeds { @is_on_track(pass.routine, at + 1) }
 
+  Pass { routine, live } = pass
   spec before = @current.state.probed()
   match routine.instructions[at] {
     :compute(computation) => {

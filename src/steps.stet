@@ -2,7 +2,7 @@
 // what has to fit in the budget.
 part of explorer
 
-type Step = begin | arrive_at(Landing) | execute(Size)
+type Step = begin(Pass) | arrive_at(Pass, Landing) | execute(Pass, Size) | build(Formula)
 
 // A diagram that's built in one step, from those that the explorer holds.
 type Formula =
@@ -12,64 +12,57 @@ type Formula =
   // A bit of an output, from the first routine for an allowed input and from the second otherwise.
   | first_where_allowed(Place, Bit)
 
+// Takes a step through a routine. There may be very many, so this reclaims before it has to.
+inline fn Explorer.advance(edit self, step: Step) {
+  if @store.is_worth_reclaiming() { @reclaim() }
+  _ = @take_with_room(step)
+}
+
+inline fn Explorer.diagram_of(edit self, formula: Formula) -> Diagram {
+  @take_with_room(:build(formula)) else never
+}
+
 // Takes a step. If the store fills up, reclaims what it can and tries once more, so a step that
 // fails has to leave the flows as they were.
-fn Explorer.take_with_room(edit self, step: Step, routine: Routine, live: [Places]) {
-  proved require @is_ready(), @can_take(step, routine), liveness.describes(live, routine)
+fn Explorer.take_with_room(edit self, step: Step) -> Diagram? {
+  proved require @is_ready(), @can_take(step)
   claim @keeps_results(old self)
-  claim if succeeds { @has_taken(step, routine, old self) }
+  claim if succeeds { @has_taken(step, old self, result) }
   claim succeeds == (Explorer.take_step returned _)
   claim if fails { Explorer.take_step.calls.size == 2 }
   claim before Explorer.take_step {
     after Explorer.take_step failed _ { Explorer.reclaim called }
   }
 
-  if @store.is_worth_reclaiming() { @reclaim() }
-  @take_step(step, routine, live) catch _ {
+  @take_step(step) catch _ {
     @reclaim()
-    @take_step(step, routine, live)
+    @take_step(step)
   }
 }
 
-fn Explorer.take_step(edit self, step: Step, routine: Routine, live: [Places]) {
-  proved require @is_ready(), @can_take(step, routine), liveness.describes(live, routine)
+// Returns the diagram, if the step is to build one.
+fn Explorer.take_step(edit self, step: Step) -> Diagram? {
+  proved require @is_ready(), @can_take(step)
   claim @keeps_results(old self) and fails == ran_out()
+  claim if step is :build(_) { @allowed_by_latest.answer == old @allowed_by_latest.answer }
   claim if fails { @has_flows_of(old self) }
-  claim if succeeds { @has_taken(step, routine, old self) }
+  claim if succeeds { @has_taken(step, old self, result) }
 
   match step {
-    :begin => @begin(routine, live)
-    :arrive_at(landing) => @arrive_at(landing)
-    :execute(at) => @execute(routine, live, at)
-  }
-}
-
-// If the store fills up, reclaims what it can and tries once more.
-fn Explorer.build_with_room(edit self, formula: Formula) -> Diagram {
-  proved require @can_build(formula)
-  claim @keeps_results(old self) and @waiting.is_empty()
-  claim @allowed_by_latest.answer == old @allowed_by_latest.answer
-  claim if succeeds {
-    @store.has(result) and result.answer == (old self).answer_to(formula)
+    :begin(pass) => @begin(pass)
+    :arrive_at(_, landing) => @arrive_at(landing)
+    :execute(pass, at) => @execute(pass, at)
+    :build(formula) => return @build(formula)
   }
 
-  claim succeeds == (Explorer.build returned _)
-  claim if fails { Explorer.build.calls.size == 2 }
-  claim before Explorer.build {
-    after Explorer.build failed _ { Explorer.reclaim called }
-  }
-
-  @build(formula) catch _ {
-    @reclaim()
-    @build(formula)
-  }
+  none
 }
 
 fn Explorer.build(edit self, formula: Formula) -> Diagram {
   proved require @can_build(formula)
   claim terminates
   claim never panics except ["deep recursion"]
-  claim @keeps_results(old self) and @waiting.is_empty() and fails == ran_out()
+  claim @keeps_results(old self) and @has_flows_of(old self) and fails == ran_out()
   claim @allowed_by_latest.answer == old @allowed_by_latest.answer
   claim if succeeds {
     @store.has(result) and result.answer == (old self).answer_to(formula)

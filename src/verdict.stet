@@ -79,8 +79,7 @@ pub fn compare(
   claim if fails :assumes_more(at, input) { is_first_broken(before, after, at, input) }
 
   // The answer is undecided exactly when the nodes run out.
-  claim (succeeds and result is :undecided)
-    == (Explorer.run failed _ or Explorer.build_with_room failed _)
+  claim (succeeds and result is :undecided) == (Explorer.take_with_room failed _)
 
   // There's only one store, and it has the budget that was asked for.
   claim Store.new.calls.size <= 1
@@ -174,7 +173,7 @@ fn narrow_inputs(edit explorer: Explorer, before: Routine, after: Routine) {
   proved require explorer.is_idle(),
     explorer.allowed.answer,
     explorer.probe == worst_input(before, after)
-  claim (fails diagram.OutOfNodes) == (Explorer.build_with_room failed _)
+  claim (fails diagram.OutOfNodes) == (Explorer.take_with_room failed _)
   claim if fails BadAssumption.leaves_no_input(at) { is_first_to_leave_none(before.assumed, at) }
   claim never fails BadAssumption.assumes_more(_, _)
   claim if succeeds {
@@ -213,7 +212,7 @@ fn confirm_possible(explorer: Explorer, assumed: [Assumption]) {
 fn check_implied(edit explorer: Explorer, before: Routine, after: Routine) {
   proved require explorer.is_idle(), explorer.probe == worst_input(before, after)
   proved require explorer.allowed.answer == before.allows(explorer.probe)
-  claim (fails diagram.OutOfNodes) == (Explorer.build_with_room failed _)
+  claim (fails diagram.OutOfNodes) == (Explorer.take_with_room failed _)
   claim if fails BadAssumption.assumes_more(at, input) { is_first_broken(before, after, at, input) }
   claim never fails BadAssumption.leaves_no_input(_)
   claim if succeeds { explorer.is_idle() and explorer.keeps_results(old explorer) }
@@ -235,7 +234,7 @@ fn check_implied(edit explorer: Explorer, before: Routine, after: Routine) {
 // Returns none if no allowed input separates the routines in any bit of any output.
 fn separating_input(edit explorer: Explorer, outputs: [Place]) -> Machine? {
   proved require explorer.is_idle(), explorer.ends.size == 2
-  claim fails == (Explorer.build_with_room failed _)
+  claim fails == (Explorer.take_with_room failed _)
   claim if succeeds { explorer.keeps_results(old explorer) }
   claim if succeeds and result is none and explorer.allowed.answer {
     every place in outputs {

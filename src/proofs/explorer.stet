@@ -69,27 +69,33 @@ spec fn Explorer.has_arrived(self, routine: Routine, at: Size) -> Bool {
   @is_on_track(routine, at) and every to, _ in @waiting { to.at != at }
 }
 
-spec fn Explorer.can_take(self, step: Step, routine: Routine) -> Bool {
+spec fn Explorer.can_take(self, step: Step) -> Bool {
   match step {
-    :begin => @is_idle()
-    :arrive_at(landing) => @is_on_track(routine, landing.at)
-    :execute(at) => at < routine.instructions.size and @has_arrived(routine, at)
+    :begin(_) => @is_idle()
+    :arrive_at(pass, landing) => @is_on_track(pass.routine, landing.at)
+    :execute(pass, at) => at < pass.routine.instructions.size and @has_arrived(pass.routine, at)
+    :build(formula) => @can_build(formula)
   }
 }
 
-spec fn Explorer.has_taken(self, step: Step, routine: Routine, earlier: Explorer) -> Bool {
+spec fn Explorer.has_taken(self, step: Step, earlier: Explorer, built: Diagram?) -> Bool {
+  require earlier.can_take(step)
+
   match step {
-    :begin => @is_on_track(routine, 0)
-    :arrive_at(landing) => @is_on_track(routine, landing.at)
+    :begin(pass) => @is_on_track(pass.routine, 0)
+    :arrive_at(pass, landing) => @is_on_track(pass.routine, landing.at)
       and every to, _ in @waiting { to != landing and earlier.waiting.has(to) }
-    :execute(at) => @is_on_track(routine, at + 1)
+    :execute(pass, at) => @is_on_track(pass.routine, at + 1)
+    :build(formula) => @is_idle()
+      and @allowed_by_latest.answer == earlier.allowed_by_latest.answer
+      and built is some(made)
+      and @store.has(made)
+      and made.answer == earlier.answer_to(formula)
   }
 }
 
 spec fn Explorer.can_build(self, formula: Formula) -> Bool {
-  @is_ready()
-    and @waiting.is_empty()
-    and (formula is not :first_where_allowed(_, _) or @ends.size == 2)
+  @is_idle() and (formula is not :first_where_allowed(_, _) or @ends.size == 2)
 }
 
 // What a formula's diagram has to give for the probe.
