@@ -144,23 +144,34 @@ pub fn State.only(self, live: Places) -> State {
   state
 }
 
-// Returns the state with zeros in the registers where another differs, and the bits that were
-// there.
-pub fn State.compared_with(self, other: State) -> (State, List<Diagram>) {
+// Returns this state's bits in the registers where another differs.
+pub fn State.differing_bits(self, other: State) -> List<Diagram> {
   claim every store: Store {
     if @is_in(store) {
-      result.0.is_in(store) and every bit in result.1 { store.has(bit) }
+      every bit in result { store.has(bit) }
     }
   }
 
-  var common = self, differing = List<Diagram>()
+  var bits = List<Diagram>()
   for at, word in @registers {
-    if word == other.registers[at] { continue }
-    common.registers[at] = zero
-    differing.extend(word)
+    if word != other.registers[at] { bits.extend(word) }
   }
 
-  (common, differing)
+  bits
+}
+
+// Returns the state with zeros in the registers where another differs.
+pub fn State.zeroed_where_differing(self, other: State) -> State {
+  claim every store: Store {
+    if @is_in(store) { result.is_in(store) }
+  }
+
+  var state = self
+  for at, word in @registers {
+    if word != other.registers[at] { state.registers[at] = zero }
+  }
+
+  state
 }
 
 pub spec fn State.is_marked(self, store: Store) -> Bool {

@@ -320,8 +320,12 @@ fn merge(edit store: Store, a: Flow, b: Flow) -> Flow {
 
   if b.inputs.is_just(no) { return a }
 
-  (common, differing) = a.state.compared_with(b.state)
-  union = inputs.unite(edit store, a.inputs, b.inputs, differing)
-  state = circuits.choose(edit store, union.is_first, a.state, b.state)
-  Flow { inputs: union.inputs, state: circuits.choose(edit store, union.within, state, common) }
+  union = inputs.unite(edit store, a.inputs, b.inputs, a.state.differing_bits(b.state))
+  merged = circuits.choose(edit store, union.is_first, a.state, b.state)
+
+  // That's already right for the flow's inputs. But outside `within`, where it has none, it still
+  // holds all of b's values, which each later instruction would go on working out. Zeros there take
+  // no nodes. A register that both sides share is left alone, since confining it would be new work.
+  outside = a.state.zeroed_where_differing(b.state)
+  Flow { inputs: union.inputs, state: circuits.choose(edit store, union.within, merged, outside) }
 }

@@ -3,11 +3,22 @@
 // One diagram for all of the conditions can be as large as their sizes multiplied. They're kept
 // apart so that a branch costs about the same, whatever checks came before it: where its two sides
 // meet again, only the conditions that they don't share are needed to tell them apart.
+//
+// The three limits below are rough choices that affect only the cost. Other values would change the
+// time and the nodes that a check takes, and so whether it fits, but never what it finds.
 import random
 import ./diagram { Diagram, Setting, Store, no, ran_out, yes }
 
+// This is enough to check both ends of a range in every register, and any more are combined with
+// the last. Every waiting flow has room for them all, so a larger limit takes more memory.
 const max_conditions = 32
+
+// Diagrams with up to this many nodes aren't worth confining. That's enough for a whole register
+// that depends on one byte, and few enough to count at every merge.
 const max_small_nodes = 1024
+
+// How many guesses are tried before any nodes are spent on a search. If each has an even chance,
+// they all miss once in 256 times. They're all wasted if there's nothing to find, so they're few.
 const guess_count = 8
 
 type Count = Int where 0 <= it <= max_conditions
