@@ -61,7 +61,7 @@ pub fn live_places(routine: Routine) -> List<Places> {
 
 // Returns the places whose starting values may affect the outputs of either routine, or whether the
 // first one allows the input.
-pub fn inputs_of(first: Routine, second: Routine) -> List<Place> {
+pub fn places_that_matter(first: Routine, second: Routine) -> List<Place> {
   live = live_places(first)[0].union(live_places(second)[0])
   named = assumptions.named_by(first.assumed)
   machine.all_places.filter(place => live.has(place) or named.has(place))
@@ -143,9 +143,14 @@ table flags_read(test_made: Test) -> [Bool; flag_count] {
   :less_or_equal  => [true, false, true, true]
 }
 
-// Two starting states that have the same inputs give the same outputs, whatever else they hold.
-pub proof fn only_inputs_matter(first: Routine, second: Routine, a: Machine, b: Machine) {
-  require every place in inputs_of(first, second) { a.value(place) == b.value(place) }
+// Two starting states that agree in the places that matter give the same outputs.
+pub proof fn other_places_change_no_output(
+  first: Routine,
+  second: Routine,
+  a: Machine,
+  b: Machine,
+) {
+  require every place in places_that_matter(first, second) { a.value(place) == b.value(place) }
   claim every place in first.outputs { first.run(a).value(place) == first.run(b).value(place) }
   claim every place in second.outputs { second.run(a).value(place) == second.run(b).value(place) }
 
@@ -154,8 +159,13 @@ pub proof fn only_inputs_matter(first: Routine, second: Routine, a: Machine, b: 
 }
 
 // If one of two such states is allowed, so is the other.
-pub proof fn only_inputs_are_assumed(first: Routine, second: Routine, a: Machine, b: Machine) {
-  require every place in inputs_of(first, second) { a.value(place) == b.value(place) }
+pub proof fn other_places_break_no_assumption(
+  first: Routine,
+  second: Routine,
+  a: Machine,
+  b: Machine,
+) {
+  require every place in places_that_matter(first, second) { a.value(place) == b.value(place) }
   claim first.allows(a) == first.allows(b)
 
   assumptions.only_named_places_matter(first.assumed, a, b)

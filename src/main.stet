@@ -109,14 +109,14 @@ fn run(options: Options) -> Verdict {
       }
   }
 
-  // What's printed is that comparison's verdict, with the inputs that can matter, and nothing else.
+  // What's printed is that comparison's verdict, with the places that can matter, and nothing else.
   claim if succeeds {
     any verdict.compare(first, second, budget, order, _) returned outcome {
       outcome == result
         and io.printed()
           == report.describe(
             outcome,
-            liveness.inputs_of(first, second),
+            liveness.places_that_matter(first, second),
             first.outputs,
             not first.assumed.is_empty(),
             budget,
@@ -151,9 +151,9 @@ fn run(options: Options) -> Verdict {
     fail Refusal { message: explain(mistake, options, before, after) }
   }
 
-  inputs = liveness.inputs_of(before, after)
+  places = liveness.places_that_matter(before, after)
   has_assumptions = not before.assumed.is_empty()
-  text = report.describe(outcome, inputs, before.outputs, has_assumptions, budget, order)
+  text = report.describe(outcome, places, before.outputs, has_assumptions, budget, order)
   io.write_stdout(text) catch e {
     fail Refusal { message: "the verdict couldn't be written: {e.unquoted()}" }
   }

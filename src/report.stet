@@ -6,10 +6,10 @@ import ./verdict { Difference, Reading, Verdict }
 
 const heading = "output  before  after\n"
 
-// `inputs` are the places whose starting values can matter.
+// `places` are those whose starting values can matter.
 pub fn describe(
   outcome: Verdict,
-  inputs: [Place],
+  places: [Place],
   outputs: [Place],
   has_assumptions: Bool,
   budget: Budget,
@@ -22,7 +22,7 @@ pub fn describe(
   claim if outcome is :different(difference) {
     result
       == "different\ninput: "
-        + shown_input(difference.input, inputs)
+        + shown_input(difference.input, places)
         + "\n"
         + heading
         + difference.readings.flat_map(reading => shown_row(reading))
@@ -33,16 +33,16 @@ pub fn describe(
       scope = if has_assumptions { " that the assumptions allow" } else { "" }
       "equal\nThe routines agree on {names(outputs)} for every input{scope}.\n"
     }
-    :different(difference) => "different\ninput: {input_text(difference.input, inputs)}\n{heading}{rows_text(difference.readings)}"
+    :different(difference) => "different\ninput: {input_text(difference.input, places)}\n{heading}{rows_text(difference.readings)}"
     :undecided => "undecided\n{advice(budget, order)}"
   }
 }
 
 pub fn names(places: [Place]) -> Text { places.map(place => place.label()).join(", ") }
 
-spec fn shown_input(input: Machine, inputs: [Place]) -> [u8] {
-  if inputs.is_empty() { return "any" }
-  inputs.flat_map(place => " " + shown_setting(input, place))[1..]
+spec fn shown_input(input: Machine, places: [Place]) -> [u8] {
+  if places.is_empty() { return "any" }
+  places.flat_map(place => " " + shown_setting(input, place))[1..]
 }
 
 spec fn shown_setting(input: Machine, place: Place) -> [u8] {
@@ -74,13 +74,13 @@ spec fn shown_digit(digit: u8) -> u8 {
   if digit < 10 { '0' + digit } else { 'a' + (digit - 10) }
 }
 
-pub fn input_text(input: Machine, inputs: [Place]) -> Text {
-  claim result == shown_input(input, inputs)
+pub fn input_text(input: Machine, places: [Place]) -> Text {
+  claim result == shown_input(input, places)
 
-  if inputs.is_empty() { return "any" }
+  if places.is_empty() { return "any" }
   var text = ""
-  for at, place in inputs {
-    invariant inputs[..at].flat_map(done => " " + shown_setting(input, done))
+  for at, place in places {
+    invariant places[..at].flat_map(done => " " + shown_setting(input, done))
       == if at == 0 { "" } else { " " + text }
     invariant at > 0 or text == ""
 
