@@ -26,7 +26,7 @@ type Line { label: Text?, statement: Statement }
 
 fn Line.is_instruction(self) -> Bool { @statement is :compute(_) | :jump(_) }
 
-const blank = ascii_set(" \t")
+const space_or_tab = ascii_set(" \t")
 
 pub fn parse(text: Str) -> Routine {
   claim if succeeds { spells(read_lines(text), result) }
@@ -190,7 +190,7 @@ fn cut_at_label(line: Str) -> (Str, Str?) {
   (first, rest) = code.cut(':')
   is_in_assumption = rest is not none
     and first.trim().strip_prefix("assume") is some(after)
-    and after.find_in(blank) == 0
+    and after.find_in(space_or_tab) == 0
   if is_in_assumption { (code, none) } else { (first, rest) }
 }
 
@@ -217,7 +217,7 @@ fn statement_in(line: Str) -> Statement {
   code = code_in(line)
   if code.is_empty() { return :blank }
 
-  mnemonic = code[..code.find_in(blank) else code.size]
+  mnemonic = code[..code.find_in(space_or_tab) else code.size]
   listed = code[mnemonic.size..]
   operands = if listed.is_empty() {
     List<Str>()
@@ -393,32 +393,42 @@ fn parse_computation(mnemonic: Str, operands: [Str]) -> Computation {
   Computation { operation, target: parse_register(first), source: parse_source(second) }
 }
 
+// What the functions below accept, in the words of a message.
+const any_register = "a register from r0 to r15"
+pub const any_place = "{any_register}, or z, c, n or v"
+pub const any_byte = "a number from -128 to 255"
+
 fn register_of(word: Str) -> Register? {
   register = try Register.of(try (try word.strip_prefix("r")).parse_digits(10))
   if word == "r{register}" { register } else { none }
 }
 
 fn parse_register(word: Str) -> Register {
-  register_of(word) else fail BadLine { message: "`{word}` isn't a register from r0 to r15" }
+  register_of(word) else fail BadLine { message: "`{word}` isn't {any_register}" }
+}
+
+pub fn place_of(word: Str) -> Place? {
+  if register_of(word) is some(register) { return :register(register) }
+  :flag(try machine.Flag.from_name(word))
 }
 
 fn parse_place(word: Str) -> Place {
-  if register_of(word) is some(register) { return :register(register) }
-  flag = machine.Flag.from_name(word)
-    else fail BadLine { message: "`{word}` isn't a register from r0 to r15, or z, c, n or v" }
-  :flag(flag)
+  place_of(word) else fail BadLine { message: "`{word}` isn't {any_place}" }
+}
+
+pub fn byte_of(word: Str) -> u8? {
+  number = try number_of(word)
+  if not -128 <= number <= 255 { return none }
+  u8.wrap(number)  // A negative number stands for its two's complement.
 }
 
 fn parse_source(word: Str) -> Source {
   if register_of(word) is some(register) { return :register(register) }
-  if number_of(word) is some(number) and -128 <= number <= 255 {
-    return :constant(u8.wrap(number))  // A negative number stands for its two's complement.
-  }
-
-  fail BadLine { message: "`{word}` isn't a register from r0 to r15, or a number from -128 to 255" }
+  if byte_of(word) is some(byte) { return :constant(byte) }
+  fail BadLine { message: "`{word}` isn't {any_register}, or {any_byte}" }
 }
 
-pub fn number_of(word: Str) -> Int? {
+fn number_of(word: Str) -> Int? {
   if word.strip_prefix("0x") is some(digits) { return digits.parse_digits(16) }
   if word.strip_prefix("0b") is some(digits) { return digits.parse_digits(2) }
   word.to_int()

@@ -25,17 +25,14 @@ fn read_settings(text: Str) -> List<Setting> { text.words().map(word => parse_se
 fn parse_setting(word: Str) -> Setting {
   (name, some(digits)) = word.cut('=')
     else fail BadInput { message: "`{word}` isn't a setting such as `r0=0xc8`" }
-  place = machine.all_places.first_where(each => each.label() == name) else fail BadInput {
-    message: "`{word}` doesn't set a register from r0 to r15, or z, c, n or v",
+  place = assembly.place_of(name)
+    else fail BadInput { message: "`{word}` doesn't set {assembly.any_place}" }
+  if assembly.byte_of(digits) is some(value) and (place is :register(_) or value <= 1) {
+    return Setting { place, value }
   }
 
-  (lowest, highest) = if place is :flag(_) { (0, 1) } else { (-128, 255) }
-  if assembly.number_of(digits) is some(number) and lowest <= number <= highest {
-    // A negative number stands for its two's complement.
-    return Setting { place, value: u8.wrap(number) }
-  }
-
-  fail BadInput { message: "`{word}` needs a number from {lowest} to {highest}" }
+  wanted = if place is :flag(_) { "a number from 0 to 1" } else { assembly.any_byte }
+  fail BadInput { message: "`{word}` needs {wanted}" }
 }
 
 fn machine_with(settings: [Setting]) -> Machine {
