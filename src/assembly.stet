@@ -1,7 +1,7 @@
 // Reads a routine from its assembly text. README.md describes the language.
 part assume_line
 
-import ./assumptions { Assumption, Comparison, Operand, Relation, Value }
+import ./assumptions { Assumption, Comparison, Operand, Relation, Value, is_flag }
 import ./machine {
   Computation, Instruction, Jump, Machine, Operation, Place, Register, Routine, Source, Test,
 }

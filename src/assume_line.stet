@@ -39,8 +39,6 @@ fn cut_at_relation(text: Str) -> (Str, Relation, Str) {
   (text[..start], relation, text[end..])
 }
 
-fn is_flag(value: Value) -> Bool { value[0] is :flag(_) }
-
 fn parse_value(word: Str) -> Value {
   if not word.has(':') { return [parse_place(word)] }
 
@@ -59,7 +57,7 @@ fn parse_operand(word: Str, left: Value, is_signed: Bool) -> Operand {
   claim if succeeds { result.fits(left, is_signed) }
 
   lowest = assumptions.lowest(left, is_signed)
-  highest = if is_flag(left) { 1 } else { assumptions.highest(left, is_signed) }
+  highest = assumptions.highest(left, is_signed)
   if number_of(word) is some(number) and lowest <= number <= highest { return :number(number) }
   if word.get(0) is some(initial) and initial.is_letter() {
     value = parse_value(word)

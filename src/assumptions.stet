@@ -7,6 +7,8 @@ import ./machine { Machine, Place }
 // A flag, or one to four registers that hold one number, high byte first.
 pub type Value = List<Place> where 1 <= it.size <= 4
 
+pub fn is_flag(value: Value) -> Bool { value[0] is :flag(_) }
+
 pub table Relation | symbol: Str {
   equal            | "=="
   unequal          | "!="
@@ -40,7 +42,7 @@ pub data Comparison {
   right: Operand,
 } where right.fits(left, is_signed)
 
-// Says whether an operand has a value's size, or is a number that its bytes could hold.
+// Says whether an operand has a value's size, or is a number in its range.
 pub fn Operand.fits(self, left: Value, is_signed: Bool) -> Bool {
   match self {
     :value(value) => value.size == left.size
@@ -55,7 +57,9 @@ pub fn lowest(value: Value, is_signed: Bool) -> Int {
   if is_signed { -span(value) / 2 } else { 0 }
 }
 
-pub fn highest(value: Value, is_signed: Bool) -> Int { lowest(value, is_signed) + span(value) - 1 }
+pub fn highest(value: Value, is_signed: Bool) -> Int {
+  if is_flag(value) { 1 } else { lowest(value, is_signed) + span(value) - 1 }
+}
 
 fn bits_of(value: Value, start: Machine) -> u32 {
   claim result < span(value)
