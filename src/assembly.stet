@@ -396,7 +396,7 @@ fn parse_computation(mnemonic: Str, operands: [Str]) -> Computation {
 // What the functions below accept, in the words of a message.
 const any_register = "a register from r0 to r15"
 pub const any_place = "{any_register}, or z, c, n or v"
-pub const any_byte = "a number from -128 to 255"
+pub const any_constant = "a number from -128 to 255"
 
 fn register_of(word: Str) -> Register? {
   register = try Register.of(try (try word.strip_prefix("r")).parse_digits(10))
@@ -416,7 +416,7 @@ fn parse_place(word: Str) -> Place {
   place_of(word) else fail BadLine { message: "`{word}` isn't {any_place}" }
 }
 
-pub fn byte_of(word: Str) -> u8? {
+pub fn constant_of(word: Str) -> u8? {
   number = try number_of(word)
   if not -128 <= number <= 255 { return none }
   u8.wrap(number)  // A negative number stands for its two's complement.
@@ -424,8 +424,8 @@ pub fn byte_of(word: Str) -> u8? {
 
 fn parse_source(word: Str) -> Source {
   if register_of(word) is some(register) { return :register(register) }
-  if byte_of(word) is some(byte) { return :constant(byte) }
-  fail BadLine { message: "`{word}` isn't {any_register}, or {any_byte}" }
+  if constant_of(word) is some(byte) { return :constant(byte) }
+  fail BadLine { message: "`{word}` isn't {any_register}, or {any_constant}" }
 }
 
 fn number_of(word: Str) -> Int? {

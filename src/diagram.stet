@@ -7,8 +7,8 @@
 // - no node has two equal edges, and no two nodes are the same
 // - a low edge is never inverted.
 //
-// The claims say what a diagram means by its answer for one setting of the variables, the store's
-// *probe*. That can be any setting, and the code can't read it, so they cover them all.
+// The claims say what a diagram means by its answer for one assignment of the variables, the
+// store's *probe*. That can be any of them, and the code can't read it, so they cover them all.
 part proofs/diagram
 
 const level_bits = 8
@@ -86,7 +86,7 @@ pub type Budget = Int where min_budget <= it <= max_budget
 pub data OutOfNodes {}
 
 // A value for each level.
-pub type Setting = [Bool; leaf_level + 1]
+pub type Assignment = [Bool; leaf_level + 1]
 
 // It can't be copied, since a copy would take a second budget.
 pub unique type Store {
@@ -106,7 +106,7 @@ pub unique type Store {
   misses: Int = 0,
   // How many nodes the latest `compact` kept.
   survivors: Size = 0,
-  pub readonly probe: ProofOnly<Setting>,
+  pub readonly probe: ProofOnly<Assignment>,
   // Each node's answer for the probe.
   answers: ProofOnly<List<Bool>> = proof_only([false]),
 }
@@ -159,9 +159,9 @@ pub spec fn Store.has_diagrams_of(self, earlier: Store) -> Bool {
 pub spec fn Store.keeps(self, earlier: Store) -> Bool { @is_ready() and @has_diagrams_of(earlier) }
 
 // For a caller that proves nothing, such as a test.
-fn any_probe() -> ProofOnly<Setting> { proof_only([false; leaf_level + 1]) }
+fn any_probe() -> ProofOnly<Assignment> { proof_only([false; leaf_level + 1]) }
 
-pub fn Store.new(budget: Budget, probe: ProofOnly<Setting> = any_probe()) -> Store {
+pub fn Store.new(budget: Budget, probe: ProofOnly<Assignment> = any_probe()) -> Store {
   claim result.budget == budget and result.probe == probe and result.is_ready()
 
   capacity = budget / bytes_per_node
@@ -632,7 +632,7 @@ pub fn Store.evaluate(self, diagram: Diagram, values: [Bool]) -> Bool {
 }
 
 // Makes a diagram answer yes, unless it's `no`, by changing each value that would rule that out.
-pub fn Store.satisfy(self, diagram: Diagram, edit values: Setting) {
+pub fn Store.satisfy(self, diagram: Diagram, edit values: Assignment) {
   proved require @is_ready(), @has(diagram)
 
   var edge = diagram.edge

@@ -147,7 +147,7 @@ test "values are made to satisfy a diagram, and are left alone if they already d
   for _ in 0..30 {
     sample = combine(edit store, edit rng, samples)
     start = values_in(rng.below(64))
-    var values: Setting = [false; leaf_level + 1]
+    var values: Assignment = [false; leaf_level + 1]
     for level, value in start { values[level] = value }
     store.satisfy(sample.diagram, edit values)
     expect store.evaluate(sample.diagram, values) == (sample.truth != 0)

@@ -78,7 +78,7 @@ pub fn Explorer.new(
   claim result.probe == probe and result.store.budget == budget
 
   Explorer {
-    store: Store(budget, proof_only(order.setting_of(probe))),
+    store: Store(budget, proof_only(order.assignment_of(probe))),
     order,
     probe,
     relevant_places,

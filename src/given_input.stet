@@ -27,11 +27,11 @@ fn parse_setting(word: Str) -> Setting {
     else fail BadInput { message: "`{word}` isn't a setting such as `r0=0xc8`" }
   place = assembly.place_of(name)
     else fail BadInput { message: "`{word}` doesn't set {assembly.any_place}" }
-  if assembly.byte_of(digits) is some(value) and (place is :register(_) or value <= 1) {
+  if assembly.constant_of(digits) is some(value) and (place is :register(_) or value <= 1) {
     return Setting { place, value }
   }
 
-  wanted = if place is :flag(_) { "a number from 0 to 1" } else { assembly.any_byte }
+  wanted = if place is :flag(_) { "a number from 0 to 1" } else { assembly.any_constant }
   fail BadInput { message: "`{word}` needs {wanted}" }
 }
 

@@ -7,7 +7,7 @@
 // The three limits below are rough choices that affect only the cost. Other values would change the
 // time and the nodes that a check takes, and so whether it fits, but never what it finds.
 import random
-import ./diagram { Diagram, Setting, Store, no, ran_out, yes }
+import ./diagram { Diagram, Assignment, Store, no, ran_out, yes }
 
 // This is enough to check both ends of a range in every register, and any more are combined with
 // the last. Every waiting flow has room for them all, so a larger limit takes more memory.
@@ -90,8 +90,8 @@ fn Inputs.plus(self, edit store: Store, condition: Diagram) -> Inputs {
 
 const guesses = make_guesses()
 
-fn make_guesses() -> [Setting; guess_count] {
-  var rng = random.new(1), made: [Setting; guess_count] = [[false; 256]; guess_count]
+fn make_guesses() -> [Assignment; guess_count] {
+  var rng = random.new(1), made: [Assignment; guess_count] = [[false; 256]; guess_count]
   for edit guess in made {
     for edit value in guess { value = rng.below(2) == 1 }
   }

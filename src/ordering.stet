@@ -1,6 +1,6 @@
 // Gives each bit of the machine's starting state its level in the diagrams. The order can't turn
 // equal into different, but it decides how many nodes are needed to tell which it is.
-import ./diagram { Level, Setting }
+import ./diagram { Level, Assignment }
 import ./liveness
 import ./machine { Flag, Machine, Register, Routine, flag_count, register_count }
 
@@ -51,28 +51,28 @@ pub fn Order.bit_level(self, register: Register, bit: Bit) -> Level {
 }
 
 // Says that each bit of a starting state is the value of its level.
-pub spec fn Order.encodes(self, setting: Setting, start: Machine) -> Bool {
-  (every flag: Flag { setting[flag_level(flag)] == start.flag(flag) })
+pub spec fn Order.encodes(self, assignment: Assignment, start: Machine) -> Bool {
+  (every flag: Flag { assignment[flag_level(flag)] == start.flag(flag) })
     and every register in 0..register_count {
       every bit in 0..8 {
-        setting[@bit_level(register, bit)] == ((start.registers[register] >> bit) & 1 == 1)
+        assignment[@bit_level(register, bit)] == ((start.registers[register] >> bit) & 1 == 1)
       }
     }
 }
 
-pub spec fn Order.setting_of(self, start: Machine) -> Setting {
+pub spec fn Order.assignment_of(self, start: Machine) -> Assignment {
   opaque
 
   claim @encodes(result, start)
 
-  var setting: Setting = [false; 256]
+  var assignment: Assignment = [false; 256]
   for level in 0..level_count {
-    invariant every done in 0..level { setting[done] == @value_at(done, start) }
+    invariant every done in 0..level { assignment[done] == @value_at(done, start) }
 
-    setting[level] = @value_at(level, start)
+    assignment[level] = @value_at(level, start)
   }
 
-  setting
+  assignment
 }
 
 spec fn Order.value_at(self, level: Int, start: Machine) -> Bool {

@@ -19,19 +19,19 @@ spec fn choice(answers: [Bool], condition: u32, high: u32, low: u32) -> Bool {
   if answer_of(answers, condition) { answer_of(answers, high) } else { answer_of(answers, low) }
 }
 
-spec fn node_answer(node: Node, answers: [Bool], probe: Setting) -> Bool {
+spec fn node_answer(node: Node, answers: [Bool], probe: Assignment) -> Bool {
   answer_of(answers, if probe[node.level()] { node.high() } else { node.low() })
 }
 
 // Only the leaf is its own child.
-spec fn node_is_right(node: Node, index: Int, answers: [Bool], probe: Setting) -> Bool {
+spec fn node_is_right(node: Node, index: Int, answers: [Bool], probe: Assignment) -> Bool {
   0 <= index < answers.size
     and node.low() >> 1 < max(index, 1)
     and node.high() >> 1 < max(index, 1)
     and answers[index] == node_answer(node, answers, probe)
 }
 
-spec fn nodes_are_right(nodes: [Node], answers: [Bool], probe: Setting) -> Bool {
+spec fn nodes_are_right(nodes: [Node], answers: [Bool], probe: Assignment) -> Bool {
   answers.size <= nodes.size
     and every index in 0..answers.size { node_is_right(nodes[index], index, answers, probe) }
 }
