@@ -4,14 +4,12 @@ import io
 import settings
 import system
 import ./assembly
-import ./assumptions
 import ./diagram { Budget, max_budget, min_budget }
 import ./given_input
-import ./liveness
-import ./machine { Machine, Routine }
+import ./machine { Machine }
 import ./ordering { Order }
-import ./report
-import ./verdict { BadAssumption, Verdict }
+import ./report { Job, Listing }
+import ./verdict { Verdict }
 
 // Proves that two routines give the same outputs, or finds an input for which they don't. Exits
 // with 0 if they're equal, 1 if they're different, 2 for an error and 3 if it's undecided.
@@ -61,46 +59,31 @@ fn parse_given(options: Options) -> Machine? {
   given_input.parse(text) catch e { fail Refusal { message: "--try: {e.message}" } }
 }
 
-fn read_routine(file: cli.File) -> Routine {
+fn read_routine(file: cli.File) -> Listing {
   claim if succeeds {
     any io.read_text(path, _) returned text {
-      path == file.path() and result == assembly.parse(text)
+      path == file.path() and result.routine == assembly.parse(text)
     }
   }
 
   text = io.read_text(file.path()) catch e { fail Refusal { message: "{e.unquoted()}" } }
-  assembly.parse(text) catch e {
-    place = if e.line is some(line) { "{file}:{line}" } else { "{file}" }
-    fail Refusal { message: "{place}: {e.message}" }
+  routine = assembly.parse(text) catch e {
+    fail Refusal { message: report.located("{file}", e.line, e.message) }
   }
-}
 
-fn explain(mistake: BadAssumption, options: Options, before: Routine, after: Routine) -> Text {
-  match mistake {
-    :leaves_no_input(at) => {
-      "{options.before}:{before.assumed[at].line}: no input meets the assumptions up to here"
-    }
-    :assumes_more(at, input) => {
-      broken = after.assumed[at]
-      shown = report.input_text(input, assumptions.named_by(before.assumed + [broken]))
-      "{options.after}:{broken.line}: assumes more than {options.before}, which allows {shown}"
-    }
-  }
-}
-
-fn warn_if_ruled_out(input: Machine, file: cli.File, before: Routine) {
-  broken = before.assumed.first_where(assumption => not assumption.holds(input)) else return
-  shown = report.input_text(input, assumptions.named_by([broken]))
-  message = "{file}:{broken.line}: the input from --try breaks this assumption, with {shown}"
-  Log.line("agree: {system.unquoted_line(message)}")
+  Listing { file: "{file}", routine }
 }
 
 fn run(options: Options) -> Verdict {
   // What's compared is what the two files hold, in the right order and within the given budget.
   // The input that's tried is the one from --try, and no other was given.
   claim before verdict.compare(first, second, budget, _, input) {
-    (any read_routine(file) returned routine { file == options.before and routine == first })
-      and (any read_routine(file) returned routine { file == options.after and routine == second })
+    (any read_routine(file) returned listing {
+      file == options.before and listing.routine == first
+    })
+      and (any read_routine(file) returned listing {
+        file == options.after and listing.routine == second
+      })
       and budget == parse_budget(options.memory)
       and if options.given is [text] {
         input == given_input.parse(text)
@@ -109,19 +92,17 @@ fn run(options: Options) -> Verdict {
       }
   }
 
-  // What's printed is that comparison's verdict, with the places that can matter, and nothing else.
+  // What's printed is that comparison's verdict, described for the same job, and nothing else.
   claim if succeeds {
     any verdict.compare(first, second, budget, order, _) returned outcome {
-      outcome == result
-        and io.printed()
-          == report.describe(
-            outcome,
-            liveness.places_that_matter(first, second),
-            first.outputs,
-            not first.assumed.is_empty(),
-            budget,
-            order,
-          ).bytes
+      job = Job {
+        before: Listing { file: "{options.before}", routine: first },
+        after: Listing { file: "{options.after}", routine: second },
+        budget,
+        order,
+      }
+
+      outcome == result and io.printed() == report.describe(outcome, job).bytes
     }
   }
 
@@ -141,24 +122,24 @@ fn run(options: Options) -> Verdict {
   given = parse_given(options)
   before = read_routine(options.before)
   after = read_routine(options.after)
-  if before.outputs != after.outputs {
-    first = "{options.before} observes {report.names(before.outputs)}"
-    fail Refusal { message: "{first}, but {options.after} observes {report.names(after.outputs)}" }
+  if before.routine.outputs != after.routine.outputs {
+    fail Refusal { message: report.mismatched_outputs(before, after) }
   }
 
-  order = options.order else ordering.suggest(before, after)
-  outcome = verdict.compare(before, after, budget, order, given) catch mistake {
-    fail Refusal { message: explain(mistake, options, before, after) }
+  order = options.order else ordering.suggest(before.routine, after.routine)
+  outcome = verdict.compare(before.routine, after.routine, budget, order, given) catch mistake {
+    fail Refusal { message: report.explain(mistake, before, after) }
   }
 
-  places = liveness.places_that_matter(before, after)
-  has_assumptions = not before.assumed.is_empty()
-  text = report.describe(outcome, places, before.outputs, has_assumptions, budget, order)
-  io.write_stdout(text) catch e {
+  job = Job { before, after, budget, order }
+  io.write_stdout(report.describe(outcome, job)) catch e {
     fail Refusal { message: "the verdict couldn't be written: {e.unquoted()}" }
   }
 
-  if given is some(input) { warn_if_ruled_out(input, options.before, before) }
+  if given is some(input) and report.warning_for(input, job.before) is some(warning) {
+    Log.line("agree: {system.unquoted_line(warning)}")
+  }
+
   outcome
 }
 

@@ -2,7 +2,7 @@
 import random
 import server/scenarios { CommandResult, run_command, start_command, write_file }
 import ./helpers { pick, random_comparison, random_registers, random_start, wide_pair }
-import ./machine { Machine, Place }
+import ./machine { Machine, Place, Routine }
 import ./writer { assumption_text, file_of, lines_of, name_of }
 
 const files: List<(Str, [u8])> = [

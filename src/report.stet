@@ -1,44 +1,93 @@
-// Puts a verdict into words. The first line is always the verdict alone, for scripts to read.
+// Puts results into words: a verdict, a mistake in the routines, or a warning.
+import ./assumptions
 import ./diagram { Budget }
-import ./machine { Machine, Place }
+import ./liveness
+import ./machine { Machine, Place, Routine }
 import ./ordering { Order }
-import ./verdict { Difference, Reading, Verdict }
+import ./verdict { BadAssumption, Difference, Reading, Verdict }
+
+// A routine, and the name of the file that it was read from.
+pub data Listing { file: Text, routine: Routine }
+
+// What a verdict is about.
+pub data Job { before: Listing, after: Listing, budget: Budget, order: Order }
 
 const heading = "output  before  after\n"
 
-// `places` are those whose starting values can matter.
-pub fn describe(
-  outcome: Verdict,
-  places: [Place],
-  outputs: [Place],
-  has_assumptions: Bool,
-  budget: Budget,
-  order: Order,
-) -> Text {
+// The first line is always the verdict alone, for scripts to read.
+pub fn describe(outcome: Verdict, job: Job) -> Text {
   claim result.starts_with("equal\n") == (outcome is :equal)
   claim result.starts_with("undecided\n") == (outcome is :undecided)
 
-  // A difference shows its own input and readings, all of them, and nothing else.
+  // A difference shows its own input in the places that matter, all its readings, and nothing else.
   claim if outcome is :different(difference) {
     result
       == "different\ninput: "
-        + shown_input(difference.input, places)
+        + shown_input(
+          difference.input,
+          liveness.places_that_matter(job.before.routine, job.after.routine),
+        )
         + "\n"
         + heading
         + difference.readings.flat_map(reading => shown_row(reading))
   }
 
   match outcome {
-    :equal => {
-      scope = if has_assumptions { " that the assumptions allow" } else { "" }
-      "equal\nThe routines agree on {names(outputs)} for every input{scope}.\n"
+    :equal => "equal\n{agreement(job.before.routine)}"
+    :different(difference) => {
+      places = liveness.places_that_matter(job.before.routine, job.after.routine)
+      input = input_text(difference.input, places)
+      "different\ninput: {input}\n{heading}{rows_text(difference.readings)}"
     }
-    :different(difference) => "different\ninput: {input_text(difference.input, places)}\n{heading}{rows_text(difference.readings)}"
-    :undecided => "undecided\n{advice(budget, order)}"
+    :undecided => "undecided\n{advice(job.budget, job.order)}"
   }
 }
 
-pub fn names(places: [Place]) -> Text { places.map(place => place.label()).join(", ") }
+fn agreement(before: Routine) -> Text {
+  scope = if before.assumed.is_empty() { "" } else { " that the assumptions allow" }
+  "The routines agree on {names(before.outputs)} for every input{scope}.\n"
+}
+
+fn advice(budget: Budget, order: Order) -> Text {
+  other: Order = if order is :bits { :registers } else { :bits }
+  more = if budget < diagram.max_budget { ", or a larger --memory" } else { "" }
+  "The diagrams don't fit in {size_text(budget)}. Try --order {other.name}{more}.\n"
+}
+
+pub fn explain(mistake: BadAssumption, before: Listing, after: Listing) -> Text {
+  assumed = before.routine.assumed
+  match mistake {
+    :leaves_no_input(at) => {
+      located(before.file, assumed[at].line, "no input meets the assumptions up to here")
+    }
+    :assumes_more(at, input) => {
+      broken = after.routine.assumed[at]
+      shown = input_text(input, assumptions.named_by(assumed + [broken]))
+      located(after.file, broken.line, "assumes more than {before.file}, which allows {shown}")
+    }
+  }
+}
+
+pub fn mismatched_outputs(before: Listing, after: Listing) -> Text {
+  (first, second) = (names(before.routine.outputs), names(after.routine.outputs))
+  "{before.file} observes {first}, but {after.file} observes {second}"
+}
+
+// Names the first assumption that the input from --try breaks.
+pub fn warning_for(input: Machine, before: Listing) -> Text? {
+  claim (result is none) == before.routine.allows(input)
+
+  broken = try before.routine.assumed.first_where(assumption => not assumption.holds(input))
+  shown = input_text(input, assumptions.named_by([broken]))
+  located(before.file, broken.line, "the input from --try breaks this assumption, with {shown}")
+}
+
+// The line is none for a message about the whole file.
+pub fn located(file: Str, line: Int?, message: Str) -> Text {
+  if line is some(number) { "{file}:{number}: {message}" } else { "{file}: {message}" }
+}
+
+fn names(places: [Place]) -> Text { places.map(place => place.label()).join(", ") }
 
 spec fn shown_input(input: Machine, places: [Place]) -> [u8] {
   if places.is_empty() { return "any" }
@@ -107,12 +156,6 @@ fn row_text(reading: Reading) -> Text {
   (before, after) = (value_text(place, reading.before), value_text(place, reading.after))
   last = if reading.before == reading.after { after } else { "{after.pad_end(7)}<- differs" }
   "{place.label().pad_end(8)}{before.pad_end(8)}{last}\n"
-}
-
-fn advice(budget: Budget, order: Order) -> Text {
-  other: Order = if order is :bits { :registers } else { :bits }
-  more = if budget < diagram.max_budget { ", or a larger --memory" } else { "" }
-  "The diagrams don't fit in {size_text(budget)}. Try --order {other.name}{more}.\n"
 }
 
 const hex_digits = "0123456789abcdef"
