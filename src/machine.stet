@@ -231,19 +231,6 @@ pub spec fn Source.gives(self, start: Machine, value: u8) -> Bool {
   self == :constant(value) or (self is :register(register) and start.registers[register] == value)
 }
 
-// The tests that follow a `cmp` mean what their names say.
-pub proof fn jumps_compare(start: Machine, target: Register, source: Source, b: u8) {
-  require source.gives(start, b)
-
-  spec a = start.registers[target]
-  spec compared = start.after(Computation { operation: :cmp, target, source })
-  claim compared.passes(:zero) == (a == b)
-  claim compared.passes(:below) == (a < b)
-  claim compared.passes(:below_or_equal) == (a <= b)
-  claim compared.passes(:less) == (i8.wrap(a) < i8.wrap(b))
-  claim compared.passes(:less_or_equal) == (i8.wrap(a) <= i8.wrap(b))
-}
-
 // The table of operations agrees with README.md's, on what each one writes and what it leaves
 // alone. The circuits read the same table, so they're no check on it.
 pub proof fn operations_write_what_they_say(

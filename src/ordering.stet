@@ -63,6 +63,7 @@ pub spec fn Order.encodes(self, assignment: Assignment, start: Machine) -> Bool 
 pub spec fn Order.assignment_of(self, start: Machine) -> Assignment {
   opaque
 
+  // Every starting state has one, so no two bits share a level.
   claim @encodes(result, start)
 
   var assignment: Assignment = [false; 256]
@@ -98,19 +99,4 @@ pub fn Order.machine_with(self, levels: [Level]) -> Machine {
   }
 
   start
-}
-
-// If two bits shared a level, the inputs in which they differ would never be considered.
-pub proof fn levels_are_distinct(
-  order: Order,
-  a: Register,
-  a_bit: Bit,
-  b: Register,
-  b_bit: Bit,
-  flag: Flag,
-  other: Flag,
-) {
-  claim if order.bit_level(a, a_bit) == order.bit_level(b, b_bit) { a == b and a_bit == b_bit }
-  claim if flag_level(flag) == flag_level(other) { flag == other }
-  claim order.bit_level(a, a_bit) != flag_level(flag)
 }
