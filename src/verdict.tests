@@ -106,36 +106,44 @@ fn assuming_pair(seed: u32) -> (Routine, Routine) {
   (Routine { ..before, assumed }, Routine { ..after, assumed: kept })
 }
 
-type Answer = equal | different | undecided | leaves_no_input(Int) | assumes_more(Int)
+// A verdict, or the mistake that was found in its place.
+type Answer = verdict(Verdict) | mistake(BadAssumption)
 
-fn answer_of(before: Routine, after: Routine, budget: Budget, order: Order) -> Answer {
-  verdict = compare(before, after, budget, order) catch mistake {
-    return match mistake {
-      :leaves_no_input(at) => :leaves_no_input(at)
-      :assumes_more(at, _) => :assumes_more(at)
-    }
-  }
+fn answer_of(
+  before: Routine,
+  after: Routine,
+  budget: Budget,
+  order: Order,
+  given: Machine? = none,
+) -> Answer {
+  verdict = compare(before, after, budget, order, given) catch mistake { return :mistake(mistake) }
+  :verdict(verdict)
+}
 
-  match verdict {
-    :equal => :equal
-    :different(_) => :different
-    :undecided => :undecided
+// Leaves out the input that's shown, since any of several may be right.
+fn Answer.gist(self) -> Text {
+  match self {
+    :verdict(:equal) => "equal"
+    :verdict(:different(_)) => "different"
+    :verdict(:undecided) => "undecided"
+    :mistake(:leaves_no_input(at)) => "{at} leaves no input"
+    :mistake(:assumes_more(at, _)) => "{at} assumes more"
   }
 }
 
-// The plain version keeps a list of the inputs that are still allowed.
-fn plain_answer(before: Routine, after: Routine) -> Answer {
+// The plain version of an answer's gist keeps a list of the inputs that are still allowed.
+fn plain_answer(before: Routine, after: Routine) -> Text {
   var inputs = small_inputs()
   for at, assumption in before.assumed {
     inputs.retain(input => assumption.holds(input))
-    if inputs.is_empty() { return :leaves_no_input(at) }
+    if inputs.is_empty() { return "{at} leaves no input" }
   }
 
   for at, assumption in after.assumed {
-    if inputs.any(input => not assumption.holds(input)) { return :assumes_more(at) }
+    if inputs.any(input => not assumption.holds(input)) { return "{at} assumes more" }
   }
 
-  if inputs.all(input => agree_at(before, after, input)) { :equal } else { :different }
+  if inputs.all(input => agree_at(before, after, input)) { "equal" } else { "different" }
 }
 
 test "with assumptions, the answer is the one from trying every input, or none in a small budget" (
@@ -144,11 +152,11 @@ test "with assumptions, the answer is the one from trying every input, or none i
 ) {
   (before, after) = assuming_pair(seed)
   expected = plain_answer(before, after)
-  expect answer_of(before, after, ample, order) == expected
+  expect answer_of(before, after, ample, order).gist() == expected
   var budget = diagram.min_budget
   while budget < 1 << 17 {
     answer = answer_of(before, after, budget, order)
-    expect answer == expected or answer is :undecided
+    expect answer.gist() == expected or answer is :verdict(:undecided)
     budget += budget / 4
   }
 }
@@ -156,12 +164,12 @@ test "with assumptions, the answer is the one from trying every input, or none i
 test "the pairs with assumptions have plenty of each answer, and some are equal only by them" {
   pairs = List.filled_by(400, seed => assuming_pair(u32(seed)))
   answers = pairs.map(((before, after)) => answer_of(before, after, ample, :bits))
-  expect answers.count(answer => answer is :different) >= 50
-  expect answers.count(answer => answer is :leaves_no_input(_)) >= 20
-  expect answers.count(answer => answer is :assumes_more(_)) >= 20
+  expect answers.count(answer => answer is :verdict(:different(_))) >= 50
+  expect answers.count(answer => answer is :mistake(:leaves_no_input(_))) >= 20
+  expect answers.count(answer => answer is :mistake(:assumes_more(_, _))) >= 20
   var rescued = 0
   for at, (before, after) in pairs {
-    if answers[at] is :equal and not agree_everywhere(before, after) { rescued += 1 }
+    if answers[at] is :verdict(:equal) and not agree_everywhere(before, after) { rescued += 1 }
   }
 
   expect rescued >= 20
@@ -171,7 +179,7 @@ test "the pairs with assumptions have plenty of each answer, and some are equal 
 fn budget_for(text: Str, order: Order) -> Budget {
   routine = assembly.parse("observe r0\n{text}")
   var budget = diagram.min_budget
-  while answer_of(routine, routine, budget, order) is :undecided { budget *= 2 }
+  while answer_of(routine, routine, budget, order) is :verdict(:undecided) { budget *= 2 }
   budget
 }
 
@@ -253,28 +261,21 @@ test "comparisons aren't combined in full for inputs that tight limits rule out"
   expect compare_text("r9", text, text, 1 << 20) is :equal
 }
 
-type Ending = verdict(Verdict) | mistake(BadAssumption)
-
-fn ending_of(pair: (Routine, Routine), budget: Budget, order: Order, given: Machine?) -> Ending {
-  verdict = compare(pair.0, pair.1, budget, order, given) catch mistake { return :mistake(mistake) }
-  :verdict(verdict)
-}
-
 test "a given input is shown if it's allowed and separates, and otherwise changes nothing" (
   seed: u32,
   order: Order,
 ) {
-  pair = assuming_pair(seed)
-  (before, after) = pair
+  (before, after) = assuming_pair(seed)
   var rng = random.new(seed)
-  usual = ending_of(pair, ample, order, none)
+  usual = answer_of(before, after, ample, order, none)
   for _ in 0..8 {
     input = random_start(edit rng)
-    ending = ending_of(pair, ample, order, input)
+    answer = answer_of(before, after, ample, order, input)
     if not before.allows(input) or agree_at(before, after, input) or usual is :mistake(_) {
-      expect ending == usual
+      expect answer == usual
       small = diagram.min_budget << rng.below(6)
-      expect ending_of(pair, small, order, input) == ending_of(pair, small, order, none)
+      expect answer_of(before, after, small, order, input)
+        == answer_of(before, after, small, order, none)
     } else {
       readings = before.outputs.map(place => Reading {
         place,
@@ -282,7 +283,7 @@ test "a given input is shown if it's allowed and separates, and otherwise change
         after: after.run(input).value(place),
       })
 
-      expect ending == :verdict(:different(Difference { input, readings }))
+      expect answer == :verdict(:different(Difference { input, readings }))
     }
   }
 }
@@ -296,7 +297,7 @@ test "given inputs with different results are often allowed, often not, and ofte
     if agree_at(before, after, input) { continue }
     if not before.allows(input) {
       not_allowed += 1
-    } else if ending_of((before, after), ample, :bits, input) is :mistake(_) {
+    } else if answer_of(before, after, ample, :bits, input) is :mistake(_) {
       mistaken += 1
     } else {
       shown += 1
