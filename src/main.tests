@@ -5,20 +5,15 @@ import ./helpers { pick, random_comparison, random_registers, random_start, wide
 import ./machine { Machine, Place, Routine }
 import ./writer { assumption_text, file_of, lines_of, name_of }
 
-const files: List<(Str, [u8])> = [
-  ("times_5", "observe r0, z\nmul r0, 5\n"),
-  ("shifted", "; 4x + x\nobserve z, r0\nmov r1, r0\nshl r0\nshl r0\njz end\nend: add r0, r1\n"),
-  ("wrong", "observe r0, z\nmov r1, r0\nshl r0\nshl r0\nadc r0, r1\n"),
-  ("one", "observe r0\nmov r0, 1\n"),
-  ("two", "observe r0\nmov r0, 2\n"),
-  ("product", "observe r0, z\nmulh r0, r1\n"),
-  ("dot", "observe r0\nmul r0, r1\nmul r2, r3\nadd r0, r2\n"),
-  ("other_outputs", "observe r0\nmul r0, 5\n"),
-  ("no_outputs", "mul r0, 5\n"),
-  ("loop", "observe r0, z\ntop: sub r0, 1\njnz top\n"),
-]
+// These are equal.
+const times_5 = "observe r0, z\nmul r0, 5\n"
+const shifted = "; 4x + x\nobserve z, r0\nmov r1, r0\nshl r0\nshl r0\njz end\nend: add r0, r1\n"
 
-fn with_tool(scene: fn()) { scenarios.run(main, autostart: false, files: files, scene) }
+const one = "observe r0\nmov r0, 1\n"
+const two = "observe r0\nmov r0, 2\n"
+const looping = "observe r0, z\ntop: sub r0, 1\njnz top\n"
+
+fn with_tool(scene: fn()) { scenarios.run(main, autostart: false, scene) }
 
 fn refused(message: Str) -> CommandResult {
   CommandResult { exit_code: 2, stderr: "agree: {message}\n" }
@@ -26,7 +21,7 @@ fn refused(message: Str) -> CommandResult {
 
 test "equal routines exit with 0" with scenarios {
   with_tool(() => {
-    expect run_command("times_5 shifted -m 1M")
+    expect run_pair(times_5, shifted)
       == CommandResult { stdout: "equal\nThe routines agree on r0, z for every input.\n" }
   })
 }
@@ -41,13 +36,14 @@ test "different routines exit with 1, and show the input and both results" with 
       z       0       0
 
       """
-    expect run_command("times_5 wrong -m 1M") == CommandResult { exit_code: 1, stdout }
+    wrong = "observe r0, z\nmov r1, r0\nshl r0\nshl r0\nadc r0, r1\n"
+    expect run_pair(times_5, wrong) == CommandResult { exit_code: 1, stdout }
   })
 }
 
 test "routines that read nothing differ for any input" with scenarios {
   with_tool(() => {
-    expect run_command("one two -m 1M").stdout
+    expect run_pair(one, two).stdout
       == "different\ninput: any\noutput  before  after\nr0      0x01    0x02   <- differs\n"
   })
 }
@@ -57,7 +53,7 @@ fn number_in(word: Str) -> u8 {
 }
 
 // Does what a user would: sets the places that a line such as `input: r0=0x65 c=1` lists.
-fn set_inputs(edit start: Machine, line: Str) {
+fn set_places(edit start: Machine, line: Str) {
   settings = line.strip_prefix("input: ") else panic("an input")
   if settings == "any" { return }
   for setting in settings.words() {
@@ -69,10 +65,16 @@ fn set_inputs(edit start: Machine, line: Str) {
   }
 }
 
-fn expect_row(row: Str, place: Place, before: u8, after: u8) {
-  words = row.words().list()
-  expect (words[0], number_in(words[1]), number_in(words[2])) == (name_of(place)[..], before, after)
-  expect row.ends_with("<- differs") == (before != after)
+// Checks that a difference has a row for each output, with what the routines give from this start.
+fn expect_rows(rows: [Str], before: Routine, after: Routine, start: Machine) {
+  expect rows.size == before.outputs.size and rows.any(row => row.ends_with("<- differs"))
+  (before_end, after_end) = (before.run(start), after.run(start))
+  for at, place in before.outputs {
+    (a, b) = (before_end.value(place), after_end.value(place))
+    words = rows[at].words().list()
+    expect (words[0], number_in(words[1]), number_in(words[2])) == (name_of(place)[..], a, b)
+    expect rows[at].ends_with("<- differs") == (a != b)
+  }
 }
 
 test "the printed input gives the printed results, whatever the other places hold" (seed: u32)
@@ -81,12 +83,8 @@ test "the printed input gives the printed results, whatever the other places hol
   with_tool(
     () => for _ in 0..4 {
       (before, after) = wide_pair(edit rng)
-      for (name, routine) in [("before", before), ("after", after)] {
-        lines = lines_of(edit rng, routine)
-        write_file("./{name}", file_of(edit rng, lines))
-      }
-
-      ran = run_command("before after -m 1M")
+      texts = (text_of(edit rng, before), text_of(edit rng, after))
+      ran = run_pair(texts.0, texts.1)
       printed = ran.stdout.lines()
       expect (printed[0], ran.exit_code)
         == match verdict.compare(before, after, 1 << 20, ordering.suggest(before, after)) {
@@ -97,23 +95,16 @@ test "the printed input gives the printed results, whatever the other places hol
 
       if ran.exit_code != 1 { continue }
       var start = random_start(edit rng)
-      set_inputs(edit start, printed[1])
-      expect printed.size == 3 + before.outputs.size and ran.stdout.contains("<- differs")
-      for at, place in before.outputs {
-        expect_row(
-          printed[3 + at],
-          place,
-          before.run(start).value(place),
-          after.run(start).value(place),
-        )
-      }
+      set_places(edit start, printed[1])
+      expect_rows(printed[3..], before, after, start)
     }
   )
 }
 
 test "running out of nodes exits with 3" with scenarios {
+  product = "observe r0, z\nmulh r0, r1\n"
   with_tool(() => {
-    expect run_command("product product --memory 64K") == CommandResult {
+    expect run_pair(product, product, "--memory 64K") == CommandResult {
       exit_code: 3,
       stdout: "undecided\nThe diagrams don't fit in 64K. Try --order bits, or a larger --memory.\n",
     }
@@ -121,9 +112,10 @@ test "running out of nodes exits with 3" with scenarios {
 }
 
 test "the order is guessed from the routines, unless it's given" with scenarios {
+  dot = "observe r0\nmul r0, r1\nmul r2, r3\nadd r0, r2\n"
   with_tool(() => {
-    expect run_command("dot dot -m 16M").exit_code == 0
-    expect run_command("dot dot -m 16M --order bits") == CommandResult {
+    expect run_pair(dot, dot, "-m 16M").exit_code == 0
+    expect run_pair(dot, dot, "-m 16M --order bits") == CommandResult {
       exit_code: 3,
       stdout: "undecided\nThe diagrams don't fit in 16M. Try --order registers, or a larger --memory.\n",
     }
@@ -132,23 +124,24 @@ test "the order is guessed from the routines, unless it's given" with scenarios 
 
 test "routines that can't be compared exit with 2, and get no verdict" with scenarios {
   with_tool(() => {
-    expect run_command("times_5 gone") == refused("gone: no such file or folder")
-    expect run_command("loop times_5") == refused("loop:3: the jump back to `top` could loop")
-    expect run_command("times_5 no_outputs")
-      == refused("no_outputs: no outputs: add a line such as `observe r0`")
-    expect run_command("times_5 other_outputs")
-      == refused("times_5 observes r0, z, but other_outputs observes r0")
+    write_pair(times_5, shifted)
+    expect run_command("before.s gone") == refused("gone: no such file or folder")
+    expect run_pair(looping, times_5) == refused("before.s:3: the jump back to `top` could loop")
+    expect run_pair(times_5, "mul r0, 5\n")
+      == refused("after.s: no outputs: add a line such as `observe r0`")
+    expect run_pair(times_5, "observe r0\nmul r0, 5\n")
+      == refused("before.s observes r0, z, but after.s observes r0")
   })
 }
 
 test "a bad command line exits with 2" with scenarios {
   with_tool(() => {
     for size in ["lots", "0", "1023", "3073M"] {
-      expect run_command("times_5 shifted -m {size}")
+      expect run_pair(times_5, shifted, "-m {size}")
         == refused("--memory must be a size from 1K to 3G")
     }
 
-    expect run_command("times_5").exit_code == 2
+    expect run_command("before.s").exit_code == 2
     help = run_command("--help")
     expect help.stdout.contains("usage") and help.exit_code == 0
   })
@@ -156,15 +149,20 @@ test "a bad command line exits with 2" with scenarios {
 
 test "a verdict that can't be written exits with 2" with scenarios {
   with_tool(() => {
-    process = start_command("times_5 shifted -m 1M")
+    write_pair(times_5, shifted)
+    process = start_command("before.s after.s -m 1M")
     process.close_output()
     expect process.wait_for_exit(1m) == 2
   })
 }
 
-fn run_pair(before: Str, after: Str, options: Str = "-m 1M") -> CommandResult {
+fn write_pair(before: Str, after: Str) {
   write_file("before.s", before)
   write_file("after.s", after)
+}
+
+fn run_pair(before: Str, after: Str, options: Str = "-m 1M") -> CommandResult {
+  write_pair(before, after)
   run_command("before.s after.s {options}")
 }
 
@@ -234,7 +232,8 @@ test "the verdict mentions assumptions just if BEFORE has one, even one that's a
   })
 }
 
-test "the first line that leaves no input is refused, after the older errors" with scenarios {
+test "the first line that leaves no input is refused, after a bad line or unlike outputs"
+    with scenarios {
   routine = """
     observe r0
     assume r0 < r1
@@ -336,7 +335,8 @@ test "an assumption that doesn't fit is undecided, in either routine" with scena
   })
 }
 
-fn with_assumptions(edit rng: random.Rng, routine: Routine, count: Size) -> Text {
+// Writes a routine out, below this many generated assumptions.
+fn text_of(edit rng: random.Rng, routine: Routine, count: Size = 0) -> Text {
   var lines = lines_of(edit rng, routine)
   for _ in 0..count {
     registers = random_registers(edit rng, 4)
@@ -354,20 +354,17 @@ test "a printed input is allowed and does what's said, whatever the other places
     () => for _ in 0..4 {
       pair = wide_pair(edit rng)
       count = rng.below(2)
-      texts = (with_assumptions(edit rng, pair.0, 2), with_assumptions(edit rng, pair.1, count))
+      texts = (text_of(edit rng, pair.0, 2), text_of(edit rng, pair.1, count))
       (before, after) = (assembly.parse(texts.0), assembly.parse(texts.1))
       ran = run_pair(texts.0, texts.1)
       var start = random_start(edit rng)
       if ran.exit_code == 1 {
         printed = ran.stdout.lines()
-        set_inputs(edit start, printed[1])
+        set_places(edit start, printed[1])
         expect before.allows(start)
-        (first, second) = (before.run(start), after.run(start))
-        for at, place in before.outputs {
-          expect_row(printed[3 + at], place, first.value(place), second.value(place))
-        }
+        expect_rows(printed[3..], before, after, start)
       } else if ran.stderr.cut_text("which allows ").1 is some(settings) {
-        set_inputs(edit start, "input: {settings}")
+        set_places(edit start, "input: {settings}")
         expect before.allows(start) and not after.allows(start)
       }
     }
@@ -413,7 +410,7 @@ test "a given input lists just the places that can matter, with 0 in those left 
   with_tool(() => {
     expect run_trying(before, after, "c=1 r9=7 r2=-16 r1=0x12 r0=0b1111")
       == CommandResult { exit_code: 1, stdout }
-    expect run_command("one two -m 1M --try r0=7") == different_in_r0("any", "0x01", "0x02")
+    expect run_trying(one, two, "r0=7") == different_in_r0("any", "0x01", "0x02")
   })
 }
 
@@ -462,7 +459,7 @@ test "any verdict, and no error, comes with the first assumption that a given in
     () => for options in ["-m 1K", "-m 1M"] {
       pair = wide_pair(edit rng)
       count = rng.below(2)
-      texts = (with_assumptions(edit rng, pair.0, 3), with_assumptions(edit rng, pair.1, count))
+      texts = (text_of(edit rng, pair.0, 3), text_of(edit rng, pair.1, count))
       input = random_start(edit rng)
       usual = run_pair(texts.0, texts.1, options)
       ran = run_trying(texts.0, texts.1, settings_text(input, machine.all_places), options)
@@ -521,7 +518,8 @@ test "a bad --try is refused, before any error in the routines" with scenarios {
       == refused("--try: `r0` is set twice")
     expect run_trying(unsigned_cap, "observe r0\nhalt\n", "r0=200 c=2")
       == refused("--try: `c=2` needs a number from 0 to 1")
-    expect run_command("gone loop --try ''")
+    write_pair(times_5, looping)
+    expect run_command("gone after.s --try ''")
       == refused("--try: it needs a setting such as `r0=0xc8`")
   })
 }
@@ -545,6 +543,7 @@ test "--try is used or refused, however often it's given, and other options take
   values =
     List.filled_by(2 + rng.below(3), _ => pick<Str>(edit rng, ["r0=200", "c=1", "bad", "''"]))
   with_tool(() => {
+    write_file("loop", looping)
     usual = run_trying(unsigned_cap, signed_cap, values[0].trim_chars("'"))
     for at, value in values {
       words.insert(rng.below(words.size + 1), "--try{pick<Str>(edit rng, [" ", "="])}{value}")
