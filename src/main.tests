@@ -5,47 +5,86 @@ import ./helpers { pick, random_comparison, random_registers, random_start, wide
 import ./machine { Machine, Place, Routine }
 import ./writer { assumption_text, file_of, lines_of, name_of }
 
+// ---- Routines that several tests use
+
 // These are equal.
 const times_5 = "observe r0, z\nmul r0, 5\n"
 const shifted = "; 4x + x\nobserve z, r0\nmov r1, r0\nshl r0\nshl r0\njz end\nend: add r0, r1\n"
+
+// Both divide by ten, but the quick one is wrong from 179 on.
+const tenth = "mulh r0, 205\nshr r0\nshr r0\nshr r0\n"
+const quick_tenth = "mulh r0, 103\nshr r0\nshr r0\n"
+
+// These differ from 128 on.
+const unsigned_cap = "observe r0\ncmp r0, 100\njls done\nmov r0, 100\ndone:\n"
+const signed_cap = "observe r0\ncmp r0, 100\njle done\nmov r0, 100\ndone:\n"
 
 const one = "observe r0\nmov r0, 1\n"
 const two = "observe r0\nmov r0, 2\n"
 const looping = "observe r0, z\ntop: sub r0, 1\njnz top\n"
 
+// ---- Running the command
+
 fn with_tool(scene: fn()) { scenarios.run(main, autostart: false, scene) }
+
+fn write_pair(before: Str, after: Str) {
+  write_file("before.s", before)
+  write_file("after.s", after)
+}
+
+fn run_pair(before: Str, after: Str, options: Str = "-m 1M") -> CommandResult {
+  write_pair(before, after)
+  run_command("before.s after.s {options}")
+}
+
+fn run_trying(before: Str, after: Str, input: Str, options: Str = "-m 1M") -> CommandResult {
+  run_pair(before, after, "{options} --try '{input}'")
+}
+
+// Writes a routine out, below this many generated assumptions.
+fn text_of(edit rng: random.Rng, routine: Routine, count: Size = 0) -> Text {
+  var lines = lines_of(edit rng, routine)
+  for _ in 0..count {
+    registers = random_registers(edit rng, 4)
+    comparisons = List.filled_by(1 + rng.below(2), _ => random_comparison(edit rng, registers))
+    lines.insert(0, assumption_text(edit rng, comparisons))
+  }
+
+  file_of(edit rng, lines)
+}
+
+fn settings_text(input: Machine, places: [Place]) -> Text {
+  places
+    .map(place => {
+      value = Int(input.value(place))
+      "{name_of(place)}={if place is :flag(_) { "{value}" } else { "0x{value.hex(2)}" }}"
+    })
+    .join(" ")
+}
+
+// ---- What it should print
 
 fn refused(message: Str) -> CommandResult {
   CommandResult { exit_code: 2, stderr: "agree: {message}\n" }
 }
 
-test "equal routines exit with 0" with scenarios {
-  with_tool(() => {
-    expect run_pair(times_5, shifted)
-      == CommandResult { stdout: "equal\nThe routines agree on r0, z for every input.\n" }
-  })
+fn equal_where_allowed(outputs: Str) -> CommandResult {
+  CommandResult {
+    stdout: "equal\nThe routines agree on {outputs} for every input that the assumptions allow.\n",
+  }
 }
 
-test "different routines exit with 1, and show the input and both results" with scenarios {
-  with_tool(() => {
-    stdout = """
-      different
-      input: r0=0x40
-      output  before  after
-      r0      0x40    0x41   <- differs
-      z       0       0
-
-      """
-    wrong = "observe r0, z\nmov r1, r0\nshl r0\nshl r0\nadc r0, r1\n"
-    expect run_pair(times_5, wrong) == CommandResult { exit_code: 1, stdout }
-  })
+fn different_in_r0(input: Str, before: Str, after: Str) -> CommandResult {
+  row = "r0      {before}    {after}   <- differs"
+  CommandResult {
+    exit_code: 1,
+    stdout: "different\ninput: {input}\noutput  before  after\n{row}\n",
+  }
 }
 
-test "routines that read nothing differ for any input" with scenarios {
-  with_tool(() => {
-    expect run_pair(one, two).stdout
-      == "different\ninput: any\noutput  before  after\nr0      0x01    0x02   <- differs\n"
-  })
+fn warned(usual: CommandResult, line: Int, input: Str) -> CommandResult {
+  stderr = "agree: before.s:{line}: the input from --try breaks this assumption, with {input}\n"
+  CommandResult { ..usual, stderr }
 }
 
 fn number_in(word: Str) -> u8 {
@@ -75,6 +114,37 @@ fn expect_rows(rows: [Str], before: Routine, after: Routine, start: Machine) {
     expect (words[0], number_in(words[1]), number_in(words[2])) == (name_of(place)[..], a, b)
     expect rows[at].ends_with("<- differs") == (a != b)
   }
+}
+
+// ---- Verdicts
+
+test "equal routines exit with 0" with scenarios {
+  with_tool(() => {
+    expect run_pair(times_5, shifted)
+      == CommandResult { stdout: "equal\nThe routines agree on r0, z for every input.\n" }
+  })
+}
+
+test "different routines exit with 1, and show the input and both results" with scenarios {
+  with_tool(() => {
+    stdout = """
+      different
+      input: r0=0x40
+      output  before  after
+      r0      0x40    0x41   <- differs
+      z       0       0
+
+      """
+    wrong = "observe r0, z\nmov r1, r0\nshl r0\nshl r0\nadc r0, r1\n"
+    expect run_pair(times_5, wrong) == CommandResult { exit_code: 1, stdout }
+  })
+}
+
+test "routines that read nothing differ for any input" with scenarios {
+  with_tool(() => {
+    expect run_pair(one, two).stdout
+      == "different\ninput: any\noutput  before  after\nr0      0x01    0x02   <- differs\n"
+  })
 }
 
 test "the printed input gives the printed results, whatever the other places hold" (seed: u32)
@@ -111,6 +181,17 @@ test "running out of nodes exits with 3" with scenarios {
   })
 }
 
+test "a verdict that can't be written exits with 2" with scenarios {
+  with_tool(() => {
+    write_pair(times_5, shifted)
+    process = start_command("before.s after.s -m 1M")
+    process.close_output()
+    expect process.wait_for_exit(1m) == 2
+  })
+}
+
+// ---- The command line
+
 test "the order is guessed from the routines, unless it's given" with scenarios {
   dot = "observe r0\nmul r0, r1\nmul r2, r3\nadd r0, r2\n"
   with_tool(() => {
@@ -119,18 +200,6 @@ test "the order is guessed from the routines, unless it's given" with scenarios 
       exit_code: 3,
       stdout: "undecided\nThe diagrams don't fit in 16M. Try --order registers, or a larger --memory.\n",
     }
-  })
-}
-
-test "routines that can't be compared exit with 2, and get no verdict" with scenarios {
-  with_tool(() => {
-    write_pair(times_5, shifted)
-    expect run_command("before.s gone") == refused("gone: no such file or folder")
-    expect run_pair(looping, times_5) == refused("before.s:3: the jump back to `top` could loop")
-    expect run_pair(times_5, "mul r0, 5\n")
-      == refused("after.s: no outputs: add a line such as `observe r0`")
-    expect run_pair(times_5, "observe r0\nmul r0, 5\n")
-      == refused("before.s observes r0, z, but after.s observes r0")
   })
 }
 
@@ -147,34 +216,48 @@ test "a bad command line exits with 2" with scenarios {
   })
 }
 
-test "a verdict that can't be written exits with 2" with scenarios {
+test "the help describes --try, with an example" with scenarios {
   with_tool(() => {
-    write_pair(times_5, shifted)
-    process = start_command("before.s after.s -m 1M")
-    process.close_output()
-    expect process.wait_for_exit(1m) == 2
+    help = run_command("--help").stdout
+    expect help.contains("--try INPUT") and help.contains("\"r0=0xc8 c=1\"\n")
+    expect not help.contains("repeat")
   })
 }
 
-fn write_pair(before: Str, after: Str) {
-  write_file("before.s", before)
-  write_file("after.s", after)
+// ---- Routines that are refused
+
+test "routines that can't be compared exit with 2, and get no verdict" with scenarios {
+  with_tool(() => {
+    write_pair(times_5, shifted)
+    expect run_command("before.s gone") == refused("gone: no such file or folder")
+    expect run_pair(looping, times_5) == refused("before.s:3: the jump back to `top` could loop")
+    expect run_pair(times_5, "mul r0, 5\n")
+      == refused("after.s: no outputs: add a line such as `observe r0`")
+    expect run_pair(times_5, "observe r0\nmul r0, 5\n")
+      == refused("before.s observes r0, z, but after.s observes r0")
+  })
 }
 
-fn run_pair(before: Str, after: Str, options: Str = "-m 1M") -> CommandResult {
-  write_pair(before, after)
-  run_command("before.s after.s {options}")
+test "an assumption that can't be read is refused" with scenarios {
+  with_tool(() => {
+    expect run_pair("observe r0\nassume r0 >= -100\n", "observe r0\n")
+      == refused("before.s:2: `-100` isn't a value of the same width, or a number from 0 to 255")
+  })
 }
 
-fn equal_where_allowed(outputs: Str) -> CommandResult {
-  CommandResult {
-    stdout: "equal\nThe routines agree on {outputs} for every input that the assumptions allow.\n",
-  }
+test "an assumption below an instruction is refused, in either routine" with scenarios {
+  limiter = "observe r0\ncmp r0, 100\njhi big\nassume r0 <= 100\nret\nbig: mov r0, 100\n"
+  with_tool(() => {
+    expect run_pair(limiter, "observe r0\n")
+      == refused("before.s:4: an assumption must come before the first instruction")
+    expect run_pair(
+      "; a percentage\nstart:\nobserve r0\nentry: assume r0 <= 100\nret\n",
+      "observe r0\nret\nassume r0 <= 100\nhalt\n",
+    ) == refused("after.s:3: an assumption must come before the first instruction")
+  })
 }
 
-// Both divide by ten, but the quick one is wrong from 179 on.
-const tenth = "mulh r0, 205\nshr r0\nshr r0\nshr r0\n"
-const quick_tenth = "mulh r0, 103\nshr r0\nshr r0\n"
+// ---- Assumptions
 
 test "only allowed inputs are compared" with scenarios {
   with_tool(() => {
@@ -182,6 +265,15 @@ test "only allowed inputs are compared" with scenarios {
       "observe r0\nassume r0 <= 100 ; a percentage\n{tenth}",
       "observe r0\n{quick_tenth}",
     ) == equal_where_allowed("r0")
+  })
+}
+
+test "the verdict mentions assumptions just if BEFORE has one, even one that's always met"
+    with scenarios {
+  with_tool(() => {
+    expect run_pair("observe r0\nassume r1 >= 0", "observe r0") == equal_where_allowed("r0")
+    expect run_pair("observe r0\nassume:", "observe r0\nassume r1 >= 0")
+      == CommandResult { stdout: "equal\nThe routines agree on r0 for every input.\n" }
   })
 }
 
@@ -220,15 +312,6 @@ test "AFTER may assume less, in other words" with scenarios {
   with_tool(() => {
     expect run_pair(before, "observe r0, r1\nassume r1 <= 3 or r1 & 0xfc == 0xfc\n")
       == equal_where_allowed("r0, r1")
-  })
-}
-
-test "the verdict mentions assumptions just if BEFORE has one, even one that's always met"
-    with scenarios {
-  with_tool(() => {
-    expect run_pair("observe r0\nassume r1 >= 0", "observe r0") == equal_where_allowed("r0")
-    expect run_pair("observe r0\nassume:", "observe r0\nassume r1 >= 0")
-      == CommandResult { stdout: "equal\nThe routines agree on r0 for every input.\n" }
   })
 }
 
@@ -273,80 +356,6 @@ test "the first line of AFTER that an allowed input breaks is refused" with scen
   })
 }
 
-test "an assumption that can't be read is refused" with scenarios {
-  with_tool(() => {
-    expect run_pair("observe r0\nassume r0 >= -100\n", "observe r0\n")
-      == refused("before.s:2: `-100` isn't a value of the same width, or a number from 0 to 255")
-  })
-}
-
-test "an assumption below an instruction is refused, in either routine" with scenarios {
-  limiter = "observe r0\ncmp r0, 100\njhi big\nassume r0 <= 100\nret\nbig: mov r0, 100\n"
-  with_tool(() => {
-    expect run_pair(limiter, "observe r0\n")
-      == refused("before.s:4: an assumption must come before the first instruction")
-    expect run_pair(
-      "; a percentage\nstart:\nobserve r0\nentry: assume r0 <= 100\nret\n",
-      "observe r0\nret\nassume r0 <= 100\nhalt\n",
-    ) == refused("after.s:3: an assumption must come before the first instruction")
-  })
-}
-
-test "an instruction that no allowed input reaches takes no nodes" with scenarios {
-  guarded = "cmp r2, 2\njlo plain\nmulh r0, r1\nret\nplain: xor r0, r2\n"
-  (before, after) = each((guarded, "xor r0, r2\n"), ("xor r0, r2\n", guarded))
-  with_tool(() => {
-    expect run_pair(
-      "observe r0\nassume r2 == 0 or r2 == 1\n{before}",
-      "observe r0\n{after}",
-      "--memory 64K",
-    ) == equal_where_allowed("r0")
-  })
-}
-
-test "an assumption rules out instructions through registers that they don't use" with scenarios {
-  lines: List<Text> = [
-    "assume r2 <= 1 or r7 == 9",
-    "assume r7 < 5 or v == 1",
-    "assume n == v",
-    "assume n == 0",
-  ]
-  assumed = each(lines, lines.reversed()).join("\n")
-  with_tool(() => {
-    expect run_pair(
-      "observe r0\n{assumed}\n",
-      "observe r0\ncmp r2, 2\njlo done\nmulh r0, r1\ndone:\n",
-      "--memory 64K",
-    ) == equal_where_allowed("r0")
-  })
-}
-
-test "an assumption that doesn't fit is undecided, in either routine" with scenarios {
-  wide = "observe r3\nassume r3:r2:r1:r0 < r7:r6:r5:r4\ncmp r3, r7\njls done\nmov r3, r7\ndone:\n"
-  undecided = CommandResult {
-    exit_code: 3,
-    stdout: "undecided\nThe diagrams don't fit in 1M. Try --order bits, or a larger --memory.\n",
-  }
-
-  with_tool(() => {
-    expect run_pair(wide, "observe r3\n", "--memory 1M --order registers") == undecided
-    expect run_pair("observe r3\n", wide, "--memory 1M --order registers") == undecided
-    expect run_pair(wide, "observe r3\n", "--memory 1M --order bits") == equal_where_allowed("r3")
-  })
-}
-
-// Writes a routine out, below this many generated assumptions.
-fn text_of(edit rng: random.Rng, routine: Routine, count: Size = 0) -> Text {
-  var lines = lines_of(edit rng, routine)
-  for _ in 0..count {
-    registers = random_registers(edit rng, 4)
-    comparisons = List.filled_by(1 + rng.below(2), _ => random_comparison(edit rng, registers))
-    lines.insert(0, assumption_text(edit rng, comparisons))
-  }
-
-  file_of(edit rng, lines)
-}
-
 test "a printed input is allowed and does what's said, whatever the other places hold" (seed: u32)
     with scenarios {
   var rng = random.new(seed)
@@ -371,21 +380,21 @@ test "a printed input is allowed and does what's said, whatever the other places
   )
 }
 
-fn run_trying(before: Str, after: Str, input: Str, options: Str = "-m 1M") -> CommandResult {
-  run_pair(before, after, "{options} --try '{input}'")
-}
-
-fn different_in_r0(input: Str, before: Str, after: Str) -> CommandResult {
-  row = "r0      {before}    {after}   <- differs"
-  CommandResult {
-    exit_code: 1,
-    stdout: "different\ninput: {input}\noutput  before  after\n{row}\n",
+test "an assumption that doesn't fit is undecided, in either routine" with scenarios {
+  wide = "observe r3\nassume r3:r2:r1:r0 < r7:r6:r5:r4\ncmp r3, r7\njls done\nmov r3, r7\ndone:\n"
+  undecided = CommandResult {
+    exit_code: 3,
+    stdout: "undecided\nThe diagrams don't fit in 1M. Try --order bits, or a larger --memory.\n",
   }
+
+  with_tool(() => {
+    expect run_pair(wide, "observe r3\n", "--memory 1M --order registers") == undecided
+    expect run_pair("observe r3\n", wide, "--memory 1M --order registers") == undecided
+    expect run_pair(wide, "observe r3\n", "--memory 1M --order bits") == equal_where_allowed("r3")
+  })
 }
 
-// These differ from 128 on.
-const unsigned_cap = "observe r0\ncmp r0, 100\njls done\nmov r0, 100\ndone:\n"
-const signed_cap = "observe r0\ncmp r0, 100\njle done\nmov r0, 100\ndone:\n"
+// ---- The input from --try
 
 test "a given input that separates the routines is the one that's shown" with scenarios {
   with_tool(() => {
@@ -414,6 +423,20 @@ test "a given input lists just the places that can matter, with 0 in those left 
   })
 }
 
+test "a given input that separates needs room for the assumptions, but not the instructions"
+    with scenarios {
+  (high, low) = ("observe r0\nmulh r0, r1\n", "observe r0\nmul r0, r1\n")
+  wide = "assume r5:r4:r3:r2 <= r9:r8:r7:r6"
+  with_tool(() => {
+    undecided = run_pair(high, low, "-m 64K")
+    expect undecided.exit_code == 3
+    expect run_trying(high, low, "r0=16 r1=32", "-m 1K")
+      == different_in_r0("r0=0x10 r1=0x20", "0x02", "0x00")
+    expect run_trying(high, low, "r0=16", "-m 64K") == undecided
+    expect run_trying("{wide}\n{high}", low, "r0=16 r1=32", "-m 64K") == undecided
+  })
+}
+
 test "a given input that doesn't separate the routines changes nothing" with scenarios {
   negating = "observe r0\ntest r0, 0x80\njz done\nneg r0\n"
   by_scratch = "observe r0\nmov r1, r0\nshl r0\nadd r0, r1\n"
@@ -425,9 +448,28 @@ test "a given input that doesn't separate the routines changes nothing" with sce
   })
 }
 
-fn warned(usual: CommandResult, line: Int, input: Str) -> CommandResult {
-  stderr = "agree: before.s:{line}: the input from --try breaks this assumption, with {input}\n"
-  CommandResult { ..usual, stderr }
+test "a given input doesn't hide a mistake in the routines" with scenarios {
+  with_tool(() => {
+    expect run_trying(unsigned_cap, "assume r0 != 7\n{signed_cap}", "r0=200")
+      == refused("after.s:1: assumes more than before.s, which allows r0=0x07")
+    expect run_trying("assume r0 < 0\n{unsigned_cap}", signed_cap, "r0=200")
+      == refused("before.s:1: no input meets the assumptions up to here")
+    expect run_trying(unsigned_cap, "{signed_cap}observe c", "r0=200")
+      == refused("before.s observes r0, but after.s observes r0, c")
+  })
+}
+
+test "a given input is shown only if it's allowed, counting the places left out" with scenarios {
+  with_tool(() => {
+    expect run_trying("assume r0 < 128\n{unsigned_cap}", signed_cap, "r0=200")
+      == warned(equal_where_allowed("r0"), 1, "r0=0xc8")
+
+    before = "assume r0 <= 128 or c == 1\n{unsigned_cap}"
+    expect run_trying(before, signed_cap, "r0=200")
+      == warned(run_pair(before, signed_cap), 1, "r0=0xc8 c=0")
+    expect run_trying(before, signed_cap, "r0=200 c=1")
+      == different_in_r0("r0=0xc8 c=1", "0x64", "0xc8")
+  })
 }
 
 test "a given input that breaks an assumption gets a warning, and the usual answer" with scenarios {
@@ -440,15 +482,6 @@ test "a given input that breaks an assumption gets a warning, and the usual answ
     expect run_trying(before, quick, "r0=189 c=1")
       == warned(different_in_r0("r0=0xb3 r7=0x05 c=1", "0x11", "0x12"), 3, "r7=0x00")
   })
-}
-
-fn settings_text(input: Machine, places: [Place]) -> Text {
-  places
-    .map(place => {
-      value = Int(input.value(place))
-      "{name_of(place)}={if place is :flag(_) { "{value}" } else { "0x{value.hex(2)}" }}"
-    })
-    .join(" ")
 }
 
 test "any verdict, and no error, comes with the first assumption that a given input breaks" (
@@ -474,43 +507,7 @@ test "any verdict, and no error, comes with the first assumption that a given in
   )
 }
 
-test "a given input is shown only if it's allowed, counting the places left out" with scenarios {
-  with_tool(() => {
-    expect run_trying("assume r0 < 128\n{unsigned_cap}", signed_cap, "r0=200")
-      == warned(equal_where_allowed("r0"), 1, "r0=0xc8")
-
-    before = "assume r0 <= 128 or c == 1\n{unsigned_cap}"
-    expect run_trying(before, signed_cap, "r0=200")
-      == warned(run_pair(before, signed_cap), 1, "r0=0xc8 c=0")
-    expect run_trying(before, signed_cap, "r0=200 c=1")
-      == different_in_r0("r0=0xc8 c=1", "0x64", "0xc8")
-  })
-}
-
-test "a given input doesn't hide a mistake in the routines" with scenarios {
-  with_tool(() => {
-    expect run_trying(unsigned_cap, "assume r0 != 7\n{signed_cap}", "r0=200")
-      == refused("after.s:1: assumes more than before.s, which allows r0=0x07")
-    expect run_trying("assume r0 < 0\n{unsigned_cap}", signed_cap, "r0=200")
-      == refused("before.s:1: no input meets the assumptions up to here")
-    expect run_trying(unsigned_cap, "{signed_cap}observe c", "r0=200")
-      == refused("before.s observes r0, but after.s observes r0, c")
-  })
-}
-
-test "a given input that separates needs room for the assumptions, but not the instructions"
-    with scenarios {
-  (high, low) = ("observe r0\nmulh r0, r1\n", "observe r0\nmul r0, r1\n")
-  wide = "assume r5:r4:r3:r2 <= r9:r8:r7:r6"
-  with_tool(() => {
-    undecided = run_pair(high, low, "-m 64K")
-    expect undecided.exit_code == 3
-    expect run_trying(high, low, "r0=16 r1=32", "-m 1K")
-      == different_in_r0("r0=0x10 r1=0x20", "0x02", "0x00")
-    expect run_trying(high, low, "r0=16", "-m 64K") == undecided
-    expect run_trying("{wide}\n{high}", low, "r0=16 r1=32", "-m 64K") == undecided
-  })
-}
+// ---- Mistakes in --try
 
 test "a bad --try is refused, before any error in the routines" with scenarios {
   with_tool(() => {
@@ -557,10 +554,33 @@ test "--try is used or refused, however often it's given, and other options take
   })
 }
 
-test "the help describes --try, with an example" with scenarios {
+// ---- Cost
+
+test "an instruction that no allowed input reaches takes no nodes" with scenarios {
+  guarded = "cmp r2, 2\njlo plain\nmulh r0, r1\nret\nplain: xor r0, r2\n"
+  (before, after) = each((guarded, "xor r0, r2\n"), ("xor r0, r2\n", guarded))
   with_tool(() => {
-    help = run_command("--help").stdout
-    expect help.contains("--try INPUT") and help.contains("\"r0=0xc8 c=1\"\n")
-    expect not help.contains("repeat")
+    expect run_pair(
+      "observe r0\nassume r2 == 0 or r2 == 1\n{before}",
+      "observe r0\n{after}",
+      "--memory 64K",
+    ) == equal_where_allowed("r0")
+  })
+}
+
+test "an assumption rules out instructions through registers that they don't use" with scenarios {
+  lines: List<Text> = [
+    "assume r2 <= 1 or r7 == 9",
+    "assume r7 < 5 or v == 1",
+    "assume n == v",
+    "assume n == 0",
+  ]
+  assumed = each(lines, lines.reversed()).join("\n")
+  with_tool(() => {
+    expect run_pair(
+      "observe r0\n{assumed}\n",
+      "observe r0\ncmp r2, 2\njlo done\nmulh r0, r1\ndone:\n",
+      "--memory 64K",
+    ) == equal_where_allowed("r0")
   })
 }
