@@ -147,6 +147,44 @@ test "routines that read nothing differ for any input" with scenarios {
   })
 }
 
+test "each output that differs is marked, whether it's a register or a flag" with scenarios {
+  stdout = """
+    different
+    input: any
+    output  before  after
+    r0      0x00    0xff   <- differs
+    z       1       0      <- differs
+
+    """
+  with_tool(() => {
+    expect run_pair(
+      "observe r0, z\nmov r0, 255\nadd r0, 1\n",
+      "observe r0, z\nmov r0, 254\nadd r0, 1\n",
+    ) == CommandResult { exit_code: 1, stdout }
+  })
+}
+
+test "outputs are listed in the usual order, however the files are written" with scenarios {
+  by_scratch = "\u{feff}observe c, r1\r\nmov r2, r0\r\nmov r0, r1\r\nmov r1, r2\r\nobserve r0\r\n"
+  by_xor = "observe r0, r1, c\nxor r0, r1\nxor r1, r0\nxor r0, r1\n"
+  with_tool(() => {
+    expect run_pair(by_scratch, by_xor)
+      == CommandResult { stdout: "equal\nThe routines agree on r0, r1, c for every input.\n" }
+  })
+}
+
+test "the one input that skips a checksum is found, behind a range check" with scenarios {
+  check = "observe r0\ncmp r1, 100\njhi out\n"
+  branches = List.filled_by(8, bit => "shl r0\njnc s{bit}\nxor r0, 7\ns{bit}:\n").join("")
+  masks = "shl r0\nmov r2, 0\nsbc r2, 0\nand r2, 7\nxor r0, r2\n".repeat(8)
+  with_tool(() => {
+    expect run_pair(
+      "{check}xor r0, r1\n{branches}out:\n",
+      "{check}jlo go\ncmp r0, 0x31\njeq out\ngo: xor r0, r1\n{masks}out:\n",
+    ) == different_in_r0("r0=0x31 r1=0x64", "0xac", "0x31")
+  })
+}
+
 test "the printed input gives the printed results, whatever the other places hold" (seed: u32)
     with scenarios {
   var rng = random.new(seed)
@@ -235,6 +273,15 @@ test "routines that can't be compared exit with 2, and get no verdict" with scen
       == refused("after.s: no outputs: add a line such as `observe r0`")
     expect run_pair(times_5, "observe r0\nmul r0, 5\n")
       == refused("before.s observes r0, z, but after.s observes r0")
+    expect run_pair("observe r0\nadd r0, r1\n", "observe c, r0\nadd r0, r1\n")
+      == refused("before.s observes r0, but after.s observes r0, c")
+  })
+}
+
+test "a jump back is refused even if it's never reached" with scenarios {
+  with_tool(() => {
+    expect run_pair("observe r0\ntop: sub r0, 1\nret\njnz top\n", "observe r0\nsub r0, 1\n")
+      == refused("before.s:4: the jump back to `top` could loop")
   })
 }
 
@@ -432,6 +479,8 @@ test "a given input that separates needs room for the assumptions, but not the i
     expect undecided.exit_code == 3
     expect run_trying(high, low, "r0=16 r1=32", "-m 1K")
       == different_in_r0("r0=0x10 r1=0x20", "0x02", "0x00")
+    expect run_trying(high, low, "r0=200 r1=3", "--memory 1K")
+      == different_in_r0("r0=0xc8 r1=0x03", "0x02", "0x58")
     expect run_trying(high, low, "r0=16", "-m 64K") == undecided
     expect run_trying("{wide}\n{high}", low, "r0=16 r1=32", "-m 64K") == undecided
   })
@@ -481,6 +530,22 @@ test "a given input that breaks an assumption gets a warning, and the usual answ
     before = "observe r0\nassume c != 0\nassume r7==5\nassume r0 < 180\n{tenth}ret\n"
     expect run_trying(before, quick, "r0=189 c=1")
       == warned(different_in_r0("r0=0xb3 r7=0x05 c=1", "0x11", "0x12"), 3, "r7=0x00")
+  })
+}
+
+test "the warning comes with an undecided answer too" with scenarios {
+  undecided = CommandResult {
+    exit_code: 3,
+    stdout: "undecided\nThe diagrams don't fit in 8K. Try --order bits, or a larger --memory.\n",
+  }
+
+  with_tool(() => {
+    expect run_trying(
+      "observe r0\nassume r5 != 0 or c == 1\nmulh r0, r1\n",
+      "observe r0\nmul r0, r1\n",
+      "r0=200 r1=3",
+      "--memory 1M --memory 8K",
+    ) == warned(undecided, 2, "r5=0x00 c=0")
   })
 }
 
@@ -581,6 +646,16 @@ test "an assumption rules out instructions through registers that they don't use
       "observe r0\n{assumed}\n",
       "observe r0\ncmp r2, 2\njlo done\nmulh r0, r1\ndone:\n",
       "--memory 64K",
+    ) == equal_where_allowed("r0")
+  })
+}
+
+test "a chain of comparisons between registers rules out instructions too" with scenarios {
+  with_tool(() => {
+    expect run_pair(
+      "observe r0\nassume r8 == 1\nassume r7 <= r8\nassume r2 <= r7\n",
+      "observe r0\ncmp r2, 2\njlo done\nmulh r0, r1\ndone:\n",
+      "--memory 64K --order bits",
     ) == equal_where_allowed("r0")
   })
 }
