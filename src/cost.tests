@@ -1,5 +1,5 @@
 // Tests of what a check costs. Each has to be decided in a budget that's too small for wasted work.
-// test/quick.sh has the checks that are timed.
+// test/speed.sh has the checks that are timed.
 import random
 import ./assembly
 import ./diagram { Budget }

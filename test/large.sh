@@ -2,12 +2,7 @@
 # Runs the built program, $PROGRAM, on long routines and large diagrams.
 set -eu
 
-expect_verdict() {
-  expected=$1
-  shift
-  "$PROGRAM" "$@" > out || true
-  [ "$(head -n 1 out)" = "$expected" ] || { echo "$*: expected $expected, but got: $(cat out)"; exit 1; }
-}
+. "$(dirname "$0")/helpers.sh"
 
 # 100,000 instructions, with and without branches, in a budget that's reclaimed many times over.
 steps() {

@@ -2,13 +2,10 @@
 # Runs the built program, $PROGRAM, on checks that have to take seconds and not minutes.
 set -eu
 
-# The time limit leaves room for a slow or busy machine.
-expect_verdict() {
-  expected=$1
-  shift
-  timeout 60 "$PROGRAM" "$@" > out || true
-  [ "$(head -n 1 out)" = "$expected" ] || { echo "$*: expected $expected in 60 s, but got: $(cat out)"; exit 1; }
-}
+. "$(dirname "$0")/helpers.sh"
+
+# This leaves room for a slow or busy machine.
+max_seconds=60
 
 # Prints a format once for each register from FIRST to LAST.
 for_registers() {
