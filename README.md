@@ -1,11 +1,43 @@
 # agree
-Checks that optimizing a routine didn't change what it does. It takes two loop-free routines for a small eight-bit machine, and builds a binary decision diagram for each output bit. A function has only one such diagram, so matching diagrams prove that the routines agree on every input, and diagrams that don't match lead to an input that separates them.
+`agree` checks that optimizing a routine didn't change what it does. You give it two loop-free routines for a small eight-bit machine. It either proves that they give the same outputs for every input, or shows an input for which they don't. If the check doesn't fit in its memory budget, it says that it's undecided.
 
-    stet build -o tmp/agree
+## A first check
+This routine is examples/limit.s. Its `observe` line names its output, and [The machine](#the-machine) describes its instructions.
+
+    ; Limits a joint's signed speed, in r0, to the range from -100 to 100.
+    observe r0
+
+            cmp r0, 100
+            jle not_high
+            mov r0, 100
+    not_high:
+            cmp r0, -100
+            jge done
+            mov r0, -100
+    done:
+
+This is the optimized version, examples/limit_fast.s:
+
+    ; The same limit as limit.s, with one jump. r1 is scratch.
+    observe r0
+
+            mov r1, r0
+            add r1, 100     ; A speed in range is now from 0 to 200.
+            cmp r1, 200
+            jls done
+            shl r0          ; The sign goes to the carry flag,
+            sbc r0, r0      ; and from there to all of r0.
+            and r0, 56
+            add r0, 100     ; 156 is -100.
+    done:
+
+Build the program with `stet build -o tmp/agree`. Then give it the routine from before the optimization, and the one from after:
 
     $ tmp/agree examples/limit.s examples/limit_fast.s
     equal
     The routines agree on r0 for every input.
+
+examples/limit_wrong.s is the same optimization with one slip: it has `shl r1` in place of `shl r0`.
 
     $ tmp/agree examples/limit.s examples/limit_wrong.s
     different
@@ -13,41 +45,35 @@ Checks that optimizing a routine didn't change what it does. It takes two loop-f
     output  before  after
     r0      0x64    0x9c   <- differs
 
+So a speed of 101 should become 100, but it becomes -100. The `input` line lists the registers and flags that can matter, and the others may hold anything.
+
+## How far to trust a verdict
+"Equal" is proved to mean that the outputs match for every input, apart from any that you rule out with [assumptions](#assumptions). A difference is proved to show what the two routines really give for its input. "Undecided" says nothing either way.
+
+Those proofs begin once each line has been read. That a line is read as what it says, and that the program's definition of the machine gives the values in the tables below, are only tested. [What's proved and what's tested](#whats-proved-and-whats-tested) has the full lists.
+
+## The command
+    agree [options] BEFORE AFTER
+
+It builds a *binary decision diagram* for each output bit, which is a graph whose *nodes* each test one bit of the input. A function has only one such diagram, so matching diagrams prove that the routines agree, and diagrams that don't match lead to an input that separates them.
+
+| Option | What it does |
+|-|-|
+| `-m`, `--memory SIZE` | Sets the budget for the nodes and their tables, at 24 bytes a node. It's from 1K to 3G, and 256M by default. The routines themselves, and a kilobyte or two for each label that a jump is waiting at, come on top. |
+| `--order bits` | Keeps bits of the same weight together in the diagrams, which suits sums and comparisons. |
+| `--order registers` | Keeps each register's bits together. This is the default if a `mul` or a `mulh` is on some path to an output. |
+| `--try INPUT` | Gives the input to show, if it separates the routines. See [Trying an input](#trying-an-input). |
+
+If the nodes run out, the answer is undecided. These two routines multiply two bytes, one with `mul` and `mulh` and the other with shifts and sums. They're equal in the default budget, but don't fit in a small one:
+
     $ tmp/agree examples/torque.s examples/torque_shifts.s --memory 64K
     undecided
     The diagrams don't fit in 64K. Try --order bits, or a larger --memory.
 
-It exits with 0 for equal, 1 for different, 2 for an error and 3 for undecided. It stops with 102 if the system won't give it the memory that it asks for. An input lists the registers and flags that can matter, and the others may hold anything.
-
-| Option | What it sets |
-|-|-|
-| `-m`, `--memory SIZE` | The budget for the nodes and their tables, at 24 bytes a node. It's from 1K to 3G, and 256M by default. The routines themselves, and a kilobyte or two for each label that a jump is waiting at, come on top. |
-| `--order bits` | Keeps bits of the same weight together in the diagrams, which suits sums and comparisons. |
-| `--order registers` | Keeps each register's bits together. This is the default if a `mul` or a `mulh` is on some path to an output. |
-| `--try INPUT` | The input to show, if it separates the routines. See [Trying an input](#trying-an-input). |
-
-## How long it takes
-There's no time limit. These are rough times for a routine against itself, with no options.
-
-| Routine | Time |
-|-|-|
-| A 64-bit sum, or the product of two bytes | 0.1 s or less |
-| 100,000 instructions on one byte, with or without limits on six other registers | 3 s |
-| A bitwise CRC-8 of 12 bytes | 0.01 s |
-| The same, with an `assume` line that limits each byte | 0.5 s |
-| The same, with a range check on each byte in front | 3 s |
-| A CRC-8 of ten bytes, behind their range checks and a 16-bit comparison | 4 s |
-
-These can still take minutes, or be undecided:
-- **A product of wider numbers.** Just the low half of one of two 16-bit numbers needs about 700M, and a minute or two.
-- **More checks or limits.** With `--order bits`, each further register that has one doubles the cost or worse. A CRC-8 behind 14 range checks is undecided, though `--order registers` takes 0.01 s. Checks also cost more if they stand between the rounds of a checksum or each have a label of their own, and so do branches that are behind more than about 30 such jumps.
-- **Long routines that mix three or more bytes,** as a cipher does. Every instruction then works on large diagrams.
-- **Running out of nodes.** Filling the default budget often takes from a few seconds to a minute. It takes longer if the diagrams keep only just fitting, or if the budget is larger.
-
-The default order is a guess, so try the other one if a check is slow.
+The command exits with 0 for equal, 1 for different, 2 for an error and 3 for undecided. It stops with 102, and gives no verdict, if the system won't give it the memory that it asks for.
 
 ## The machine
-It has 16 registers of eight bits, `r0` to `r15`, and four flags: `z` (zero), `c` (carry, or borrow), `n` (negative) and `v` (signed overflow). Any of them may hold anything when a routine starts.
+It has 16 registers of eight bits, `r0` to `r15`, and four flags: `z` (zero), `c` (carry, or borrow), `n` (negative) and `v` (signed overflow). An *input* is what all of them hold when a routine starts, which may be anything. So a routine can't rely on a register starting at zero, and an optimization that lets a leftover value reach an output is a difference.
 
     ; Adds r1 to r0, and stops at 255.
     observe r0          ; the outputs
@@ -99,7 +125,7 @@ Many optimizations are right only for the inputs that callers give. An `assume` 
     equal
     The routines agree on r0 for every input that the assumptions allow.
 
-An input is *allowed* if it meets every `assume` line of the first routine, BEFORE. Only allowed inputs are compared, and an input that's shown also lists all that BEFORE's assumptions name. The second routine, AFTER, may assume the same, or less, or nothing. It's an error for it to assume more:
+An input is *allowed* if it meets every `assume` line of the first routine, BEFORE. Only allowed inputs are compared, and an input that's shown also lists all that BEFORE's assumptions name. The second routine, AFTER, may assume the same, or less, or nothing. It's an error for it to assume more, as examples/tenth_greedy.s does with `assume r0 < 69`:
 
     $ tmp/agree examples/tenth.s examples/tenth_greedy.s
     agree: examples/tenth_greedy.s:3: assumes more than examples/tenth.s, which allows r0=0x45
@@ -142,7 +168,27 @@ It names the first line that the input breaks, and lists just that line's regist
 
 The input is tried after the assumptions are checked, so a mistake in them is still an error, and the answer is still undecided if they don't fit in the budget. The instructions don't have to fit, so `--try` can show a difference between routines that are otherwise undecided.
 
-## How far to trust it
+## How long it takes
+There's no time limit. These are rough times for a routine against itself, with no options.
+
+| Routine | Time |
+|-|-|
+| A 64-bit sum, or the product of two bytes | 0.1 s or less |
+| 100,000 instructions on one byte, with or without limits on six other registers | 3 s |
+| A bitwise CRC-8 of 12 bytes | 0.01 s |
+| The same, with an `assume` line that limits each byte | 0.5 s |
+| The same, with a range check on each byte in front | 3 s |
+| A CRC-8 of ten bytes, behind their range checks and a 16-bit comparison | 4 s |
+
+These can still take minutes, or be undecided:
+- **A product of wider numbers.** Just the low half of one of two 16-bit numbers needs about 700M, and a minute or two.
+- **More checks or limits.** With `--order bits`, each further register that has one doubles the cost or worse. A CRC-8 behind 14 range checks is undecided, though `--order registers` takes 0.01 s. Checks also cost more if they stand between the rounds of a checksum or each have a label of their own, and so do branches that are behind more than about 30 such jumps.
+- **Long routines that mix three or more bytes,** as a cipher does. Every instruction then works on large diagrams.
+- **Running out of nodes.** Filling the default budget often takes from a few seconds to a minute. It takes longer if the diagrams keep only just fitting, or if the budget is larger.
+
+The default order is a guess, so try the other one if a check is slow.
+
+## What's proved and what's tested
 **Proved**
 
 The proofs start after each line of a routine, and each option, has been read. That `jlo done` or `r0=0xc8` is read as what it says is only tested. They take src/machine.stet as the definition of the machine and src/assumptions.stet as that of a comparison, and rely on Stet's compiler and standard library.
@@ -207,11 +253,15 @@ If one of these fails, the program stops with exit code 101 and gives no verdict
 | circuits.stet | Each instruction and comparison, as a circuit of diagrams |
 | liveness.stet | Which values can still reach an output |
 | ordering.stet | The order in which diagrams test the input's bits |
-| explorer.stet | The pass over a routine that splits and merges its branches |
+| explorer.stet | The pass over a routine that splits and merges its branches, and the comparison of two routines' outputs |
+| steps.stet | The explorer's steps, each of which is tried again after reclaiming if it doesn't fit |
 | inputs.stet | The inputs that reach a point in a routine, as the conditions on the way there |
 | allowed.stet | The inputs that the assumptions allow, and the search for examples among them |
-| verdict.stet | The comparison, and the replay of a separating input |
-| report.stet, main.stet | The output and the command line |
+| verdict.stet | The whole check, and the replay of a separating input |
+| report.stet | The words of a verdict, a mistake in the assumptions or a warning |
+| main.stet | The command line, the files and the exit code |
 | proofs/ | The invariants and lemmas that the claims rest on |
 
 The proof of "equal" follows one starting state, the *probe*, through the whole run. Each diagram carries its answer for the probe, which only claims can read and which costs nothing at run time. The probe is an input that would show the answer to be wrong, if there is one, so an answer that's right for it is right everywhere.
+
+`stet prove` proves the claims, and `stet test --scripts` runs the tests. A module's tests are beside it, and src/cost.tests has the checks that must fit in a tight budget. The scripts in test/ run the built program: run.sh on the examples, large.sh on long routines and large diagrams, and speed.sh against a time limit.
