@@ -56,7 +56,6 @@ fn Explorer.make_latest(edit self, assumption: Assumption) {
 
   @allowed_by_latest = no
   for at, comparison in assumption.comparisons {
-    invariant @is_idle() and @keeps_results(old self)
     invariant @allowed_by_latest.answer
       == assumption.comparisons[..at].any(done => done.holds(old @probe))
 

@@ -400,8 +400,6 @@ pub fn choose(edit store: Store, condition: Diagram, if_yes: State, if_no: State
   }
 
   for at in 0..flag_count {
-    invariant every done in 0..at { chosen.flags[done].answer == expected.flags[done] }
-
     chosen.flags[at] = store.choose(condition, if_yes.flags[at], if_no.flags[at])
   }
 

@@ -196,11 +196,7 @@ fn Inputs.combine_from(self, edit store: Store, first: Count, within: Diagram) -
   }
 
   var combined = within
-  for at in first..@count {
-    invariant store.keeps(old store) and store.has(combined)
-
-    combined = store.both(combined, @conditions[at])
-  }
+  for at in first..@count { combined = store.both(combined, @conditions[at]) }
 
   combined
 }

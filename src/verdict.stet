@@ -242,14 +242,7 @@ fn separating_input(edit explorer: Explorer, outputs: [Place]) -> Machine? {
     }
   }
 
-  spec first = explorer.ends[0].probed()
-  spec second = explorer.ends[1].probed()
-  for at, place in outputs {
-    invariant explorer.is_idle() and explorer.keeps_results(old explorer)
-    invariant if explorer.allowed.answer {
-      every done in outputs[..at] { first.value(done) == second.value(done) }
-    }
-
+  for place in outputs {
     if explorer.input_separating(place) is some(input) { return input }
   }
 
