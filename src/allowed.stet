@@ -45,7 +45,8 @@ pub fn Explorer.input_breaking(edit self, assumption: Assumption) -> Machine? {
   @input_between(@allowed, remaining)
 }
 
-// Each comparison is a step of its own, so that nodes can be reclaimed partway through a long line.
+// Works out `allowed_by_latest` for an assumption. Each comparison is a step of its own, so that
+// nodes can be reclaimed partway through a long line.
 fn Explorer.make_latest(edit self, assumption: Assumption) {
   proved require @is_idle()
   claim terminates

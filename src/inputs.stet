@@ -7,7 +7,7 @@
 // The three limits below are rough choices that affect only the cost. Other values would change the
 // time and the nodes that a check takes, and so whether it fits, but never what it finds.
 import random
-import ./diagram { Diagram, Assignment, Store, no, ran_out, yes }
+import ./diagram { Assignment, Diagram, Store, no, ran_out, yes }
 
 // This is enough to check both ends of a range in every register, and any more are combined with
 // the last. Every waiting flow has room for them all, so a larger limit takes more memory.

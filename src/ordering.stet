@@ -1,6 +1,6 @@
 // Gives each bit of the machine's starting state its level in the diagrams. The order can't turn
 // equal into different, but it decides how many nodes are needed to tell which it is.
-import ./diagram { Level, Assignment }
+import ./diagram { Assignment, Level }
 import ./liveness
 import ./machine { Flag, Machine, Register, Routine, flag_count, register_count }
 
